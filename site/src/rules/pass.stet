@@ -1,0 +1,116 @@
+// One pass of the satellite, filled in to the second from a table's much sparser rows.
+import ./direction { Direction, Vector }
+
+// Nothing orbits lower than this, and nothing in orbit approaches or recedes faster.
+pub const nearest_km = 100
+pub const fastest_meters_a_second = 15_000
+
+// Distances are rounded in a table, so the speed is measured over this long on each side.
+const smoothing_seconds = 15
+
+// A row of the table. `time` is in seconds since 1970, and the angles are in degrees.
+pub data Row { time: Int, azimuth: F64, elevation: F64, km: F64 }
+
+// In meters a second. It's negative while the satellite approaches.
+pub type RangeRate = Int where -fastest_meters_a_second <= it <= fastest_meters_a_second
+
+// Where the satellite is at one moment.
+pub data Fix { direction: Direction, km: F64, range_rate: RangeRate }
+
+// `fixes[n]` is n seconds after `start`, which is in seconds since 1970.
+pub data Pass { start: Int, fixes: List<Fix> } where fixes.size >= 2
+
+pub fn Pass.seconds(self) -> Size { @fixes.size - 1 }
+pub fn Pass.end(self) -> Int { @start + @seconds() }
+
+// Before the pass this is where it will begin, and afterward it's where it ended.
+pub fn Pass.fix_at(self, second: Int) -> Fix { @fixes[second.clamp(0, @seconds())] }
+
+pub fn Pass.peak(self) -> Direction {
+  highest = @fixes.max_by(fix => fix.direction.elevation) else panic("a pass has fixes")
+  highest.direction
+}
+
+// The rows have to be in order of time.
+//
+// The angles swing wildly as a satellite goes overhead, and the distance turns a sharp corner. Its
+// place in space and the square of its distance both change smoothly, so those are what's filled
+// in.
+pub fn Pass.through(rows: [Row]) -> Pass {
+  require rows.size >= 2
+
+  var directions = List<Direction>(), squares = List<F64>()
+  for index in 0..rows.size - 1 {
+    near = rows_around(rows, index)
+    last = if index == rows.size - 2 { rows[index + 1].time } else { rows[index + 1].time - 1 }
+    for time in rows[index].time..=last {
+      directions.push(place_at(near, time).direction())
+      squares.push(max(curve_at(near, time, row => row.km * row.km), F64(nearest_km * nearest_km)))
+    }
+  }
+
+  fixes = List.filled_by(directions.size, second => Fix {
+    direction: directions[second],
+    km: squares[second].sqrt(),
+    range_rate: range_rate_at(squares, second),
+  })
+
+  Pass { start: rows[0].time, fixes }
+}
+
+// The rows that shape the curve from `rows[index]` to the next: those two, and one more on each
+// side. A row that's very close would magnify its rounding, so it's passed over.
+fn rows_around(rows: [Row], index: Size) -> List<Row> {
+  (from, to) = (rows[index], rows[index + 1])
+  spacing = (to.time - from.time).ceil_div(2)
+  var near: List<Row> = [from, to]
+  if rows[..index].last_where(row => row.time <= from.time - spacing) is some(row) {
+    near.push(row)
+  }
+
+  if rows[index..].first_where(row => row.time >= to.time + spacing) is some(row) { near.push(row) }
+  near
+}
+
+fn Row.place(self) -> Vector { Vector.toward(@azimuth, @elevation, @km) }
+
+fn place_at(rows: [Row], time: Int) -> Vector {
+  Vector {
+    east: curve_at(rows, time, row => row.place().east),
+    north: curve_at(rows, time, row => row.place().north),
+    up: curve_at(rows, time, row => row.place().up),
+  }
+}
+
+// Lagrange's polynomial, which goes through each row's value.
+fn curve_at(rows: [Row], time: Int, value: fn(Row) -> F64) -> F64 {
+  var total = 0.0
+  for row in rows {
+    var weight = 1.0
+    for other in rows {
+      if other.time != row.time {
+        weight *= F64(time - other.time) / F64(row.time - other.time)
+      }
+    }
+
+    total += weight * value(row)
+  }
+
+  total
+}
+
+// Fits a parabola to the squared distance around `second`, and takes its slope there.
+fn range_rate_at(squares: [F64], second: Size) -> RangeRate {
+  reach = min(smoothing_seconds, (squares.size - 1) / 2)
+  slope = if reach == 0 {
+    squares[1] - squares[0]
+  } else {
+    middle = second.clamp(reach, squares.size - 1 - reach)
+    (before, at, after) = (squares[middle - reach], squares[middle], squares[middle + reach])
+    bend = (after - 2.0 * at + before) / F64(reach * reach)
+    (after - before) / F64(2 * reach) + bend * F64(second - middle)
+  }
+
+  meters_a_second = 1000.0 * slope / (2.0 * squares[second].sqrt())
+  meters_a_second.round().to_int_clamped(-fastest_meters_a_second, fastest_meters_a_second)
+}
