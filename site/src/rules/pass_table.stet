@@ -1,0 +1,131 @@
+// Reads a pasted prediction, and splits it into passes. A table that doesn't make sense is refused
+// whole, since a guess would send the antenna the wrong way.
+import ./pass { Pass, Row, fastest_meters_a_second, nearest_km }
+import ./table_line { Columns, Stamp, seconds_a_day }
+
+const longest_gap_seconds = 600
+const longest_pass_seconds = 3600
+const most_passes = 40
+const farthest_km = 100_000.0
+
+pub table Fault | advice: Str {
+  bad_time      | "The time should look like 09:14:30 or 2027-03-01 09:14:30, in UTC."
+  few_numbers   | "The time should be followed by an azimuth, an elevation and a distance."
+  bad_azimuth   | "The azimuth should be from 0 to 360 degrees."
+  bad_elevation | "The elevation should be from -90 to 90 degrees."
+  bad_distance  | "The distance should be from 100 to 100000 km, with no commas in it."
+  out_of_order  | "This row should be later than the one before it."
+  too_fast      | "The distance changes faster than any satellite flies."
+  local_time    | "This table seems to be in local time. Predict it again in UTC."
+  miles         | "This table seems to be in miles. Predict it again in kilometers."
+  lone_row      | "A pass needs at least two rows, no more than ten minutes apart."
+  long_pass     | "The pass that starts here lasts over an hour, which is too long to prompt."
+  many_passes   | "There are over 40 passes. Paste just the next few days."
+  no_pass       | "No row has a time, then an azimuth, an elevation above 0 and a distance."
+}
+
+pub data Problem { line: Int?, fault: Fault }
+
+pub fn Problem.message(self) -> Text {
+  if @line is some(number) { "Line {number}: {@fault.advice}" } else { @fault.advice }
+}
+
+data NumberedRow { line: Int, row: Row }
+
+// `now` is in seconds since 1970. It decides the day of a table that has no dates.
+pub fn read_passes(text: Str, now: Int) -> List<Pass> {
+  groups = split_into_passes(read_rows(text, now))
+  if groups.is_empty() { fail Problem { line: none, fault: :no_pass } }
+  if groups.size > most_passes { fail Problem { line: none, fault: :many_passes } }
+  groups.map(group => checked_pass(group))
+}
+
+fn read_rows(text: Str, now: Int) -> List<NumberedRow> {
+  var rows = List<NumberedRow>(), columns = Columns {}, has_dates = false
+  for index, content in text.lines() {
+    line = index + 1
+    cells = table_line.cells_of(content)
+    if not table_line.is_row(cells) {
+      if cells.has("local") { fail Problem { line, fault: :local_time } }
+      if cells.has("mi") or cells.has("miles") { fail Problem { line, fault: :miles } }
+      columns = table_line.columns_in(cells) else columns
+      continue
+    }
+
+    (stamp, used) = table_line.read_stamp(cells) else fail Problem { line, fault: :bad_time }
+    has_dates = has_dates or stamp.day is not none
+    time = time_of(stamp, rows.last()?.row.time, now)
+    row = read_row(time, cells[used..], columns) catch fault { fail Problem { line, fault } }
+    if rows.last() is some(previous) {
+      if row == previous.row { continue }
+      if time <= previous.row.time { fail Problem { line, fault: :out_of_order } }
+    }
+
+    rows.push(NumberedRow { line, row })
+  }
+
+  // Times that are all over for today must be tomorrow's.
+  if not has_dates and rows.all(it => it.row.time < now) {
+    for edit it in rows { it.row.time += seconds_a_day }
+  }
+
+  rows
+}
+
+// Without a date, a time that falls back by over an hour has gone past midnight. The first row is
+// today's, unless it was within the last hour of yesterday.
+fn time_of(stamp: Stamp, previous: Int?, now: Int) -> Int {
+  if stamp.day is some(day) { return day * seconds_a_day + stamp.second }
+  an_hour_ago = (previous else now) - 3600
+  soonest = an_hour_ago + (stamp.second - an_hour_ago).floor_mod(seconds_a_day)
+  if previous is not none { return soonest }
+  min(soonest, now - now.floor_mod(seconds_a_day) + stamp.second)
+}
+
+fn read_row(time: Int, cells: [Text], columns: Columns) -> Row {
+  azimuth = number_in(cells, columns.azimuth)
+  elevation = number_in(cells, columns.elevation)
+  km = number_in(cells, columns.distance)
+  if not (0.0 <= azimuth <= 360.0) { fail Fault.bad_azimuth }
+  if not (-90.0 <= elevation <= 90.0) { fail Fault.bad_elevation }
+  if not (F64(nearest_km) <= km <= farthest_km) { fail Fault.bad_distance }
+  Row { time, azimuth, elevation, km }
+}
+
+fn number_in(cells: [Text], position: Size) -> F64 {
+  cell = cells.get(position) else fail Fault.few_numbers
+  cell.to_float() else fail Fault.few_numbers
+}
+
+// A pass is a run of rows above the ground, with the row on each side where it rises and sets.
+fn split_into_passes(rows: [NumberedRow]) -> List<List<NumberedRow>> {
+  var groups = List<List<NumberedRow>>(), group = List<NumberedRow>()
+  for next in rows {
+    if group.last() is some(last) and next.row.time - last.row.time > longest_gap_seconds {
+      groups.push(replace(edit group, []))
+    }
+
+    group.push(next)
+    if next.row.elevation <= 0.0 { groups.push(replace(edit group, [next])) }
+  }
+
+  groups.push(group)
+  groups.filter(found => found.any(it => it.row.elevation > 0.0))
+}
+
+fn checked_pass(group: [NumberedRow]) -> Pass {
+  (first, last) = (group[0], group[group.size - 1])
+  if group.size < 2 { fail Problem { line: first.line, fault: :lone_row } }
+  if last.row.time - first.row.time > longest_pass_seconds {
+    fail Problem { line: first.line, fault: :long_pass }
+  }
+
+  for index in 1..group.size {
+    (from, to) = (group[index - 1].row, group[index].row)
+    if 1000.0 * (to.km - from.km).abs() > F64(fastest_meters_a_second * (to.time - from.time)) {
+      fail Problem { line: group[index].line, fault: :too_fast }
+    }
+  }
+
+  Pass.through(group.map(it => it.row))
+}

@@ -1,0 +1,112 @@
+// Midnight UTC at the start of 2027-03-01.
+const march_1 = 1_803_859_200
+const nine_oclock = march_1 + 9 * 3600
+
+fn starts(text: Str, now: Int = nine_oclock) -> List<Int> {
+  read_passes(text, now).map(pass => pass.start - march_1)
+}
+
+fn refusal(text: Str) -> (Int?, Fault)? {
+  _ = read_passes(text, nine_oclock) catch problem { return (problem.line, problem.fault) }
+  none
+}
+
+test "the usual layouts all give the same pass" {
+  text = each(
+    "9:10 200 5.5 2000\n9:11 210 12 1700",
+    "2027-03-01T09:10:00Z,200,5.5,2000\r\n2027-03-01T09:11:00.000+00:00,210,12,1700\r\n",
+    "09:10:00\t200°\t5.5°\t2000 km\n\n09:11:00\t210°\t12°\t1700km",
+    "Time (UTC);Range (km);Alt;El (deg);Az (deg)\n09:10;2000;550;5.5;200\n09:11;1700;550;12;210",
+    "| time | height | direction | distance |\n| 09:10 | 5.5 | 200 | 2000 |\n| 09:11 | 12 | 210 | 1700 |",
+    """
+      Pass details for AO-73 (orbit 41200)
+      AOS: 2027/03/01 09:10:00 UTC
+      ---------------------------------------------
+       Time                  Az      El  Range   Dop
+       2027/03/01 09:10:00  200.00   5.50  2000  2100
+       2027/03/01 09:11:00  210.00  12.00  1700  1900
+       2027/03/01 09:11:00  210.00  12.00  1700  1900
+      """,
+  )
+  [pass] = read_passes(text, nine_oclock) else panic("there should be one pass")
+  expect pass.start == nine_oclock + 600 and pass.seconds() == 60
+  (first, last) = (pass.fixes[0], pass.fixes[60])
+  expect (first.direction.azimuth, first.direction.elevation, first.km) == (2000, 55, 2000.0)
+  expect (last.direction.azimuth, last.direction.elevation, last.km) == (2100, 120, 1700.0)
+}
+
+test "a long gap, or a dip below the ground, starts a new pass" {
+  expect starts("10:00 9 5 900\n10:10 9 5 900\n10:21 9 5 900\n10:22 9 5 900") == [36_000, 37_260]
+
+  elevations = [-9, -2, 5, -1, -8, -3, 4, 0, -5]
+  text = List.filled_by(9, minute => "10:0{minute} 90 {elevations[minute]} 2000").join("\n")
+  expect starts(text) == [36_060, 36_300]
+  expect read_passes(text, nine_oclock).map(pass => pass.seconds()) == [120, 120]
+}
+
+test "times without dates fall on the day that makes sense" {
+  expect starts("08:55 9 5 900\n09:05 9 5 900") == [32_100]
+  expect starts("03:00 9 5 900\n03:05 9 5 900") == [86_400 + 10_800]
+  expect starts("03:00 9 5 900\n03:05 9 5 900\n21:00 9 5 900\n21:05 9 5 900") == [10_800, 75_600]
+  expect starts("20:00 9 5 900\n20:05 9 5 900\n09:00 9 5 900\n09:05 9 5 900") == [72_000, 118_800]
+
+  over_midnight = "23:58 9 5 900\n00:06 9 5 900"
+  expect starts(over_midnight) == [86_280]
+  expect starts(over_midnight, now: march_1 + 120) == [-120]
+}
+
+test "a dated table stays on its day, even if that's past" {
+  expect starts("2027-02-28 03:00 9 5 900\n03:05 9 5 900") == [-86_400 + 10_800]
+}
+
+test "a mistake is refused with its line" {
+  good = "Time Az El Range\n10:00 200 5 2000\n"
+  expect refusal("{good}25:00 200 5 2000") == (3, :bad_time)
+  expect refusal("{good}2027-03-01T10:01:00+02:00 200 5 2000") == (3, :bad_time)
+  expect refusal("{good}01/03/2027 10:01 200 5 2000") == (3, :bad_time)
+  expect refusal("{good}10:01 200 5") == (3, :few_numbers)
+  expect refusal("{good}10:01 PM 200 5 2000") == (3, :few_numbers)
+  expect refusal("{good}10:01 361 5 2000") == (3, :bad_azimuth)
+  expect refusal("{good}10:01 5 200 2000") == (3, :bad_elevation)
+  expect refusal("{good}10:01 200 5 1,900") == (3, :bad_distance)
+  expect refusal("{good}09:59 200 5 2000") == (3, :out_of_order)
+  expect refusal("{good}10:00 201 5 2000") == (3, :out_of_order)
+  expect refusal("{good}10:01 200 5 20000") == (3, :too_fast)
+  expect refusal("AOS: 2027/03/01 10:00:00 Local\n{good}") == (1, :local_time)
+  expect refusal("Time Az El Range (mi)\n{good}") == (1, :miles)
+  expect refusal(good) == (2, :lone_row)
+  expect refusal("") == (none, :no_pass)
+  expect refusal("10:00 200 -5 2000\n10:01 200 0 2000") == (none, :no_pass)
+}
+
+test "a table that's too large to prompt is refused" {
+  expect refusal(List.filled_by(8, n => "1{n / 6}:{n % 6}0 9 5 900").join("\n")) == (1, :long_pass)
+  hourly = List.filled_by(41, n => "{n % 24}:00 9 5 900\n{n % 24}:01 9 5 900")
+  expect refusal(hourly.join("\n")) == (none, :many_passes)
+  expect refusal(hourly[..40].join("\n")) is none
+}
+
+test "no text makes the reader panic" (text: Text) {
+  _ = refusal(text)
+  _ = refusal("2027-03-01{text}\n10:00 {text}")
+}
+
+test "any rows that are accepted are on the pass" (rows: List<(u8, u8, u8, u8)>) {
+  var text = "", second = 0, points = List<(Int, Int, Int)>()
+  for (gap, azimuth, elevation, km) in rows {
+    second += Int(gap) + 20
+    points.push((second, Int(azimuth), Int(elevation) % 89 + 1))
+    text.add("{10 + second / 3600}:{second / 60 % 60}:{second % 60} ")
+    text.add("{azimuth} {elevation % 89 + 1} {100 + Int(km)}\n")
+  }
+
+  passes = read_passes(text, nine_oclock) catch problem {
+    expect rows.size < 2 or problem.fault == :long_pass
+    return
+  }
+
+  for (at, azimuth, elevation) in points {
+    direction = passes[0].fixes[at - points[0].0].direction
+    expect (direction.azimuth, direction.elevation) == (azimuth * 10, elevation * 10)
+  }
+}
