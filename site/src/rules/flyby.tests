@@ -1,5 +1,8 @@
 // A made-up pass whose every figure can be worked out by hand, for the other tests to share.
-import ./pass { Pass, Row }
+import ./direction { Direction }
+import ./horizon { Horizon }
+import ./pass { Fix, Pass, Row }
+import ./sky { Sky }
 
 // A satellite flies due north in a straight line at 7 km/s, 400 km up and `east` km to the east.
 // It's nearest at second 300. At 300 km to the east it's then 500 km away, and 53.1° up.
@@ -16,4 +19,20 @@ pub fn flyby_row(second: Int, east: F64 = 300.0) -> Row {
 // Ten minutes of that flight.
 pub fn flyby(east: F64 = 300.0) -> Pass {
   Pass.through(List.filled_by(11, minute => flyby_row(minute * 60, east: east)))
+}
+
+// Ten minutes of sky that are hidden in just these spans of seconds, as in `[(0, 60), (290, 310)]`.
+// The satellite is nearest at second 300, as in the flyby, but it keeps to an elevation of 30°. It
+// crosses a degree of azimuth every two seconds, so a span begins on an odd second and ends on an
+// even one, apart from the pass's own ends.
+pub fn sky_hidden_in(spans: [(Int, Int)]) -> Sky {
+  fixes = List.filled_by(601, second => Fix {
+    direction: Direction { azimuth: second * 5, elevation: 300 },
+    km: flyby_row(second).km,
+    range_rate: 0,
+  })
+
+  var horizon = Horizon.flat()
+  for (start, end) in spans { horizon.level((start + 1) / 2, (end - 1) / 2, 400) }
+  Sky(Pass { start: 0, fixes }, horizon)
 }
