@@ -1,6 +1,7 @@
 // A made-up pass whose every figure can be worked out by hand, for the other tests to share.
 import ./direction { Direction }
 import ./horizon { Horizon }
+import ./job { Job }
 import ./pass { Fix, Pass, Row }
 import ./sky { Sky }
 
@@ -35,4 +36,29 @@ pub fn sky_hidden_in(spans: [(Int, Int)]) -> Sky {
   var horizon = Horizon.flat()
   for (start, end) in spans { horizon.level((start + 1) / 2, (end - 1) / 2, 400) }
   Sky(Pass { start: 0, fixes }, horizon)
+}
+
+// Jobs of these lengths, whose ids count from 1. The first is for listening, the second for
+// transmitting, and so on by turns.
+pub fn jobs_of(lengths: [Int]) -> List<Job> {
+  List.filled_by(lengths.size, index => Job {
+    id: index + 1,
+    name: "Job {index + 1}",
+    kind: if index % 2 == 0 { :listen } else { :transmit },
+    seconds: lengths[index],
+  })
+}
+
+// Up to six trees, and up to eight jobs of up to four minutes, from generated numbers.
+pub fn any_sky(trees: [(u8, u8)]) -> Sky {
+  spans = trees[..min(trees.size, 6)].map(((at, width)) => {
+    start = Int(at) * 74 % 600 + 1
+    (start, start + Int(width) % 50 * 2 + 3)
+  })
+
+  sky_hidden_in(spans)
+}
+
+pub fn any_jobs(lengths: [u8]) -> List<Job> {
+  jobs_of(lengths[..min(lengths.size, 8)].map(length => 5 + Int(length) * 37 % 236))
 }

@@ -1,0 +1,24 @@
+// The things that a volunteer wants to get done while the satellite is up.
+import json { Json }
+
+pub const shortest_seconds = 5
+pub const longest_seconds = 1800
+
+pub type Length = Int where shortest_seconds <= it <= longest_seconds
+
+pub table Kind | verb: Str {
+  listen       | "Listen"
+  transmit     | "Transmit"
+}
+
+pub data Job {
+  key id: Int,
+  name: Text,
+  kind: Kind,
+  seconds: Length,
+  is_done: Bool = false,
+  // How many live passes have ended with this job still to do.
+  times_carried: Int = 0,
+}
+
+pub Job is Json

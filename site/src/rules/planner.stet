@@ -1,0 +1,145 @@
+// Fits jobs into the strongest part of a pass.
+//
+// Each job in turn goes to the clear stretch where it would get the most signal, so those at the
+// top of the list have first pick. A stretch's jobs run one after another, in the list's order, and
+// that block slides to where the satellite is strongest.
+import ./job { Job }
+import ./sky { Sky }
+
+// Time between two jobs, to catch breath and hear the next prompt.
+pub const changeover_seconds = 5
+
+// Where there's room, a block ends this long before the trees, in case a job runs over.
+const cushion_seconds = 10
+
+pub data Slot { job: Job, start: Int }
+
+pub fn Slot.end(self) -> Int { @start + @job.seconds }
+
+// What's left of a clear stretch, with the first job and the total length of the block that's in
+// it.
+data Room { start: Int, end: Int, first: Job? = none, block: Int = 0 }
+
+// The job to do next and when to start it, no sooner than `from`.
+pub fn next_slot(sky: Sky, jobs: [Job], from: Int) -> Slot? {
+  claim if result is some(slot) {
+    jobs.has(slot.job) and slot.start >= from and sky.fits(slot.start, slot.job.seconds)
+  }
+
+  // Nothing is planned only if no job would fit what's left of any stretch.
+  claim if result is none {
+    every job in jobs {
+      every stretch in sky.stretches { job.seconds > stretch.end - max(stretch.start, from) }
+    }
+  }
+
+  rooms = share_out(sky, jobs, from)
+  room = rooms.first_where(it => it.first is not none) else return none
+  job = try room.first
+  latest = max(room.start, room.end - room.block - cushion_seconds)
+  Slot { job, start: strongest_start(sky, room.start, latest, room.block) }
+}
+
+// Returns a room for each of the sky's stretches, with the jobs shared out among them.
+fn share_out(sky: Sky, jobs: [Job], from: Int) -> List<Room> {
+  claim are_sound(result, sky, jobs, from)
+  claim if result.all(room => room.first is none) {
+    every job in jobs {
+      every room in result { not room.can_take(job) }
+    }
+  }
+
+  var rooms = sky.stretches.map(it => Room { start: max(it.start, from), end: it.end })
+  for done, job in jobs {
+    invariant are_sound(rooms, sky, jobs, from)
+    invariant if rooms.all(room => room.first is none) {
+      every earlier in jobs[..done] {
+        every room in rooms { not room.can_take(earlier) }
+      }
+    }
+
+    if strongest_room(sky, rooms, job) is some(index) { rooms[index].add(job) }
+  }
+
+  rooms
+}
+
+// Each room is what's left of its stretch, and its block fits in it.
+spec fn are_sound(rooms: [Room], sky: Sky, jobs: [Job], from: Int) -> Bool {
+  rooms.size == sky.stretches.size and every index, room in rooms {
+    room.start == max(sky.stretches[index].start, from)
+      and room.end == sky.stretches[index].end
+      and if room.first is some(job) {
+        jobs.has(job) and job.seconds <= room.block <= room.end - room.start
+      }
+  }
+}
+
+fn Room.block_with(self, job: Job) -> Int {
+  if @first is none { job.seconds } else { @block + changeover_seconds + job.seconds }
+}
+
+fn Room.can_take(self, job: Job) -> Bool { @block_with(job) <= @end - @start }
+
+fn Room.add(edit self, job: Job) {
+  @block = @block_with(job)
+  if @first is none { @first = job }
+}
+
+// Of the rooms that can take the job, the one where its seconds would bring in the most signal.
+fn strongest_room(sky: Sky, rooms: [Room], job: Job) -> Size? {
+  claim if result is some(index) { index < rooms.size and rooms[index].can_take(job) }
+  claim if result is none {
+    every room in rooms { not room.can_take(job) }
+  }
+
+  var best: Size? = none, best_gain = 0
+  for index, room in rooms {
+    if not room.can_take(job) { continue }
+    block = room.block_with(job)
+    gain =
+      (most_signal(sky, room, block) - most_signal(sky, room, room.block)) / (block - room.block)
+    if best is none or gain > best_gain { (best, best_gain) = (index, gain) }
+  }
+
+  best
+}
+
+fn most_signal(sky: Sky, room: Room, seconds: Int) -> Int {
+  sky.signal(strongest_start(sky, room.start, room.end - seconds, seconds), seconds)
+}
+
+// The start that brings in the most signal, and the earliest if there's a tie.
+fn strongest_start(sky: Sky, earliest: Int, latest: Int, seconds: Int) -> Int {
+  require earliest <= latest
+  claim earliest <= result <= latest
+  claim every start in earliest..=latest {
+    sky.signal(start, seconds) <= sky.signal(result, seconds)
+  }
+
+  var best = earliest
+  for start in earliest..=latest {
+    if sky.signal(start, seconds) > sky.signal(best, seconds) { best = start }
+  }
+
+  best
+}
+
+// The rest of the pass, if each job takes just as long as expected. Each step is the one that the
+// prompter will really take, so the plan and the prompts agree.
+pub fn plan(sky: Sky, jobs: [Job], from: Int) -> List<Slot> {
+  claim every slot in result {
+    slot.start >= from and sky.fits(slot.start, slot.job.seconds)
+  }
+
+  claim every later in 1..result.size { result[later - 1].end() < result[later].start }
+
+  var slots = List<Slot>(), waiting = jobs.list(), free_at = from
+  while next_slot(sky, waiting, free_at) is some(slot) {
+    waiting.retain(job => job.id != slot.job.id)
+    free_at = slot.end() + changeover_seconds
+    slots.push(slot)
+  }
+
+  slots
+}

@@ -1,0 +1,59 @@
+import ./flyby { any_jobs, any_sky, jobs_of, sky_hidden_in }
+
+// Each planned job's id, and its start.
+fn planned(hidden: [(Int, Int)], lengths: [Int], from: Int = 0) -> List<(Int, Int)> {
+  plan(sky_hidden_in(hidden), jobs_of(lengths), from).map(slot => (slot.job.id, slot.start))
+}
+
+test "jobs are centered on the nearest point, in order and five seconds apart" {
+  expect planned([], [61]) == [(1, 270)]
+  expect planned([], [60, 36]) == [(1, 250), (2, 315)]
+  expect planned([], []).is_empty()
+}
+
+test "once the peak is past, sooner is stronger" {
+  expect planned([], [60], from: 400) == [(1, 400)]
+}
+
+test "a block ends ten seconds short of the trees, if it can" {
+  expect planned([(281, 600)], [60]) == [(1, 211)]
+  expect planned([(0, 216), (281, 600)], [60]) == [(1, 216)]
+}
+
+test "a job that's one second too long is left out, and a shorter one takes its place" {
+  expect planned([(0, 220), (281, 600)], [61]) == [(1, 220)]
+  expect planned([(0, 220), (281, 600)], [62, 20]) == [(2, 251)]
+  expect planned([(0, 220), (281, 600)], [30, 26]) == [(1, 220), (2, 255)]
+  expect planned([(0, 220), (281, 600)], [30, 27]) == [(1, 241)]
+  expect planned([], [60], from: 540) == [(1, 540)] and planned([], [60], from: 541).is_empty()
+}
+
+test "jobs use both sides of a mast, and the first has the stronger side" {
+  expect planned([(289, 304)], [60, 60]) == [(2, 219), (1, 304)]
+}
+
+test "a weak stretch is used when the strong one is full" {
+  expect planned([(101, 250), (351, 600)], [100, 50]) == [(2, 41), (1, 250)]
+}
+
+test "the first job that can fit always does, and none is planned twice" (
+  trees: List<(u8, u8)>,
+  lengths: List<u8>,
+) {
+  (sky, jobs) = (any_sky(trees), any_jobs(lengths))
+  ids = plan(sky, jobs, 0).map(slot => slot.job.id)
+  expect Set.of(ids).size == ids.size
+  first = jobs.first_where(job => sky.stretches.any(it => job.seconds <= it.end - it.start))
+  if first is some(job) { expect ids.has(job.id) } else { expect ids.is_empty() }
+}
+
+test "the plan doesn't change while the operator waits for it" (
+  trees: List<(u8, u8)>,
+  lengths: List<u8>,
+) {
+  (sky, jobs) = (any_sky(trees), any_jobs(lengths))
+  slot = next_slot(sky, jobs, 0) else return
+  for from in [slot.start / 2, slot.start - 1, slot.start] {
+    expect next_slot(sky, jobs, from) == slot
+  }
+}
