@@ -1,0 +1,93 @@
+// What has happened so far on one pass. Times are seconds into that pass.
+import json { Json }
+import ./job { Job }
+import ./planner { Slot, changeover_seconds }
+import ./sky { Sky }
+
+pub type Outcome = done | unfinished
+
+// A job that was started and has ended. Each job gets one turn on a pass.
+pub data Turn { slot: Slot, end: Int, outcome: Outcome }
+
+// Only `advance` ever starts a job.
+pub type Contact { pub readonly running: Slot?, pub readonly turns: List<Turn> }
+pub Contact is Json
+
+pub fn Contact.new() -> Contact {
+  claim result.running is none
+
+  Contact { running: none, turns: [] }
+}
+
+// Brings the contact up to `now`. It stops the running job if the satellite has gone out of view,
+// and starts the next if its time has come. A job that runs over keeps going while the sky is
+// clear.
+pub fn Contact.advance(edit self, sky: Sky, jobs: [Job], now: Int) {
+  // A job starts only if its expected length fits the clear stretch that remains.
+  claim if @running is some(slot) and @running != old @running {
+    slot.start == now and jobs.has(slot.job) and sky.fits(now, slot.job.seconds)
+  }
+
+  // No job outlasts its stretch, and none is stopped while that lasts.
+  claim if @running is some(slot) { sky.fits(slot.start, now + 1 - slot.start) }
+  claim if old @running is some(slot) and sky.fits(slot.start, now + 1 - slot.start) {
+    if now >= slot.start { @running == slot }
+  }
+
+  if @running is some(slot) {
+    blocked_at = sky.clear_until(slot.start)
+    if now < blocked_at { return }
+    @end_job(blocked_at, :unfinished)
+  }
+
+  if @next_slot(sky, jobs, now) is some(slot) and slot.start == now { @running = slot }
+}
+
+pub fn Contact.end_job(edit self, now: Int, outcome: Outcome) {
+  claim @running is none
+
+  slot = @running.take() else return
+  @turns.push(Turn { slot, end: max(now, slot.start), outcome })
+}
+
+// Corrects a job's turn afterward, as when it was finished just as the trees cut it off.
+pub fn Contact.mark_done(edit self, id: Int) {
+  claim @running == old @running
+
+  for edit turn in @turns {
+    if turn.slot.job.id == id { turn.outcome = :done }
+  }
+}
+
+// Strikes a job from the record, so that it can have another turn if it's still wanted.
+pub fn Contact.forget(edit self, id: Int) {
+  claim @running is none or @running == old @running
+
+  if @is_running(id) { @running = none }
+  @turns.retain(turn => turn.slot.job.id != id)
+}
+
+pub fn Contact.is_running(self, id: Int) -> Bool { @running?.job.id == id }
+
+pub fn Contact.turn_of(self, id: Int) -> Turn? {
+  @turns.first_where(turn => turn.slot.job.id == id)
+}
+
+pub fn Contact.next_slot(self, sky: Sky, jobs: [Job], now: Int) -> Slot? {
+  planner.next_slot(sky, @waiting(jobs), @free_at(now))
+}
+
+// The jobs that are still to come on this pass.
+pub fn Contact.ahead(self, sky: Sky, jobs: [Job], now: Int) -> List<Slot> {
+  planner.plan(sky, @waiting(jobs), @free_at(now))
+}
+
+fn Contact.waiting(self, jobs: [Job]) -> List<Job> {
+  jobs.filter(job => not job.is_done and not @is_running(job.id) and @turn_of(job.id) is none)
+}
+
+fn Contact.free_at(self, now: Int) -> Int {
+  if @running is some(slot) { return max(slot.end(), now) + changeover_seconds }
+  last = @turns.last() else return now
+  max(last.end + changeover_seconds, now)
+}
