@@ -1,0 +1,37 @@
+// The operator's station, which is saved in the browser: her predictions and her horizon.
+import json { Json }
+import storage
+import ./rules/example
+import ./rules/pass { Pass }
+import ./rules/pass_table
+import ./rules/sky { Sky }
+
+// Both times are in seconds since 1970.
+type Prediction = example(start: Int) | pasted(text: Text, pasted_at: Int)
+Prediction is Json
+
+var opened_at = Clock.now().ms() / 1000
+
+// Until a table is pasted, the example's first pass is at the next full hour.
+live example_start = (@opened_at / 3600 + 1) * 3600
+live prediction = storage.slot("prediction", Prediction.example(@example_start))
+live saved_horizon = storage.slot("horizon", example.garden_horizon())
+
+pub live horizon = @saved_horizon.value
+
+// There's always at least one.
+pub live passes = read(@prediction.value) else example_passes(@example_start)
+pub live skies = @passes.map(pass => Sky(pass, @horizon))
+
+fn read(given: Prediction) -> List<Pass>? {
+  match given {
+    :example(start) => example_passes(start)
+    :pasted(text, pasted_at) => pass_table.read_passes(text, pasted_at) catch _ { none }
+  }
+}
+
+fn example_passes(start: Int) -> List<Pass> {
+  pass_table.read_passes(example.table_text(start), start) catch _ {
+    panic("the example table can be read")
+  }
+}

@@ -1,0 +1,22 @@
+.sky { position: relative; overflow: hidden; border: 1px solid var(--line); border-radius: var(--radius); }
+
+.picture {
+  position: relative;
+  height: clamp(13rem, 33vh, 22rem);
+  background: linear-gradient(#070c1f, #142350 45%, #34508a 78%, #b9787a);
+}
+
+#panorama { display: block; width: 100%; height: 100%; }
+#panorama path { fill: none; stroke-linecap: round; stroke-linejoin: round; vector-effect: non-scaling-stroke; }
+#panorama .skyline { fill: var(--trees); }
+.star { stroke: #ffffff55; stroke-width: 1.5; }
+.star.bright { stroke: #ffffffaa; stroke-width: 2.5; }
+.grid { stroke: #ffffff14; }
+.track { stroke: var(--blocked); stroke-width: 2; stroke-dasharray: 1 5; }
+.track.clear { stroke: #e8eeff; stroke-dasharray: none; }
+
+.height { position: absolute; left: 0.5rem; color: #ffffff99; font-size: 0.7rem; pointer-events: none; }
+
+.compass { position: relative; height: 1.6rem; background: var(--trees); font-size: 0.8rem; }
+.compass span { position: absolute; translate: -50%; white-space: nowrap; }
+.compass small { color: var(--muted-foreground); }
