@@ -1,13 +1,35 @@
 // A prompter for a pass of an amateur satellite.
 import icons { Icon }
+import ./session
 import ./station
+import ./views/pass_picker { PassPicker }
 import ./views/sky_view { SkyView }
+import ./views/table_dialog { TableDialog }
+
+type Overlay = pass_table
+
+var overlay: Overlay? = none
 
 view Page() {
   <div class="console dark">
-    <header class="top">
-      <h1><Icon name={icons.satellite_dish}/>"Pass Prompter"</h1>
-    </header>
-    <main><SkyView sky={station.skies[0]}/></main>
+    <TopBar/>
+    <main>
+      <PassPicker/>
+      <SkyView sky={session.sky}/>
+    </main>
+    if @overlay == :pass_table { <TableDialog on.close={@overlay = none}/> }
   </div>
+}
+
+view TopBar() {
+  <header class="top">
+    <h1>
+      <Icon name={icons.satellite_dish}/>
+      "Pass Prompter"
+      if station.pasted_text is none { <span class="badge">"Example passes"</span> }
+    </h1>
+    <button on.click={@overlay = :pass_table}>
+      <Icon name={icons.clipboard_paste}/>"Paste passes"
+    </button>
+  </header>
 }

@@ -1,6 +1,7 @@
 // The operator's station, which is saved in the browser: her predictions and her horizon.
 import json { Json }
 import storage
+import ./clock
 import ./rules/example
 import ./rules/pass { Pass }
 import ./rules/pass_table
@@ -10,7 +11,7 @@ import ./rules/sky { Sky }
 type Prediction = example(start: Int) | pasted(text: Text, pasted_at: Int)
 Prediction is Json
 
-var opened_at = Clock.now().ms() / 1000
+var opened_at = clock.seconds_now()
 
 // Until a table is pasted, the example's first pass is at the next full hour.
 live example_start = (@opened_at / 3600 + 1) * 3600
@@ -22,6 +23,12 @@ pub live horizon = @saved_horizon.value
 // There's always at least one.
 pub live passes = read(@prediction.value) else example_passes(@example_start)
 pub live skies = @passes.map(pass => Sky(pass, @horizon))
+
+// This is none while the example is in use.
+pub live pasted_text: Text? = if @prediction.value is :pasted(text, _) { text } else { none }
+
+pub fn use_table(text: Str, now: Int) { @prediction.set(:pasted(text, now)) }
+pub fn use_example(start: Int) { @prediction.set(:example(start)) }
 
 fn read(given: Prediction) -> List<Pass>? {
   match given {

@@ -1,0 +1,33 @@
+// What the page tests share. Their clock starts at 09:00:00 UTC on 2027-03-01.
+import test_tabs { BrowserTab, open_tab }
+import ./rules/flyby { flyby_row }
+
+// The flyby twice, at 09:01 and at 10:41. It's nearest five minutes in, due east and 53.1° up.
+pub fn flyby_table() -> Text {
+  var text = ""
+  for (hour, first_minute) in [(9, 1), (10, 41)] {
+    for minute in 0..=10 {
+      row = flyby_row(minute * 60)
+      text.add(
+        "2027-03-01 {hour}:{first_minute + minute}:00 {row.azimuth} {row.elevation} {row.km}\n"
+      )
+    }
+  }
+
+  text
+}
+
+pub fn paste_table(tab: BrowserTab, text: Str) {
+  tab.click("Paste passes")
+  tab.type("Predictions", "")
+  tab.paste("Predictions", text)
+  tab.click("Use this table")
+}
+
+// A page with the flyby's table, and no trees.
+pub fn open_flyby() -> BrowserTab {
+  tab = open_tab("/")
+  tab.store(:local, "horizon", "\{\"heights\":[{List.filled(360, "0").join(",")}]}")
+  paste_table(tab, flyby_table())
+  tab
+}

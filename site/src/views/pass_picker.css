@@ -1,0 +1,15 @@
+.passes { display: flex; gap: 0.5rem; overflow-x: auto; scrollbar-width: thin; }
+
+.pass {
+  display: grid;
+  flex: none;
+  width: auto;
+  padding: 0.35rem 0.8rem;
+  border: 1px solid var(--line);
+  border-radius: var(--radius);
+  text-align: start;
+  outline-offset: -2px;
+}
+
+.pass small { color: var(--muted-foreground); }
+.pass[aria-pressed="true"] { border-color: var(--primary); background: #16224a; }

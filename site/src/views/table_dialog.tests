@@ -1,0 +1,51 @@
+import test_tabs { css, open_tab, role }
+import ../helpers { flyby_table, open_flyby }
+
+with test_tabs
+
+test "a pasted table is previewed, used and remembered" {
+  tab = open_tab("/")
+  expect tab.is_visible("Example passes")
+  tab.click("Paste passes")
+  expect tab.is_disabled("Use this table")
+  tab.paste("Predictions", flyby_table())
+  found = tab.texts(css(".found li"))
+  expect found.size == 2 and found[1].starts_with("Mar 1, 10:41 UTC (10:41")
+  expect found[1].ends_with("10:00 long · S to N, up to 53°")
+  tab.click("Use this table")
+  tab.reload()
+  expect tab.texts(css(".pass b")) == ["Pass 1 · Mar 1, 09:01", "Pass 2 · Mar 1, 10:41"]
+  expect not tab.is_visible("Example passes")
+}
+
+test "a mistake names its line, and canceling keeps the old table" {
+  tab = open_flyby()
+  tab.click("Paste passes")
+  tab.type("Predictions", "10:00 200 5 2000\n10:01 5 200 1900")
+  expect tab.texts(role(:alert)) == ["Line 2: The elevation should be from -90 to 90 degrees."]
+  expect tab.is_disabled("Use this table")
+  tab.click("Cancel")
+  tab.click("Paste passes")
+  expect tab.value("Predictions") == flyby_table()
+}
+
+test "a table can come from a file" {
+  tab = open_tab("/")
+  tab.click("Paste passes")
+  tab.add_file("photo.png", "image/png", [255, 254, 0])
+  tab.type(css("input[type=file]"), "photo.png")
+  expect tab.texts(role(:alert)) == ["That file isn't plain text."]
+  tab.add_file("passes.txt", "text/plain", flyby_table().bytes)
+  tab.type(css("input[type=file]"), "passes.txt")
+  expect tab.count(css(".found li")) == 2 and tab.count(role(:alert)) == 0
+}
+
+test "a shorter table replaces the pass that was chosen" {
+  tab = open_tab("/")
+  tab.click("Pass 3")
+  helpers.paste_table(tab, flyby_table())
+  expect tab.attribute("Pass 1", "aria-pressed") == "true"
+  tab.click("Paste passes")
+  tab.click("Use the example")
+  expect tab.count(css(".pass")) == 3
+}
