@@ -31,3 +31,12 @@ pub fn open_flyby() -> BrowserTab {
   paste_table(tab, flyby_table())
   tab
 }
+
+pub fn set_horizon(tab: BrowserTab, from: Int, to: Int, height: Int) {
+  tab.click("Sketch your horizon")
+  tab.type("From bearing", "{from}")
+  tab.type("clockwise to", "{to}")
+  tab.type("height", "{height}")
+  tab.click("Set")
+  tab.click("Finish sketching")
+}

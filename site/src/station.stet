@@ -1,4 +1,4 @@
-// The operator's station, which is saved in the browser: her predictions and her horizon.
+// The operator's station, which is saved in the browser.
 import json { Json }
 import storage
 import ./clock
@@ -6,6 +6,7 @@ import ./rules/example
 import ./rules/pass { Pass }
 import ./rules/pass_table
 import ./rules/sky { Sky }
+import ./sketch
 
 // Both times are in seconds since 1970.
 type Prediction = example(start: Int) | pasted(text: Text, pasted_at: Int)
@@ -16,13 +17,10 @@ var opened_at = clock.seconds_now()
 // Until a table is pasted, the example's first pass is at the next full hour.
 live example_start = (@opened_at / 3600 + 1) * 3600
 live prediction = storage.slot("prediction", Prediction.example(@example_start))
-live saved_horizon = storage.slot("horizon", example.garden_horizon())
-
-pub live horizon = @saved_horizon.value
 
 // There's always at least one.
 pub live passes = read(@prediction.value) else example_passes(@example_start)
-pub live skies = @passes.map(pass => Sky(pass, @horizon))
+pub live skies = @passes.map(pass => Sky(pass, sketch.horizon))
 
 // This is none while the example is in use.
 pub live pasted_text: Text? = if @prediction.value is :pasted(text, _) { text } else { none }

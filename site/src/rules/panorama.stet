@@ -1,6 +1,6 @@
 // The geometry of the picture of the sky. It's 360 wide and 90 high, with a unit for each degree.
 import ./direction { Direction, degrees }
-import ./horizon { Horizon }
+import ./horizon { Horizon, PenPoint }
 import ./pass { Pass }
 
 // `left` is the azimuth at the picture's left edge, in degrees.
@@ -17,6 +17,15 @@ pub fn Panorama.x(self, direction: Direction) -> F64 {
 }
 
 pub fn y(elevation: Int) -> F64 { degrees(900 - max(elevation, 0)) }
+
+// Where the pen is, given how far it is across and down the picture, from 0 to 1. A pen that has
+// left the picture stays at its edge.
+pub fn Panorama.pen_at(self, across: F64, down: F64) -> PenPoint {
+  PenPoint {
+    degree: @left + (across * 360.0).floor().to_int_clamped(0, 359),
+    height: (900.0 - down * 900.0).round().to_int_clamped(0, 900),
+  }
+}
 
 // The horizon is drawn in steps, so the shape on the screen is exactly the one that the rules use.
 pub fn Panorama.skyline(self, horizon: Horizon) -> Text {

@@ -20,3 +20,5 @@
 .compass { position: relative; height: 1.6rem; background: var(--trees); font-size: 0.8rem; }
 .compass span { position: absolute; translate: -50%; white-space: nowrap; }
 .compass small { color: var(--muted-foreground); }
+
+.sketch { position: absolute; top: 0.5rem; right: 0.5rem; background: #0b1330cc; }

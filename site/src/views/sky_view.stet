@@ -1,7 +1,10 @@
 // The whole sky unrolled, with the drawn horizon and the satellite's track across it.
+import icons { Icon }
 import ../rules/direction { Direction }
 import ../rules/panorama { Panorama }
 import ../rules/sky { Sky }
+import ../sketch
+import ./sketch_tools { Canvas, SketchTools }
 
 pub view SkyView(sky: Sky) {
   live frame = Panorama.facing(sky.pass)
@@ -25,8 +28,16 @@ pub view SkyView(sky: Sky) {
       for height in [30, 60] {
         <span class="height" style.bottom="{F64(height) / 0.9}%">"{height}°"</span>
       }
+      if sketch.is_open {
+        <Canvas frame={@frame}/>
+      } else {
+        <button id="sketch" class="small sketch" on.click={sketch.open()}>
+          <Icon name={icons.pencil}/>"Sketch your horizon"
+        </button>
+      }
     </div>
     <Compass frame={@frame}/>
+    if sketch.is_open { <SketchTools/> }
   </section>
 }
 
