@@ -1,0 +1,67 @@
+// The jobs of every pass in the table. Whatever one pass leaves unfinished is carried to the next.
+import ./contact { Contact }
+import ./job { Job }
+import ./planner { Slot }
+import ./sky { Sky }
+
+// One pass's jobs: those that have had their turn or are having it, and those to come.
+pub data Agenda { contact: Contact = Contact(), ahead: List<Slot> = [] }
+
+pub fn Agenda.at(sky: Sky, jobs: [Job], take contact: Contact, now: Int) -> Agenda {
+  ahead = contact.ahead(sky, jobs, max(now, 0))
+  Agenda { contact, ahead }
+}
+
+pub type Standing = planned | running | done | unfinished
+
+// The seconds of a pass that a job took, or is expected to.
+pub data Booking { job: Job, start: Int, end: Int, standing: Standing }
+
+// In order of time. A job that's running over reaches to `now`.
+pub fn Agenda.bookings(self, now: Int = 0) -> List<Booking> {
+  var all = @contact.turns.map(turn => {
+    booking(turn.slot, turn.end, if turn.outcome == :done { :done } else { :unfinished })
+  })
+
+  if @contact.running is some(slot) { all.push(booking(slot, max(slot.end(), now), :running)) }
+  all + @ahead.map(slot => booking(slot, slot.end(), :planned))
+}
+
+fn booking(slot: Slot, end: Int, standing: Standing) -> Booking {
+  Booking { job: slot.job, start: slot.start, end, standing }
+}
+
+// The job's booking on this pass, unless it has none or was left unfinished.
+pub fn Agenda.booking_for(self, id: Int) -> Booking? {
+  @bookings().first_where(it => it.job.id == id and it.standing != :unfinished)
+}
+
+// The jobs that go on to the next pass, in their order.
+pub fn Agenda.carried(self, jobs: [Job]) -> List<Job> {
+  claim every job in jobs {
+    result.has(job) == (not job.is_done and @booking_for(job.id) is none)
+  }
+
+  jobs.filter(job => not job.is_done and @booking_for(job.id) is none)
+}
+
+// Returns an agenda for each pass. `agenda_of` is given a pass's index and the jobs that reach it.
+pub fn outlook(passes: Size, jobs: [Job], agenda_of: fn(Size, [Job]) -> Agenda) -> List<Agenda> {
+  var agendas = List<Agenda>(), left = jobs.list()
+  for index in 0..passes {
+    agenda = agenda_of(index, left)
+    left = agenda.carried(left)
+    agendas.push(agenda)
+  }
+
+  agendas
+}
+
+// Which pass a job gets done on, and its booking there.
+pub fn find_booking(agendas: [Agenda], id: Int) -> (Size, Booking)? {
+  for index, agenda in agendas {
+    if agenda.booking_for(id) is some(found) { return (index, found) }
+  }
+
+  none
+}

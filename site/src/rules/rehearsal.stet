@@ -1,0 +1,48 @@
+// A rehearsal plays the passes through without touching the real list of jobs. It's worked out
+// afresh from its position, so it can be wound back and forth, and it follows any change to the
+// station.
+import ./agenda { Agenda }
+import ./contact { Contact, Outcome }
+import ./job { Job }
+import ./sky { Sky }
+
+// The operator ended a job herself. Any other job is taken to be done in its expected time.
+pub data Press { pass: Size, second: Int, job_id: Int, outcome: Outcome }
+
+pub data Rehearsal { pass: Size, second: Int, presses: List<Press> = [] }
+
+// Winding back takes back the presses that are now in the future.
+pub fn Rehearsal.go_to(edit self, pass: Size, second: Int) {
+  (@pass, @second) = (pass, second)
+  @presses.retain(press => (press.pass, press.second) <= (pass, second))
+}
+
+pub fn Rehearsal.end_job(edit self, job_id: Int, outcome: Outcome) {
+  @presses.push(Press { pass: @pass, second: @second, job_id, outcome })
+}
+
+// The passes before `first` get no jobs, since they're over.
+pub fn Rehearsal.outlook(self, skies: [Sky], jobs: [Job], first: Size) -> List<Agenda> {
+  agenda.outlook(skies.size, jobs, (index, left) => {
+    if index < min(first, @pass) { return Agenda {} }
+    sky = skies[index]
+    now = if index < @pass { sky.pass.seconds() } else if index == @pass { @second } else { -1 }
+    Agenda.at(sky, left, replay(sky, left, @presses.filter(press => press.pass == index), now), now)
+  })
+}
+
+// Takes a real contact through the pass up to `until`, skipping from one job to the next.
+fn replay(sky: Sky, jobs: [Job], presses: [Press], until: Int) -> Contact {
+  var contact = Contact()
+  while contact.next_slot(sky, jobs, 0) is some(next) and next.start <= until {
+    contact.advance(sky, jobs, next.start)
+    slot = contact.running else break
+    press =
+      presses.first_where(it => it.job_id == slot.job.id and slot.start <= it.second < slot.end())
+    end = press?.second else slot.end()
+    if end > until { break }
+    contact.end_job(end, press?.outcome else :done)
+  }
+
+  contact
+}
