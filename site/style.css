@@ -22,3 +22,15 @@ html, body { background: #080c19; color-scheme: dark; }
 
 .top { display: flex; flex-wrap: wrap; align-items: center; gap: 0.5rem; margin-bottom: 0.75rem; }
 .top h1 { display: flex; align-items: center; gap: 0.5rem; margin: 0 auto 0 0; font-size: 1.2rem; }
+
+/* Whatever stands for a job takes its color from the job's kind. */
+.listen { --kind: var(--listen); }
+.transmit { --kind: var(--transmit); }
+
+.panel { padding: 0.75rem 1rem; border: 1px solid var(--line); border-radius: var(--radius); background: var(--panel); }
+.panel > header { display: flex; align-items: center; justify-content: space-between; gap: 0.5rem; margin-bottom: 0.6rem; }
+.panel > header button { flex: none; }
+.panel hgroup h2 { margin: 0; font-size: 1.05rem; }
+.panel hgroup p { margin: 0; font-size: 0.85rem; }
+
+.desk { display: grid; grid-template-columns: repeat(auto-fit, minmax(min(28rem, 100%), 1fr)); align-items: start; gap: 0.75rem; }

@@ -1,7 +1,9 @@
 // A prompter for a pass of an amateur satellite.
 import icons { Icon }
+import widgets/toasts
 import ./session
 import ./station
+import ./views/job_list { JobList }
 import ./views/pass_picker { PassPicker }
 import ./views/sky_view { SkyView }
 import ./views/table_dialog { TableDialog }
@@ -16,8 +18,10 @@ view Page() {
     <main>
       <PassPicker/>
       <SkyView sky={session.sky}/>
+      <div class="desk"><JobList/></div>
     </main>
     if @overlay == :pass_table { <TableDialog on.close={@overlay = none}/> }
+    <toasts.ToastList/>
   </div>
 }
 

@@ -24,10 +24,11 @@ pub fn paste_table(tab: BrowserTab, text: Str) {
   tab.click("Use this table")
 }
 
-// A page with the flyby's table, and no trees.
+// A page with the flyby's table, and no trees or jobs.
 pub fn open_flyby() -> BrowserTab {
   tab = open_tab("/")
   tab.store(:local, "horizon", "\{\"heights\":[{List.filled(360, "0").join(",")}]}")
+  tab.store(:local, "logbook", `{"jobs":[],"next_id":1}`)
   paste_table(tab, flyby_table())
   tab
 }
@@ -39,4 +40,21 @@ pub fn set_horizon(tab: BrowserTab, from: Int, to: Int, height: Int) {
   tab.type("height", "{height}")
   tab.click("Set")
   tab.click("Finish sketching")
+}
+
+pub fn add_job(tab: BrowserTab, name: Str, kind: Str, seconds: Int) {
+  tab.click("Add a job")
+  tab.type("Name", name)
+  tab.type("Kind", kind)
+  tab.type("Expected seconds", "{seconds}")
+  tab.click("Save")
+}
+
+// The flyby with two jobs. They're centered on the peak at 09:06:00, so "Status" runs from second
+// 250 to 310, and "Command" from 315 to 351.
+pub fn open_with_jobs() -> BrowserTab {
+  tab = open_flyby()
+  add_job(tab, "Status", "Listen", 60)
+  add_job(tab, "Command", "Transmit", 36)
+  tab
 }

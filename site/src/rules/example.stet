@@ -1,8 +1,10 @@
-// A made-up satellite and garden, so that the page has something to show before anything is pasted.
+// A made-up satellite, garden and list of jobs, so that the page has something to show before
+// anything is pasted.
 import math { tau }
 import time
 import ./direction { Vector, degrees }
 import ./horizon { Height, Horizon }
+import ./logbook { Logbook }
 
 const earth_km = 6371.0
 const orbit_km = earth_km + 520.0
@@ -98,4 +100,15 @@ fn Obstacle.height_at(self, degree: Int) -> F64 {
     :spire => @height * (1.0 - out) + 1.6 * F64(offset % 2)
     :roof => @height * (1.0 - 0.45 * out)
   }
+}
+
+pub fn jobs() -> Logbook {
+  var logbook = Logbook()
+  logbook.add("Collect the status report", :listen, 60)
+  logbook.add("Set the onboard clock", :transmit, 30)
+  logbook.add("Upload tomorrow's schedule", :transmit, 70)
+  logbook.add("Download the Earth photo", :listen, 240)
+  logbook.add("Read the battery log", :listen, 45)
+  logbook.add("Relay the school's greeting", :transmit, 40)
+  logbook
 }

@@ -1,0 +1,30 @@
+// The logbook, which is saved in the browser.
+import storage
+import widgets/toasts
+import ./rules/example
+import ./rules/job { Kind, Length }
+
+live saved = storage.slot("logbook", example.jobs())
+
+pub live all = @saved.value.jobs
+
+pub fn add(name: Str, kind: Kind, seconds: Length) {
+  @saved.change(it => it.add(name, kind, seconds))
+}
+
+pub fn revise(id: Int, name: Str, kind: Kind, seconds: Length) {
+  @saved.change(it => it.revise(id, name, kind, seconds))
+}
+
+pub fn set_done(id: Int, is_done: Bool) { @saved.change(it => it.set_done(id, is_done)) }
+
+pub fn move_to(id: Int, position: Size) { @saved.change(it => it.move_to(id, position)) }
+
+pub action remove(id: Int) {
+  overlap if running
+
+  (position, removed) = @saved.change(it => it.remove(id)) else return
+  if await toasts.show_with_button("Removed “{removed.name}”.", "Put back") {
+    @saved.change(it => it.insert(position, removed))
+  }
+}

@@ -1,0 +1,89 @@
+// The jobs in order of importance, each with the time that it's planned for.
+import icons { Icon }
+import extra/sortable { Sortable }
+import ../jobs
+import ../rules/agenda
+import ../rules/job { Job, Kind }
+import ../rules/wording
+import ../session
+import ../station
+import ./job_dialog { JobDialog }
+
+type Editing = new_job | existing(Job)
+
+pub view JobList() {
+  var editing: Editing? = none
+
+  <section class="panel" aria-label="Jobs" tabindex="-1">
+    <header>
+      <hgroup><h2>"Jobs"</h2><p>"Those at the top get first pick. Drag to reorder."</p></hgroup>
+      <button on.click={@editing = :new_job}><Icon name={icons.plus}/>"Add a job"</button>
+    </header>
+    if jobs.all.is_empty() {
+      <p class="empty">"There are no jobs yet. The antenna and the radio are still called."</p>
+    } else {
+      <Sortable
+        class="jobs"
+        items={jobs.all}
+        id={job => job.id}
+        name={job => job.name}
+        label="Jobs in order"
+        on.move={jobs.move_to(value.id, value.to.index)}
+      >
+        view row(job) { <JobRow job={job} on.edit={@editing = :existing(job)}/> }
+      </Sortable>
+    }
+    if @editing is some(which) {
+      job: Job? = if which is :existing(found) { found } else { none }
+      <JobDialog key={job?.id else 0} job={job} on.close={@editing = none}/>
+    }
+  </section>
+}
+
+view JobRow(job: Job, on.edit) {
+  <div class="job {job.kind.name}" class.finished={job.is_done}>
+    <input
+      type="checkbox"
+      aria-label="{job.name} is done"
+      checked={job.is_done}
+      on.change={jobs.set_done(job.id, checked)}
+    />
+    <div class="about">
+      <b>{job.name}</b>
+      <small>
+        <span class="kind">
+          <KindIcon kind={job.kind}/>"{job.kind.verb} {wording.span(job.seconds)}"
+        </span>
+        <Fate job={job}/>
+      </small>
+    </div>
+    <button class="ghost icon" aria-label="Edit {job.name}" on.click={on.edit()}>
+      <Icon name={icons.pencil}/>
+    </button>
+    <button class="ghost icon" aria-label="Remove {job.name}" on.click={jobs.remove(job.id)}>
+      <Icon name={icons.trash_2}/>
+    </button>
+  </div>
+}
+
+pub view KindIcon(kind: Kind) {
+  <Icon name={if kind == :transmit { icons.radio_tower } else { icons.headphones }}/>
+}
+
+view Fate(job: Job) {
+  if job.is_done {
+    <span class="fate success">"Done"</span>
+  } else if agenda.find_booking(session.agendas, job.id) is some((pass, booking)) {
+    at = wording.clock_time(station.passes[pass].start + booking.start)
+    match booking.standing {
+      :running => <span class="fate">"Now"</span>
+      :done => <span class="fate">"Rehearsed on pass {pass + 1}"</span>
+      _ if pass > session.shown => <span class="fate later">
+        "Carried to pass {pass + 1}, at {at}"
+      </span>
+      else => <span class="fate">"Pass {pass + 1}, at {at}"</span>
+    }
+  } else {
+    <span class="fate danger">"No room on any pass to come"</span>
+  }
+}
