@@ -7,6 +7,7 @@ import ./views/job_list { JobList }
 import ./views/pass_picker { PassPicker }
 import ./views/sky_view { SkyView }
 import ./views/table_dialog { TableDialog }
+import ./views/timeline { Timeline }
 
 type Overlay = pass_table
 
@@ -18,6 +19,7 @@ view Page() {
     <main>
       <PassPicker/>
       <SkyView sky={session.sky}/>
+      <Timeline sky={session.sky}/>
       <div class="desk"><JobList/></div>
     </main>
     if @overlay == :pass_table { <TableDialog on.close={@overlay = none}/> }

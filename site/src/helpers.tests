@@ -58,3 +58,5 @@ pub fn open_with_jobs() -> BrowserTab {
   add_job(tab, "Command", "Transmit", 36)
   tab
 }
+
+pub fn seek(tab: BrowserTab, second: Int) { tab.type("Seconds into the pass", "{second}") }

@@ -22,3 +22,21 @@
 .compass small { color: var(--muted-foreground); }
 
 .sketch { position: absolute; top: 0.5rem; right: 0.5rem; background: #0b1330cc; }
+
+#panorama .job-track { stroke: var(--kind); stroke-width: 7; stroke-linecap: butt; }
+
+.satellite {
+  position: absolute;
+  display: grid;
+  place-items: center;
+  width: 1.9rem;
+  height: 1.9rem;
+  translate: -50% -50%;
+  border-radius: 50%;
+  background: #fff;
+  color: #0b1330;
+  box-shadow: 0 0 1.2rem 0.2rem #ffffff88;
+  pointer-events: none;
+}
+
+.satellite.unseen { border: 1px dashed; background: #1c0d14; color: var(--blocked); box-shadow: none; }

@@ -1,8 +1,11 @@
 // The whole sky unrolled, with the drawn horizon and the satellite's track across it.
 import icons { Icon }
 import ../rules/direction { Direction }
+import ../rules/job { Job }
 import ../rules/panorama { Panorama }
+import ../rules/pass { Pass }
 import ../rules/sky { Sky }
+import ../session
 import ../sketch
 import ./sketch_tools { Canvas, SketchTools }
 
@@ -24,7 +27,17 @@ pub view SkyView(sky: Sky) {
         for stretch in sky.stretches key stretch.start {
           <path class="track clear" d={@frame.track(sky.pass, stretch.start, stretch.end)}/>
         }
+        for booking in session.bookings key booking.job.id {
+          <JobTrack
+            frame={@frame}
+            pass={sky.pass}
+            job={booking.job}
+            start={booking.start}
+            end={booking.end}
+          />
+        }
       </svg>
+      <Satellite frame={@frame} sky={sky} now={session.now}/>
       for height in [30, 60] {
         <span class="height" style.bottom="{F64(height) / 0.9}%">"{height}°"</span>
       }
@@ -39,6 +52,24 @@ pub view SkyView(sky: Sky) {
     <Compass frame={@frame}/>
     if sketch.is_open { <SketchTools/> }
   </section>
+}
+
+// This is a view of its own so that its path isn't worked out again at each tick.
+view JobTrack(frame: Panorama, pass: Pass, job: Job, start: Int, end: Int) {
+  <path class="job-track {job.kind.name}" d={frame.track(pass, start, end)}/>
+}
+
+view Satellite(frame: Panorama, sky: Sky, now: Int) {
+  direction = sky.pass.fix_at(now).direction
+
+  <span
+    class="satellite"
+    class.unseen={not sky.is_clear(now)}
+    style.left="{(frame.x(direction) / 3.6).round_to(2)}%"
+    style.top="{(panorama.y(direction.elevation) / 0.9).round_to(2)}%"
+  >
+    <Icon name={icons.satellite}/>
+  </span>
 }
 
 view Backdrop() {
