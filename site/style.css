@@ -15,7 +15,19 @@
   font-variant-numeric: tabular-nums;
 }
 
-html, body { background: #080c19; color-scheme: dark; }
+/* The look's surfaces are gray, and these tint them to match the night sky. The light colors are for paper. */
+:root {
+  --background: light-dark(#fff, #080c19);
+  --card: light-dark(#fff, #151e37);
+  --popover: light-dark(#fff, #151e37);
+  --muted: light-dark(#f6f7fa, #1a2441);
+  --secondary: light-dark(#eef0f6, #222e50);
+  --accent: light-dark(#e4e8f1, #2b3960);
+  --border: light-dark(#dde1ea, #27324f);
+  --muted-foreground: light-dark(#545c70, #9faac7);
+}
+
+html, body { background: var(--background); color-scheme: dark; }
 
 .console { max-width: 90rem; margin-inline: auto; padding: 0.75rem clamp(0.6rem, 2vw, 1.5rem) 2rem; background: none; }
 .console > main { display: grid; grid-template-columns: minmax(0, 1fr); gap: 0.75rem; }

@@ -5,6 +5,7 @@ import ./session
 import ./station
 import ./views/job_list { JobList }
 import ./views/pass_picker { PassPicker }
+import ./views/prompt_card { PromptCard }
 import ./views/sky_view { SkyView }
 import ./views/table_dialog { TableDialog }
 import ./views/timeline { Timeline }
@@ -18,6 +19,7 @@ view Page() {
     <TopBar/>
     <main>
       <PassPicker/>
+      <div class="prompter"><PromptCard/></div>
       <SkyView sky={session.sky}/>
       <Timeline sky={session.sky}/>
       <div class="desk"><JobList/></div>

@@ -1,5 +1,5 @@
 // What the page tests share. Their clock starts at 09:00:00 UTC on 2027-03-01.
-import test_tabs { BrowserTab, open_tab }
+import test_tabs { BrowserTab, css, open_tab }
 import ./rules/flyby { flyby_row }
 
 // The flyby twice, at 09:01 and at 10:41. It's nearest five minutes in, due east and 53.1° up.
@@ -60,3 +60,6 @@ pub fn open_with_jobs() -> BrowserTab {
 }
 
 pub fn seek(tab: BrowserTab, second: Int) { tab.type("Seconds into the pass", "{second}") }
+
+// The order, the title and the detail on the big card.
+pub fn prompt_of(tab: BrowserTab) -> List<Text> { tab.texts(css(".order, .prompt h2, .detail")) }

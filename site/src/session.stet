@@ -1,7 +1,10 @@
 // Which moment of which pass is on the screen, and what's planned for that pass and the others.
 import ./clock
 import ./jobs
+import ./rules/contact { Outcome }
+import ./rules/prompt { prompt_at }
 import ./rules/rehearsal { Rehearsal }
+import ./rules/script { script_for }
 import ./station
 
 // A rehearsal begins this long before the satellite rises.
@@ -32,6 +35,20 @@ pub live agenda = @agendas[@shown]
 // Seconds into the pass, which are negative before it.
 pub live now = min(@rehearsal.second, @sky.pass.seconds())
 pub live bookings = @agenda.bookings(now: @now)
+
+// The jobs that no earlier pass has taken.
+live jobs_here =
+  jobs.all.filter(job => @agendas[..@shown].all(it => it.booking_for(job.id) is none))
+
+pub live prompt = prompt_at(@sky, @agenda.contact.running, @agenda.ahead.first(), @now)
+pub live script = script_for(@prompt, @sky, @agenda, @jobs_here, @now)
+
+pub fn end_job(outcome: Outcome) {
+  :work(slot) = @prompt else return
+  var changed = @rehearsal
+  changed.end_job(slot.job.id, outcome)
+  @touched = changed
+}
 
 pub fn choose(index: Size) { go_to(index, -lead_in_seconds) }
 

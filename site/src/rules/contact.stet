@@ -73,6 +73,8 @@ pub fn Contact.turn_of(self, id: Int) -> Turn? {
   @turns.first_where(turn => turn.slot.job.id == id)
 }
 
+pub fn Contact.done_count(self) -> Int { @turns.count(turn => turn.outcome == :done) }
+
 pub fn Contact.next_slot(self, sky: Sky, jobs: [Job], now: Int) -> Slot? {
   planner.next_slot(sky, @waiting(jobs), @free_at(now))
 }

@@ -16,9 +16,9 @@ const seconds_between_rows = 30
 data Crossing { minutes_in: Int, miss: F64, side: F64, sense: F64 }
 
 const crossings = [
-  Crossing { minutes_in: 0, miss: 3.0, side: 105.0, sense: -1.0 },
-  Crossing { minutes_in: 95, miss: 9.0, side: 262.0, sense: 1.0 },
-  Crossing { minutes_in: 680, miss: 1.5, side: 285.0, sense: -1.0 },
+  Crossing { minutes_in: 0, miss: 3.0, side: 105.0, sense: 1.0 },
+  Crossing { minutes_in: 95, miss: 9.0, side: 275.0, sense: -1.0 },
+  Crossing { minutes_in: 680, miss: 1.5, side: 285.0, sense: 1.0 },
 ]
 
 // Three passes, as a tracking program would list them. `start` is in seconds since 1970.

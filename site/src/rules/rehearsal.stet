@@ -33,10 +33,13 @@ pub fn Rehearsal.outlook(self, skies: [Sky], jobs: [Job], first: Size) -> List<A
 
 // Takes a real contact through the pass up to `until`, skipping from one job to the next.
 fn replay(sky: Sky, jobs: [Job], presses: [Press], until: Int) -> Contact {
-  var contact = Contact()
-  while contact.next_slot(sky, jobs, 0) is some(next) and next.start <= until {
-    contact.advance(sky, jobs, next.start)
-    slot = contact.running else break
+  var contact = Contact(), now = 0
+  while contact.next_slot(sky, jobs, now) is some(next) and next.start <= until {
+    now = next.start
+    contact.advance(sky, jobs, now)
+
+    // If a table's distances wobble, a job may be put off at the last moment.
+    slot = contact.running else continue
     press =
       presses.first_where(it => it.job_id == slot.job.id and slot.start <= it.second < slot.end())
     end = press?.second else slot.end()

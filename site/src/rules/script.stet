@@ -1,0 +1,66 @@
+// The words of each prompt.
+import ./agenda { Agenda }
+import ./job { Job }
+import ./prompt { Prompt }
+import ./sky { Sky }
+import ./wording { span }
+
+// The operator is warned this long before the satellite goes out of view.
+pub const warning_seconds = 10
+
+pub data Script { order: Text, title: Text, detail: Text }
+
+pub fn script_for(prompt: Prompt, sky: Sky, agenda: Agenda, jobs: [Job], now: Int) -> Script {
+  // Only a transmitting job's own prompt ever gives the order to transmit.
+  claim (result.order == "Transmit now") == (prompt is :work(slot) and slot.job.kind == :transmit)
+
+  match prompt {
+    :not_risen => Script {
+      order: "Get ready",
+      title: "Rises in {span(-now)}",
+      detail: "Set the antenna and the radio now. {next_job(agenda, now)}",
+    }
+    :hidden => Script {
+      order: "Don't transmit",
+      title: "Behind your horizon",
+      detail: if sky.next_clearing(now) is some(second) {
+        "In view in {span(second - now)}. {next_job(agenda, now)}"
+      } else {
+        "It stays hidden for the rest of this pass."
+      },
+    }
+    :stand_by(slot) => Script {
+      order: "Stand by",
+      title: "Next job in {span(slot.start - now)}",
+      detail: "{slot.job.name}, for {span(slot.job.seconds)}.",
+    }
+    :work(slot) => Script {
+      order: if slot.job.kind == :transmit { "Transmit now" } else { "Listen now" },
+      title: slot.job.name,
+      detail: if now <= slot.end() {
+        "{span(slot.end() - now)} left"
+      } else {
+        "{span(now - slot.end())} over"
+      },
+    }
+    :idle => Script {
+      order: "In view",
+      title: "No more jobs on this pass",
+      detail: carried_over(agenda.carried(jobs).map(job => job.name)),
+    }
+    :over => Script {
+      order: "Pass over",
+      title: "{agenda.contact.done_count().with_noun("job", "jobs")} done",
+      detail: carried_over(agenda.carried(jobs).map(job => job.name)),
+    }
+  }
+}
+
+fn next_job(agenda: Agenda, now: Int) -> Text {
+  slot = agenda.ahead.first() else return "No job is planned."
+  "The next job is in {span(slot.start - now)}."
+}
+
+pub fn carried_over(names: [Text]) -> Text {
+  if names.is_empty() { "Nothing is carried over." } else { "Carried over: {names.join(", ")}." }
+}
