@@ -46,3 +46,10 @@ html, body { background: var(--background); color-scheme: dark; }
 .panel hgroup p { margin: 0; font-size: 0.85rem; }
 
 .desk { display: grid; grid-template-columns: repeat(auto-fit, minmax(min(28rem, 100%), 1fr)); align-items: start; gap: 0.75rem; }
+
+.prompter { display: grid; grid-template-columns: minmax(0, 1.9fr) minmax(0, 1fr) minmax(0, 1fr); gap: 0.75rem; }
+
+@media (width < 68rem) {
+  .prompter { grid-template-columns: repeat(2, minmax(0, 1fr)); }
+  .prompter > :first-child { grid-column: 1 / -1; }
+}

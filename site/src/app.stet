@@ -3,6 +3,8 @@ import icons { Icon }
 import widgets/toasts
 import ./session
 import ./station
+import ./views/equipment_dialog { EquipmentDialog }
+import ./views/instruments { AntennaCard, RadioCard }
 import ./views/job_list { JobList }
 import ./views/pass_picker { PassPicker }
 import ./views/prompt_card { PromptCard }
@@ -10,7 +12,7 @@ import ./views/sky_view { SkyView }
 import ./views/table_dialog { TableDialog }
 import ./views/timeline { Timeline }
 
-type Overlay = pass_table
+type Overlay = pass_table | equipment
 
 var overlay: Overlay? = none
 
@@ -19,12 +21,13 @@ view Page() {
     <TopBar/>
     <main>
       <PassPicker/>
-      <div class="prompter"><PromptCard/></div>
+      <div class="prompter"><PromptCard/><AntennaCard/><RadioCard/></div>
       <SkyView sky={session.sky}/>
       <Timeline sky={session.sky}/>
       <div class="desk"><JobList/></div>
     </main>
     if @overlay == :pass_table { <TableDialog on.close={@overlay = none}/> }
+    if @overlay == :equipment { <EquipmentDialog on.close={@overlay = none}/> }
     <toasts.ToastList/>
   </div>
 }
@@ -38,6 +41,9 @@ view TopBar() {
     </h1>
     <button on.click={@overlay = :pass_table}>
       <Icon name={icons.clipboard_paste}/>"Paste passes"
+    </button>
+    <button on.click={@overlay = :equipment}>
+      <Icon name={icons.sliders_horizontal}/>"Radio and antenna"
     </button>
   </header>
 }

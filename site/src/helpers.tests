@@ -63,3 +63,13 @@ pub fn seek(tab: BrowserTab, second: Int) { tab.type("Seconds into the pass", "{
 
 // The order, the title and the detail on the big card.
 pub fn prompt_of(tab: BrowserTab) -> List<Text> { tab.texts(css(".order, .prompt h2, .detail")) }
+
+// Sets up a radio for 437.800 MHz down and 145.990 MHz up, and an antenna that may be 20° off.
+pub fn set_equipment(tab: BrowserTab, step: Int) {
+  tab.click("Radio and antenna")
+  tab.type("Downlink in MHz", "437.8")
+  tab.type("Uplink in MHz", "145.99")
+  tab.type("Tuning step in Hz", "{step}")
+  tab.type("Degrees that the antenna may be off", "20")
+  tab.click("Save")
+}

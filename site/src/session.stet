@@ -1,6 +1,7 @@
 // Which moment of which pass is on the screen, and what's planned for that pass and the others.
 import ./clock
 import ./jobs
+import ./rules/antenna
 import ./rules/contact { Outcome }
 import ./rules/prompt { prompt_at }
 import ./rules/rehearsal { Rehearsal }
@@ -42,6 +43,13 @@ live jobs_here =
 
 pub live prompt = prompt_at(@sky, @agenda.contact.running, @agenda.ahead.first(), @now)
 pub live script = script_for(@prompt, @sky, @agenda, @jobs_here, @now)
+
+pub live moves = antenna.moves(station.passes[@shown], station.equipment.tolerance)
+pub live tunings = station.equipment.radio.tunings(station.passes[@shown])
+
+// The positions of the latest calls. Before the pass, the first ones apply.
+pub live move_index = @moves.find_last_where(move => move.second <= @now) else 0
+pub live tuning_index = @tunings.find_last_where(tuning => tuning.second <= @now) else 0
 
 pub fn end_job(outcome: Outcome) {
   :work(slot) = @prompt else return

@@ -2,9 +2,11 @@
 import json { Json }
 import storage
 import ./clock
+import ./rules/antenna { Tolerance }
 import ./rules/example
 import ./rules/pass { Pass }
 import ./rules/pass_table
+import ./rules/radio { Radio }
 import ./rules/sky { Sky }
 import ./sketch
 
@@ -12,11 +14,21 @@ import ./sketch
 type Prediction = example(start: Int) | pasted(text: Text, pasted_at: Int)
 Prediction is Json
 
+pub data Equipment {
+  radio: Radio = Radio { downlink: 437_505_000, uplink: 145_925_000, step: 2500 },
+  tolerance: Tolerance = 10,
+}
+
+Equipment is Json
+
 var opened_at = clock.seconds_now()
 
 // Until a table is pasted, the example's first pass is at the next full hour.
 live example_start = (@opened_at / 3600 + 1) * 3600
 live prediction = storage.slot("prediction", Prediction.example(@example_start))
+live saved_equipment = storage.slot("equipment", Equipment {})
+
+pub live equipment = @saved_equipment.value
 
 // There's always at least one.
 pub live passes = read(@prediction.value) else example_passes(@example_start)
@@ -27,6 +39,7 @@ pub live pasted_text: Text? = if @prediction.value is :pasted(text, _) { text } 
 
 pub fn use_table(text: Str, now: Int) { @prediction.set(:pasted(text, now)) }
 pub fn use_example(start: Int) { @prediction.set(:example(start)) }
+pub fn set_equipment(chosen: Equipment) { @saved_equipment.set(chosen) }
 
 fn read(given: Prediction) -> List<Pass>? {
   match given {

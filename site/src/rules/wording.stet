@@ -1,5 +1,6 @@
 // Times and angles as the page writes them.
 import time
+import ./direction { Direction }
 import ./pass { Pass }
 
 // A length of time, such as 4:05 or 1:35:00.
@@ -23,6 +24,11 @@ pub fn day_and_time(at: Int) -> Text {
 }
 
 pub fn whole_degrees(tenths: Int) -> Int { (tenths + 5).floor_div(10) }
+
+// Such as "215° SW, up 30°".
+pub fn aim(direction: Direction) -> Text {
+  "{whole_degrees(direction.azimuth) % 360}° {direction.compass_point()}, up {whole_degrees(direction.elevation)}°"
+}
 
 // Such as "S to NE, up to 55°".
 pub fn route(pass: Pass) -> Text {
