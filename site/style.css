@@ -21,8 +21,8 @@
   --card: light-dark(#fff, #151e37);
   --popover: light-dark(#fff, #151e37);
   --muted: light-dark(#f6f7fa, #1a2441);
-  --secondary: light-dark(#eef0f6, #222e50);
-  --accent: light-dark(#e4e8f1, #2b3960);
+  --secondary: light-dark(#eef0f6, #1e2949);
+  --accent: light-dark(#e4e8f1, #243052);
   --border: light-dark(#dde1ea, #27324f);
   --muted-foreground: light-dark(#545c70, #9faac7);
 }

@@ -1,6 +1,7 @@
 // The logbook, which is saved in the browser.
 import storage
 import widgets/toasts
+import ./clock
 import ./rules/example
 import ./rules/job { Kind, Length }
 
@@ -16,7 +17,10 @@ pub fn revise(id: Int, name: Str, kind: Kind, seconds: Length) {
   @saved.change(it => it.revise(id, name, kind, seconds))
 }
 
-pub fn set_done(id: Int, is_done: Bool) { @saved.change(it => it.set_done(id, is_done)) }
+pub fn set_done(id: Int, is_done: Bool) {
+  now = clock.now
+  @saved.change(it => it.set_done(id, is_done, now))
+}
 
 pub fn move_to(id: Int, position: Size) { @saved.change(it => it.move_to(id, position)) }
 

@@ -57,6 +57,21 @@ pub fn outlook(passes: Size, jobs: [Job], agenda_of: fn(Size, [Job]) -> Agenda) 
   agendas
 }
 
+// The outlook from `now` seconds into the pass at `current`, whose record so far is `contact`.
+pub fn live_outlook(
+  skies: [Sky],
+  jobs: [Job],
+  current: Size,
+  contact: Contact,
+  now: Int,
+) -> List<Agenda> {
+  outlook(skies.size, jobs, (index, left) => {
+    if index < current { return Agenda {} }
+    if index == current { return Agenda.at(skies[index], left, contact, now) }
+    Agenda.at(skies[index], left, Contact(), 0)
+  })
+}
+
 // Which pass a job gets done on, and its booking there.
 pub fn find_booking(agendas: [Agenda], id: Int) -> (Size, Booking)? {
   for index, agenda in agendas {

@@ -1,8 +1,14 @@
-// The list of jobs, in order of importance.
+// The list of jobs, in order of importance, and what has become of them on the air. Times here are
+// in seconds since 1970.
 import json { Json }
+import ./contact { Contact, Outcome }
 import ./job { Job, Kind, Length }
+import ./sky { Sky }
 
-pub type Logbook { pub readonly jobs: List<Job>, next_id: Int }
+// The latest pass that was followed live.
+data Visit { start: Int = 0, end: Int = 0, is_open: Bool = false, contact: Contact = Contact() }
+
+pub type Logbook { pub readonly jobs: List<Job>, next_id: Int, visit: Visit = Visit {} }
 pub Logbook is Json
 
 pub fn Logbook.new() -> Logbook { Logbook { jobs: [], next_id: 1 } }
@@ -19,13 +25,17 @@ pub fn Logbook.revise(edit self, id: Int, name: Str, kind: Kind, seconds: Length
   }
 }
 
-pub fn Logbook.set_done(edit self, id: Int, is_done: Bool) {
+pub fn Logbook.set_done(edit self, id: Int, is_done: Bool, now: Int) {
   if edit @jobs.first_where(it => it.id == id) is some(job) { job.is_done = is_done }
+  if not is_done { return @visit.contact.forget(id) }
+  if @visit.contact.is_running(id) { @visit.contact.end_job(now - @visit.start, :done) }
+  @visit.contact.mark_done(id)
 }
 
 // Returns the job and where it was, for `insert` to put back.
 pub fn Logbook.remove(edit self, id: Int) -> (Size, Job)? {
   position = try @jobs.find_where(job => job.id == id)
+  if @visit.contact.is_running(id) { @visit.contact.forget(id) }
   (position, @jobs.remove(position))
 }
 
@@ -37,4 +47,55 @@ pub fn Logbook.insert(edit self, position: Size, take job: Job) {
 pub fn Logbook.move_to(edit self, id: Int, position: Size) {
   from = @jobs.find_where(job => job.id == id) else return
   @insert(position, @jobs.remove(from))
+}
+
+// The id makes sure that a late press can't end the job after the one that it was meant for.
+pub fn Logbook.end_job(edit self, id: Int, outcome: Outcome, now: Int) {
+  if not @visit.contact.is_running(id) { return }
+  if outcome == :done { return @set_done(id, true, now) }
+  @visit.contact.end_job(now - @visit.start, :unfinished)
+}
+
+// What has happened on the pass that rises at `start`.
+pub fn Logbook.contact_on(self, start: Int) -> Contact {
+  if @visit.start == start { @visit.contact } else { Contact() }
+}
+
+// Keeps up with the real clock. `sky` is the pass that's under way or coming, or else the last.
+pub fn Logbook.follow(edit self, sky: Sky, now: Int) {
+  // A job starts only if its expected length fits the clear stretch that remains.
+  claim if @visit.contact.running is some(slot)
+      and @visit.contact.running != old @visit.contact.running {
+    slot.start == now - sky.pass.start and sky.fits(slot.start, slot.job.seconds)
+  }
+
+  // The passing of time never loses a job, reorders them, or counts one as done.
+  claim are_same_jobs(@jobs, old @jobs)
+
+  if @visit.is_open and now >= @visit.end { @close_visit() }
+  if not (sky.pass.start <= now < sky.pass.end()) { return }
+  if @visit.start != sky.pass.start { @visit = Visit { start: sky.pass.start } }
+  (@visit.end, @visit.is_open) = (sky.pass.end(), true)
+
+  // If the clock has been set back, a job that was running hasn't started yet.
+  second = now - sky.pass.start
+  if @visit.contact.running is some(slot) and second < slot.start {
+    @visit.contact.forget(slot.job.id)
+  }
+
+  @visit.contact.advance(sky, @jobs, second)
+}
+
+fn Logbook.close_visit(edit self) {
+  claim are_same_jobs(@jobs, old @jobs) and @visit.contact.running is none
+
+  @visit.contact.end_job(@visit.end - @visit.start, :unfinished)
+  @visit.is_open = false
+  @jobs = @jobs.map(job => Job { ..job, times_carried: job.times_carried + Int(not job.is_done) })
+}
+
+spec fn are_same_jobs(after: [Job], before: [Job]) -> Bool {
+  after.size == before.size and every index, job in after {
+    Job { ..job, times_carried: before[index].times_carried } == before[index]
+  }
 }

@@ -31,6 +31,19 @@ pub fn Pass.peak(self) -> Direction {
   highest.direction
 }
 
+// A pass that has ended stays on the screen this long, so that its summary can be read.
+const debrief_seconds = 120
+
+// Which pass to follow at `now`: the one that's under way or has just ended, or else the next, or
+// else the last.
+pub fn current_pass(passes: [Pass], now: Int) -> Size {
+  require passes.size > 0
+
+  next = passes.find_where(pass => pass.end() > now) else return passes.size - 1
+  is_just_over = next > 0 and now < passes[next - 1].end() + debrief_seconds
+  if is_just_over and now < passes[next].start - debrief_seconds { next - 1 } else { next }
+}
+
 // The rows have to be in order of time.
 //
 // The angles swing wildly as a satellite goes overhead, and the distance turns a sharp corner. Its

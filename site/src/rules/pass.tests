@@ -39,3 +39,9 @@ test "two rows a second apart are a pass" {
   pass = Pass.through([flyby_row(0), flyby_row(1)])
   expect pass.seconds() == 1 and F64(pass.fixes[0].range_rate).is_near(-6810.0, 15.0)
 }
+
+test "a pass that has ended stays for two minutes, unless the next is nearly due" {
+  passes = [0, 5000, 5750].map(start => Pass { ..flyby(), start })
+  moments = [-50, 599, 719, 720, 5629, 5630, 9000]
+  expect moments.map(now => Int(current_pass(passes, now))) == [0, 0, 0, 1, 1, 2, 2]
+}

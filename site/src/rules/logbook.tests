@@ -1,0 +1,95 @@
+import ./flyby { any_sky, sky_hidden_in }
+import ./pass { Pass }
+import ./prompt { prompt_at }
+
+// "Status" is planned for second 250, and "Command" for 315.
+fn two_jobs() -> Logbook {
+  var logbook = Logbook()
+  logbook.add("Status", :listen, 60)
+  logbook.add("Command", :transmit, 36)
+  logbook
+}
+
+fn run(edit logbook: Logbook, from: Int, to: Int) {
+  sky = sky_hidden_in([])
+  for now in from..=to { logbook.follow(sky, now) }
+}
+
+fn running(logbook: Logbook) -> Text? { logbook.contact_on(0).running?.job.name }
+
+test "unfinished jobs are carried once when the pass ends" {
+  var logbook = two_jobs()
+  run(edit logbook, 240, 300)
+  logbook.end_job(1, :done, 300)
+  run(edit logbook, 301, 620)
+  expect logbook.jobs.map(job => (job.is_done, job.times_carried)) == [(true, 0), (false, 1)]
+
+  later = Sky(Pass { ..sky_hidden_in([]).pass, start: 6000 }, sky_hidden_in([]).horizon)
+  logbook.follow(later, 6300)
+  expect logbook.contact_on(6000).is_running(2)
+}
+
+test "a press that's meant for another job does nothing" {
+  var logbook = two_jobs()
+  run(edit logbook, 250, 250)
+  logbook.end_job(2, :done, 251)
+  expect running(logbook) == "Status" and not logbook.jobs.any(job => job.is_done)
+}
+
+test "a job that's ticked off by mistake gets another turn" {
+  var logbook = two_jobs()
+  run(edit logbook, 250, 250)
+  logbook.set_done(1, true, 250)
+  expect running(logbook) is none
+  logbook.set_done(1, false, 251)
+  run(edit logbook, 252, 252)
+  expect running(logbook) == "Status"
+}
+
+test "a job stops if it's removed, or if the clock is set back before it" {
+  var removed = two_jobs(), rewound = two_jobs()
+  run(edit removed, 250, 250)
+  run(edit rewound, 250, 250)
+  _ = removed.remove(1)
+  run(edit rewound, 100, 100)
+  expect running(removed) is none and running(rewound) is none
+}
+
+type Step =
+  | wait(u8)
+  | add(u8)
+  | end(Outcome)
+  | tick_off(u8, Bool)
+  | remove(u8)
+  | redraw(List<(u8, u8)>)
+
+// This reads the horizon for itself, and shares no code with the rules that it checks.
+fn is_in_view(sky: Sky, second: Int) -> Bool {
+  direction = (sky.pass.fixes.get(second) else return false).direction
+  direction.elevation > sky.horizon.heights[direction.azimuth / 10]
+}
+
+test "whatever the operator does, jobs start only where they fit, and stop at the trees" (
+  steps: List<Step>,
+) {
+  set_time_limit(2m)
+  var logbook = two_jobs(), sky = sky_hidden_in([(289, 310)]), now = 150
+  for step in steps {
+    match step {
+      :add(length) => logbook.add("Extra", :transmit, 5 + Int(length))
+      :end(outcome) => logbook.end_job(logbook.contact_on(0).running?.job.id else 0, outcome, now)
+      :tick_off(id, is_done) => logbook.set_done(id % 4, is_done, now)
+      :remove(id) => _ = logbook.remove(id % 4)
+      :redraw(trees) => sky = any_sky(trees)
+      :wait(seconds) => now += seconds
+    }
+
+    before = logbook.contact_on(0).running
+    if prompt_at(sky, before, none, now) is :work(_) { expect is_in_view(sky, now) }
+    logbook.follow(sky, now)
+    slot = logbook.contact_on(0).running else continue
+    expect logbook.jobs.any(job => job.id == slot.job.id and not job.is_done)
+    last = if before == slot { now + 1 } else { now + slot.job.seconds }
+    for second in now..=last { expect is_in_view(sky, second) }
+  }
+}
