@@ -53,3 +53,5 @@ html, body { background: var(--background); color-scheme: dark; }
   .prompter { grid-template-columns: repeat(2, minmax(0, 1fr)); }
   .prompter > :first-child { grid-column: 1 / -1; }
 }
+
+.mode .live[aria-pressed="true"] { background: var(--done); color: #0a1020; }

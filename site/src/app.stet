@@ -1,6 +1,7 @@
 // A prompter for a pass of an amateur satellite.
 import icons { Icon }
 import widgets/toasts
+import ./on_air
 import ./session
 import ./station
 import ./views/equipment_dialog { EquipmentDialog }
@@ -45,5 +46,13 @@ view TopBar() {
     <button on.click={@overlay = :equipment}>
       <Icon name={icons.sliders_horizontal}/>"Radio and antenna"
     </button>
+    <div class="segmented mode" role="group" aria-label="Mode">
+      <button aria-pressed={not on_air.is_live} on.click={session.set_live(false)}>
+        "Rehearse"
+      </button>
+      <button class="live" aria-pressed={on_air.is_live} on.click={session.set_live(true)}>
+        "Go live"
+      </button>
+    </div>
   </header>
 }

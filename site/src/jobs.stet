@@ -2,12 +2,15 @@
 import storage
 import widgets/toasts
 import ./clock
+import ./rules/contact { Outcome }
 import ./rules/example
 import ./rules/job { Kind, Length }
+import ./rules/sky { Sky }
 
 live saved = storage.slot("logbook", example.jobs())
 
-pub live all = @saved.value.jobs
+pub live logbook = @saved.value
+pub live all = @logbook.jobs
 
 pub fn add(name: Str, kind: Kind, seconds: Length) {
   @saved.change(it => it.add(name, kind, seconds))
@@ -23,6 +26,18 @@ pub fn set_done(id: Int, is_done: Bool) {
 }
 
 pub fn move_to(id: Int, position: Size) { @saved.change(it => it.move_to(id, position)) }
+
+pub fn end_job(id: Int, outcome: Outcome) {
+  now = clock.now
+  @saved.change(it => it.end_job(id, outcome, now))
+}
+
+// Most seconds change nothing, and those aren't saved.
+pub fn follow(sky: Sky, now: Int) {
+  var trial = copy @logbook
+  trial.follow(sky, now)
+  if trial != @logbook { @saved.change(it => it.follow(sky, now)) }
+}
 
 pub action remove(id: Int) {
   overlap if running

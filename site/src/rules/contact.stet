@@ -73,6 +73,12 @@ pub fn Contact.turn_of(self, id: Int) -> Turn? {
   @turns.first_where(turn => turn.slot.job.id == id)
 }
 
+// The job that was left unfinished in the last 20 seconds, which the operator may want to correct.
+pub fn Contact.just_left_unfinished(self, now: Int) -> Job? {
+  turn = try @turns.last()
+  if turn.outcome == :unfinished and now - turn.end < 20 { turn.slot.job } else { none }
+}
+
 pub fn Contact.done_count(self) -> Int { @turns.count(turn => turn.outcome == :done) }
 
 pub fn Contact.next_slot(self, sky: Sky, jobs: [Job], now: Int) -> Slot? {

@@ -55,6 +55,11 @@ view JobRow(job: Job, on.edit) {
           <KindIcon kind={job.kind}/>"{job.kind.verb} {wording.span(job.seconds)}"
         </span>
         <Fate job={job}/>
+        if job.times_carried > 0 and not job.is_done {
+          <span class="waited warning">
+            "Left over from {job.times_carried.with_noun("pass", "passes")}"
+          </span>
+        }
       </small>
     </div>
     <button class="ghost icon" aria-label="Edit {job.name}" on.click={on.edit()}>

@@ -1,6 +1,8 @@
 // A row with a button for each pass in the table.
 import ../clock
 import ../rules/wording
+import ../on_air
+import ../player
 import ../session
 import ../station
 
@@ -11,7 +13,8 @@ pub view PassPicker() {
         class="plain pass"
         aria-label="Pass {index + 1}"
         aria-pressed={index == session.shown}
-        on.click={session.choose(index)}
+        disabled={on_air.is_live and index != session.shown}
+        on.click={player.choose(index)}
       >
         <b>"Pass {index + 1} · {wording.day_and_time(sky.pass.start)}"</b>
         <small>

@@ -9,8 +9,8 @@
 .order { padding: 0.1rem 0.65rem; border-radius: 0.35rem; color: var(--kind); box-shadow: inset 0 0 0 1px; font-weight: 700; letter-spacing: 0.08em; text-transform: uppercase; }
 .working .order, .blocked .order { background: var(--kind); color: #0a1020; box-shadow: none; }
 
-.in-view { color: var(--muted-foreground); white-space: nowrap; }
-.in-view.closing { color: var(--blocked); font-weight: 700; }
+.aside { color: var(--muted-foreground); white-space: nowrap; }
+.aside.closing { color: var(--blocked); font-weight: 700; }
 
 h2 { align-self: center; margin: 0.3rem 0; font-size: clamp(1.5rem, 2.7vw, 2.4rem); line-height: 1.1; overflow-wrap: anywhere; }
 
@@ -21,3 +21,6 @@ footer button { flex: none; min-height: 2.6rem; }
 .done { padding-inline: 1.2rem; background: var(--kind); color: #0a1020; font-weight: 700; }
 
 .progress { position: absolute; bottom: 0; left: 0; height: 4px; background: var(--kind); }
+
+footer:has(.amend) { flex-wrap: wrap; }
+footer .amend { display: block; max-width: 100%; overflow: hidden; text-overflow: ellipsis; white-space: nowrap; }

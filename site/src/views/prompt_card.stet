@@ -4,6 +4,10 @@ import ../rules/planner { Slot }
 import ../rules/prompt { Prompt }
 import ../rules/script { warning_seconds }
 import ../rules/wording
+import ../clock
+import ../jobs
+import ../on_air
+import ../player
 import ../session
 import ../station
 
@@ -12,25 +16,32 @@ pub view PromptCard() {
     <header>
       <p class="order">{session.script.order}</p>
       if session.sky.is_clear(session.now) { <TimeInView/> }
+      if session.prompt == :over and on_air.is_live { <NextPass/> }
     </header>
     <h2>{session.script.title}</h2>
     <footer>
       <p class="detail">{session.script.detail}</p>
-      if session.prompt is :work(_) {
-        <button on.click={session.end_job(:unfinished)}>
-          <Icon name={icons.corner_down_right}/>"Carry over"
-        </button>
-        <button class="done" on.click={session.end_job(:done)}>
-          <Icon name={icons.check}/>"Done"
-        </button>
-      } else if session.prompt == :over and session.shown + 1 < station.passes.size {
-        <button on.click={session.choose(session.shown + 1)}>
-          "On to pass {session.shown + 2}"
-        </button>
-      }
+      <Answers/>
     </footer>
     if session.prompt is :work(slot) { <Progress slot={slot}/> }
   </section>
+}
+
+view Answers() {
+  if session.prompt is :work(_) {
+    <button on.click={session.end_job(:unfinished)}>
+      <Icon name={icons.corner_down_right}/>"Carry over"
+    </button>
+    <button class="done" on.click={session.end_job(:done)}><Icon name={icons.check}/>"Done"</button>
+  } else if on_air.is_live {
+    if session.agenda.contact.just_left_unfinished(session.now) is some(job) {
+      <button class="amend" on.click={jobs.set_done(job.id, true)}>
+        "I did finish “{job.name}”"
+      </button>
+    }
+  } else if session.prompt == :over and session.shown + 1 < station.passes.size {
+    <button on.click={player.choose(session.shown + 1)}>"On to pass {session.shown + 2}"</button>
+  }
 }
 
 fn tone(prompt: Prompt) -> Literal {
@@ -44,7 +55,17 @@ fn tone(prompt: Prompt) -> Literal {
 view TimeInView() {
   left = session.sky.clear_until(session.now) - session.now
 
-  <p class="in-view" class.closing={left <= warning_seconds}>"Hidden in {wording.span(left)}"</p>
+  <p class="aside" class.closing={left <= warning_seconds}>"Hidden in {wording.span(left)}"</p>
+}
+
+view NextPass() {
+  <p class="aside">
+    if station.passes.get(session.shown + 1) is some(next) {
+      "The next pass is in {wording.span(next.start - clock.now)}"
+    } else {
+      "The table has no more passes"
+    }
+  </p>
 }
 
 view Progress(slot: Slot) {

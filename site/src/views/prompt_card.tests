@@ -11,7 +11,7 @@ test "the card talks the operator through a pass" {
   expect prompt_of(tab) == ["Stand by", "Next job in 0:01", "Status, for 1:00."]
   seek(tab, 265)
   expect prompt_of(tab) == ["Listen now", "Status", "0:45 left"]
-  expect tab.texts(css(".in-view")) == ["Hidden in 5:35"]
+  expect tab.texts(css(".aside")) == ["Hidden in 5:35"]
   expect (tab.attribute(css(".progress"), "style") else "").contains("width: 25%")
   seek(tab, 315)
   expect prompt_of(tab) == ["Transmit now", "Command", "0:36 left"]

@@ -7,7 +7,7 @@ import ../clock
 import ../rules/pass { Pass }
 import ../rules/pass_table { Problem }
 import ../rules/wording
-import ../session
+import ../player
 import ../station
 
 const sample = """
@@ -39,7 +39,7 @@ pub view TableDialog(on.close) {
   }
 
   fn finish() {
-    session.start_afresh()
+    player.start_afresh()
     on.close()
   }
 

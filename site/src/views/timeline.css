@@ -48,3 +48,4 @@ footer { display: flex; justify-content: space-between; margin-top: 0.3rem; colo
   .bar span { display: none; }
   .bar { height: 1.4rem; }
 }
+.status { margin: 0; }

@@ -4,15 +4,23 @@ import ../rules/agenda { Booking }
 import ../rules/pass { Pass }
 import ../rules/sky { Sky }
 import ../rules/wording
+import ../clock
+import ../on_air
+import ../player
 import ../session
 
 pub view Timeline(sky: Sky) {
   live length = sky.pass.seconds()
+  live time = if on_air.is_live { clock.now } else { sky.pass.start + session.now }
 
   <section class="panel timeline" aria-label="Timeline">
     <header>
-      <Transport/>
-      <p class="clock"><b>{wording.clock_time(sky.pass.start + session.now)}</b>" UTC"</p>
+      if on_air.is_live {
+        <p class="status success">"Following the clock"</p>
+      } else {
+        <Transport/>
+      }
+      <p class="clock"><b>{wording.clock_time(@time)}</b>" UTC"</p>
     </header>
     <div class="strip">
       <svg viewBox="0 0 {@length} 100" preserveAspectRatio="none" aria-hidden="true">
@@ -25,15 +33,17 @@ pub view Timeline(sky: Sky) {
         <Bar booking={booking} length={@length}/>
       }
       <span class="playhead" style.left="{percent(max(session.now, 0), @length)}%"></span>
-      <input
-        type="range"
-        aria-label="Seconds into the pass"
-        min="0"
-        max={@length}
-        key={@length}
-        value={max(session.now, 0)}
-        on.input={session.seek(value)}
-      />
+      if not on_air.is_live {
+        <input
+          type="range"
+          aria-label="Seconds into the pass"
+          min="0"
+          max={@length}
+          key={@length}
+          value={max(session.now, 0)}
+          on.input={player.seek(value)}
+        />
+      }
     </div>
     <footer>
       <span>"Rises {wording.clock_time(sky.pass.start)}"</span>
@@ -75,19 +85,19 @@ view Bar(booking: Booking, length: Int) {
 
 view Transport() {
   <div class="row">
-    <button class="play" class.primary={not session.is_playing} on.click={session.play_or_pause()}>
-      if session.is_playing {
+    <button class="play" class.primary={not player.is_playing} on.click={player.play_or_pause()}>
+      if player.is_playing {
         <Icon name={icons.pause}/>"Pause"
       } else {
         <Icon name={icons.play}/>"Play"
       }
     </button>
-    <button class="ghost" aria-label="Skip ahead" on.click={session.skip_ahead()}>
+    <button class="ghost" aria-label="Skip ahead" on.click={player.skip_ahead()}>
       <Icon name={icons.skip_forward}/><span class="wide-only">"Skip ahead"</span>
     </button>
     <div class="segmented" role="group" aria-label="Speed">
-      for speed in session.speeds {
-        <button aria-pressed={speed == session.speed} on.click={session.set_speed(speed)}>
+      for speed in player.speeds {
+        <button aria-pressed={speed == player.speed} on.click={player.set_speed(speed)}>
           "{speed}×"
         </button>
       }

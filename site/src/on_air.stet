@@ -1,0 +1,43 @@
+// Follows the passes by the real clock.
+import storage
+import ./clock
+import ./jobs
+import ./rules/agenda { live_outlook }
+import ./rules/pass { current_pass }
+import ./station
+
+// The example rises this soon after going live, so that nobody has to wait to try it.
+const example_wait_seconds = 15
+
+// This is kept for the tab, so a reload in the middle of a pass carries on.
+live saved = storage.slot("is-live", false, area: :session)
+
+pub live is_live = @saved.value
+pub live shown = current_pass(station.passes, clock.now)
+live start = station.passes[@shown].start
+pub live now = min(clock.now - @start, station.passes[@shown].seconds())
+
+pub live agendas =
+  live_outlook(station.skies, jobs.all, @shown, jobs.logbook.contact_on(@start), @now)
+
+pub fn go_live() {
+  is_under_way = station.passes.any(pass => pass.start <= clock.now < pass.end())
+  if station.pasted_text is none and not is_under_way {
+    station.use_example(clock.now + example_wait_seconds)
+  }
+
+  @saved.set(true)
+}
+
+pub fn stop() { @saved.set(false) }
+
+// Jobs only start as the clock ticks, so each has the whole of its first second.
+task follow {
+  run while @is_live
+
+  loop {
+    seen = clock.now
+    await until clock.now != seen
+    jobs.follow(station.skies[@shown], clock.now)
+  }
+}

@@ -1,0 +1,121 @@
+import test_tabs { BrowserTab, css, open_tab, wait }
+import ./helpers { open_with_jobs, prompt_of, set_horizon }
+
+with test_tabs
+
+// Waits until the page's clock is half way through this second of the first pass.
+fn wait_until(second: Int) {
+  target = Moment.from_ms((1_803_891_660 + second) * 1000 + 500)
+  wait(target - Clock.now())
+}
+
+fn open_live() -> BrowserTab {
+  tab = open_with_jobs()
+  tab.click("Go live")
+  tab
+}
+
+test "a live pass prompts each job on time, and carries over the one that's unfinished" {
+  set_time_limit(2m)
+  tab = open_live()
+  wait_until(-30)
+  expect prompt_of(tab)[1] == "Rises in 0:30" and tab.texts(css(".clock b")) == ["09:00:30"]
+  wait_until(250)
+  expect prompt_of(tab) == ["Listen now", "Status", "1:00 left"]
+  wait_until(325)
+  expect prompt_of(tab) == ["Listen now", "Status", "0:15 over"]
+  tab.click("Done")
+  expect prompt_of(tab) == ["Stand by", "Next job in 0:05", "Command, for 0:36."]
+  wait_until(595)
+  expect prompt_of(tab)[0] == "Transmit now" and tab.texts(css(".closing")) == ["Hidden in 0:05"]
+  wait_until(600)
+  expect prompt_of(tab) == ["Pass over", "1 job done", "Carried over: Command."]
+  expect tab.texts(css(".aside")) == ["The next pass is in 1:30:00"]
+  expect tab.texts(css(".fate, .waited"))
+    == ["Done", "Carried to pass 2, at 10:45:42", "Left over from 1 pass"]
+  wait_until(720)
+  expect prompt_of(tab)[1] == "Rises in 1:28:00"
+  tab.close()
+  wait_until(6280)
+  later = open_tab("/")
+  later.click("Go live")
+  wait_until(6282)
+  expect prompt_of(later) == ["Transmit now", "Command", "0:36 left"]
+}
+
+test "transmitting stops on the second that the trees begin, and the job can still be ticked off" {
+  set_time_limit(2m)
+  tab = open_live()
+  tab.click("Remove Status")
+  set_horizon(tab, 0, 44, 80)
+  wait_until(341)
+  expect prompt_of(tab)[0] == "Transmit now"
+  wait_until(342)
+  expect prompt_of(tab)[0] == "Don't transmit"
+  expect tab.texts(css(".fate"))[0].starts_with("Carried to pass 2")
+  tab.click("I did finish “Command”")
+  expect tab.texts(css(".fate")) == ["Done"] and tab.count(css(".amend")) == 0
+}
+
+test "a tree that's drawn in the middle of a job stops it at once" {
+  set_time_limit(2m)
+  tab = open_live()
+  tab.click("Remove Status")
+  wait_until(300)
+  expect prompt_of(tab)[0] == "Transmit now"
+  set_horizon(tab, 80, 100, 80)
+  expect prompt_of(tab)[0] == "Don't transmit"
+}
+
+test "going live late starts only the job that still fits" {
+  set_time_limit(2m)
+  tab = open_with_jobs()
+  wait_until(540)
+  tab.click("Go live")
+  wait_until(541)
+  expect prompt_of(tab) == ["Transmit now", "Command", "0:36 left"]
+  expect tab.texts(css(".fate")) == ["Carried to pass 2, at 10:45:30", "Now"]
+}
+
+test "a reload carries on with the same job, and a second press doesn't end the next" {
+  set_time_limit(2m)
+  tab = open_live()
+  wait_until(270)
+  tab.reload()
+  wait_until(280)
+  expect prompt_of(tab) == ["Listen now", "Status", "0:30 left"]
+  tab.double_click("Done")
+  wait_until(285)
+  expect tab.texts(css(".fate")) == ["Done", "Now"]
+}
+
+test "two live tabs keep one logbook" {
+  set_time_limit(2m)
+  first = open_live()
+  second = open_tab("/")
+  second.click("Go live")
+  wait_until(260)
+  second.click("Done")
+  wait_until(290)
+  expect prompt_of(first) == ["Transmit now", "Command", "0:28 left"]
+  expect prompt_of(second) == prompt_of(first)
+  wait_until(610)
+  expect first.texts(css(".waited")) == ["Left over from 1 pass"]
+}
+
+test "the example rises soon after going live, and isn't restarted while it's up" {
+  tab = open_tab("/")
+  tab.click("Go live")
+  expect prompt_of(tab)[1] == "Rises in 0:15" and tab.is_disabled("Pass 2")
+  wait(20s)
+  tab.click("Rehearse")
+  tab.click("Go live")
+  expect prompt_of(tab)[1] == "Behind your horizon"
+}
+
+test "a table that has run out says so" {
+  tab = open_tab("/")
+  helpers.paste_table(tab, "2027-02-01 10:00 90 5 900\n10:05 95 5 900")
+  tab.click("Go live")
+  expect tab.texts(css(".aside")) == ["The table has no more passes"]
+}
