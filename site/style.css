@@ -21,8 +21,8 @@
   --card: light-dark(#fff, #151e37);
   --popover: light-dark(#fff, #151e37);
   --muted: light-dark(#f6f7fa, #1a2441);
-  --secondary: light-dark(#eef0f6, #1e2949);
-  --accent: light-dark(#e4e8f1, #243052);
+  --secondary: light-dark(#eef0f6, #1d2746);
+  --accent: light-dark(#e4e8f1, #222d4d);
   --border: light-dark(#dde1ea, #27324f);
   --muted-foreground: light-dark(#545c70, #9faac7);
 }
@@ -55,3 +55,11 @@ html, body { background: var(--background); color-scheme: dark; }
 }
 
 .mode .live[aria-pressed="true"] { background: var(--done); color: #0a1020; }
+
+/* Only the cue sheet is printed. */
+@media print {
+  html, body, .console { background: none; color-scheme: light; }
+  .top, .console > main > :not(.desk), .desk > :not(.cue-sheet) { display: none; }
+  .desk { display: block; }
+  .panel { padding: 0; border: none; background: none; }
+}

@@ -4,6 +4,7 @@ import widgets/toasts
 import ./on_air
 import ./session
 import ./station
+import ./views/cue_sheet { CueSheet }
 import ./views/equipment_dialog { EquipmentDialog }
 import ./views/instruments { AntennaCard, RadioCard }
 import ./views/job_list { JobList }
@@ -25,7 +26,7 @@ view Page() {
       <div class="prompter"><PromptCard/><AntennaCard/><RadioCard/></div>
       <SkyView sky={session.sky}/>
       <Timeline sky={session.sky}/>
-      <div class="desk"><JobList/></div>
+      <div class="desk"><JobList/><CueSheet/></div>
     </main>
     if @overlay == :pass_table { <TableDialog on.close={@overlay = none}/> }
     if @overlay == :equipment { <EquipmentDialog on.close={@overlay = none}/> }

@@ -1,0 +1,40 @@
+import test_tabs { BrowserTab, css }
+import ../helpers { open_with_jobs, seek, set_equipment, set_horizon }
+
+with test_tabs
+
+// The times and calls of the lines for these topics.
+fn lines_for(tab: BrowserTab, topics: [Str]) -> List<Text> {
+  cells = tab.texts(css(".cues .time, .cues .topic, .cues .call"))
+  cells.chunks(3).filter(line => topics.has(line[1])).map(line => line.join(" "))
+}
+
+test "the sheet lists the pass's calls in order of time" {
+  tab = open_with_jobs()
+  set_equipment(tab, 12_500)
+  set_horizon(tab, 0, 360, 30)
+
+  // The flyby is above 30° within 624.5 km of its nearest point, which is 89.2 seconds. At 89
+  // seconds it's at 30.0° to the nearest tenth, and touching the horizon counts as hidden.
+  expect lines_for(tab, ["Horizon", "Listen", "Transmit"]) == [
+    "09:04:32 Horizon In view for 2:56",
+    "09:05:10 Listen Status, for 1:00",
+    "09:06:15 Transmit Command, for 0:36",
+    "09:07:28 Horizon Hidden. Don't transmit",
+  ]
+  expect lines_for(tab, ["Antenna"])[0] == "09:01:00 Antenna 160° S, up 25°"
+
+  // The downlink's shift falls to 6150 Hz at 4211 m/s, which is 53.8 seconds before the peak.
+  expect lines_for(tab, ["Radio"])[..2] == [
+    "09:01:00 Radio Downlink 437.8125, uplink 145.9875",
+    "09:05:07 Radio Downlink 437.8000, uplink 145.9875",
+  ]
+}
+
+test "a job that has had its turn becomes a record" {
+  tab = open_with_jobs()
+  seek(tab, 320)
+  tab.click("Carry over")
+  expect lines_for(tab, ["Record", "Listen", "Transmit"])
+    == ["09:05:10 Record Status: done", "09:06:15 Record Command: unfinished"]
+}
