@@ -3,6 +3,7 @@ import icons { Icon }
 import widgets/toasts
 import ./on_air
 import ./session
+import ./speaker { BrowserSpeaker, Speaker }
 import ./station
 import ./views/cue_sheet { CueSheet }
 import ./views/equipment_dialog { EquipmentDialog }
@@ -13,6 +14,9 @@ import ./views/prompt_card { PromptCard }
 import ./views/sky_view { SkyView }
 import ./views/table_dialog { TableDialog }
 import ./views/timeline { Timeline }
+import ./voice
+
+with Speaker = BrowserSpeaker {}
 
 type Overlay = pass_table | equipment
 
@@ -30,6 +34,7 @@ view Page() {
     </main>
     if @overlay == :pass_table { <TableDialog on.close={@overlay = none}/> }
     if @overlay == :equipment { <EquipmentDialog on.close={@overlay = none}/> }
+    <p id="spoken" class="sr-only" aria-live="assertive">{voice.words}</p>
     <toasts.ToastList/>
   </div>
 }
@@ -46,6 +51,9 @@ view TopBar() {
     </button>
     <button on.click={@overlay = :equipment}>
       <Icon name={icons.sliders_horizontal}/>"Radio and antenna"
+    </button>
+    <button aria-pressed={voice.is_on} on.click={voice.toggle()}>
+      <Icon name={if voice.is_on { icons.volume_2 } else { icons.volume_x }}/>"Voice"
     </button>
     <div class="segmented mode" role="group" aria-label="Mode">
       <button aria-pressed={not on_air.is_live} on.click={session.set_live(false)}>

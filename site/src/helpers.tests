@@ -1,5 +1,5 @@
 // What the page tests share. Their clock starts at 09:00:00 UTC on 2027-03-01.
-import test_tabs { BrowserTab, css, open_tab }
+import test_tabs { BrowserTab, css, open_tab, wait }
 import ./rules/flyby { flyby_row }
 
 // The flyby twice, at 09:01 and at 10:41. It's nearest five minutes in, due east and 53.1° up.
@@ -72,4 +72,10 @@ pub fn set_equipment(tab: BrowserTab, step: Int) {
   tab.type("Tuning step in Hz", "{step}")
   tab.type("Degrees that the antenna may be off", "20")
   tab.click("Save")
+}
+
+// Waits until the page's clock is half way through this second of the flyby's first pass.
+pub fn wait_until(second: Int) {
+  target = Moment.from_ms((1_803_891_660 + second) * 1000 + 500)
+  wait(target - Clock.now())
 }

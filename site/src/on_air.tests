@@ -1,13 +1,7 @@
 import test_tabs { BrowserTab, css, open_tab, wait }
-import ./helpers { open_with_jobs, prompt_of, set_horizon }
+import ./helpers { open_with_jobs, prompt_of, set_horizon, wait_until }
 
 with test_tabs
-
-// Waits until the page's clock is half way through this second of the first pass.
-fn wait_until(second: Int) {
-  target = Moment.from_ms((1_803_891_660 + second) * 1000 + 500)
-  wait(target - Clock.now())
-}
 
 fn open_live() -> BrowserTab {
   tab = open_with_jobs()

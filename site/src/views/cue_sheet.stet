@@ -31,7 +31,11 @@ pub view CueSheet() {
     data_table.column("topic", "For", sortable: false, width: 90),
     data_table.column("call", "Call", sortable: false),
   ]
-  live table = data_table.table(@lines, line => line.id, @columns, is_paged: false)
+
+  // A pass has a few hundred cues at the most, so they're all drawn, on one page.
+  live table = data_table.table(@lines, line => line.id, @columns, data_table.Query {
+    page_size: max(@lines.size, 1),
+  })
 
   <section class="panel cue-sheet" aria-label="Cue sheet">
     <header>

@@ -1,0 +1,58 @@
+import test_tabs { css, open_tab, wait }
+import ./helpers { open_with_jobs, seek, set_equipment, set_horizon, wait_until }
+
+// A voice that says everything in no time.
+data QuickSpeaker {}
+
+QuickSpeaker is Speaker {
+  fn say(self, _words: Str) {}
+  fn hush(self) {}
+  fn is_speaking(self) -> Bool { false }
+}
+
+test "a live pass is called aloud, down to the warning before the trees"
+    with test_tabs, Speaker = QuickSpeaker {} {
+  set_time_limit(2m)
+  tab = open_with_jobs()
+  tab.click("Remove Status")
+  set_equipment(tab, 25_000)
+  set_horizon(tab, 0, 44, 80)
+  tab.click("Voice")
+  tab.click("Go live")
+  wait_until(345)
+  expect Speaker.say.calls.map(call => call.args.words) == [
+    "Voice on.",
+    "Get ready. Antenna 160, up 25. Downlink 437.800. Uplink 145.975.",
+    "In view. Stand by.",
+    "Uplink 146.000.",
+    "Antenna 120, up 50.",
+    "Transmit now. Command.",
+    "Antenna 60, up 50.",
+    "Time is up.",
+    "Hidden soon. Finish up.",
+    "Hidden. Don't transmit.",
+  ]
+}
+
+test "with the voice off, only screen readers are told, and only while time runs"
+    with test_tabs, Speaker = QuickSpeaker {} {
+  tab = open_with_jobs()
+  seek(tab, 249)
+  expect not tab.has_text(css("#spoken"), "Stand by")
+  tab.click("Play")
+  expect tab.has_text(css("#spoken"), "Stand by")
+  wait(300ms)
+  expect tab.texts(css("#spoken")) == ["Listen now. Status."]
+  expect Speaker.say.calls.is_empty()
+}
+
+test "the browser's own voice can be turned on and off" with test_tabs {
+  tab = open_tab("/")
+  tab.click("Voice")
+  tab.click("Play")
+  wait(2s)
+  tab.reload()
+  expect tab.attribute("Voice", "aria-pressed") == "true"
+  tab.click("Voice")
+  expect tab.attribute("Voice", "aria-pressed") == "false"
+}
