@@ -32,9 +32,6 @@ html, body { background: var(--background); color-scheme: dark; }
 .console { max-width: 90rem; margin-inline: auto; padding: 0.75rem clamp(0.6rem, 2vw, 1.5rem) 2rem; background: none; }
 .console > main { display: grid; grid-template-columns: minmax(0, 1fr); gap: 0.75rem; }
 
-.top { display: flex; flex-wrap: wrap; align-items: center; gap: 0.5rem; margin-bottom: 0.75rem; }
-.top h1 { display: flex; align-items: center; gap: 0.5rem; margin: 0 auto 0 0; font-size: 1.2rem; }
-
 /* Whatever stands for a job takes its color from the job's kind. */
 .listen { --kind: var(--listen); }
 .transmit { --kind: var(--transmit); }
@@ -54,12 +51,10 @@ html, body { background: var(--background); color-scheme: dark; }
   .prompter > :first-child { grid-column: 1 / -1; }
 }
 
-.mode .live[aria-pressed="true"] { background: var(--done); color: #0a1020; }
-
 /* Only the cue sheet is printed. */
 @media print {
   html, body, .console { background: none; color-scheme: light; }
-  .top, .console > main > :not(.desk), .desk > :not(.cue-sheet) { display: none; }
+  .console > main > :not(.desk), .desk > :not(.cue-sheet) { display: none; }
   .desk { display: block; }
   .panel { padding: 0; border: none; background: none; }
 }

@@ -1,0 +1,36 @@
+import test_tabs { css }
+import ./helpers { open_with_jobs, prompt_of, seek }
+
+with test_tabs
+
+test "keys end jobs and move a rehearsal, but not while a name is being typed" {
+  tab = open_with_jobs()
+  seek(tab, 260)
+  tab.click("Add a job")
+  tab.press_in("Name", "d")
+  tab.click("Cancel")
+  expect prompt_of(tab)[0] == "Listen now"
+  tab.press("c")
+  expect tab.texts(css(".fate"))[0].starts_with("Carried to pass 2")
+  tab.press("s")
+  expect prompt_of(tab)[1] == "Next job in 0:05"
+  tab.press("p")
+  expect tab.is_visible("Pause")
+}
+
+test "holding D finishes only one job" {
+  tab = open_with_jobs()
+  seek(tab, 300)
+  tab.key_down("d")
+  seek(tab, 306)
+  tab.key_repeat("d")
+  expect prompt_of(tab)[..2] == ["Transmit now", "Command"]
+}
+
+test "the help lists the keys" {
+  tab = open_with_jobs()
+  tab.click("Help")
+  expect tab.is_visible("Carry the job over")
+  tab.click("Close")
+  expect not tab.is_visible("Carry the job over")
+}
