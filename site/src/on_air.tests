@@ -47,6 +47,7 @@ test "transmitting stops on the second that the trees begin, and the job can sti
   wait_until(342)
   expect prompt_of(tab)[0] == "Don't transmit"
   expect tab.texts(css(".fate"))[0].starts_with("Carried to pass 2")
+  wait_until(344)
   tab.click("I did finish “Command”")
   expect tab.texts(css(".fate")) == ["Done"] and tab.count(css(".amend")) == 0
 }
@@ -112,4 +113,17 @@ test "a table that has run out says so" {
   helpers.paste_table(tab, "2027-02-01 10:00 90 5 900\n10:05 95 5 900")
   tab.click("Go live")
   expect tab.texts(css(".aside")) == ["The table has no more passes"]
+}
+
+test "a double press on Carry over doesn't land on the button that takes its place" {
+  tab = open_with_jobs()
+  tab.close()
+  wait_until(300)
+  later = open_tab("/")
+  later.click("Go live")
+  wait_until(302)
+  later.click("Carry over")
+  expect later.count(css(".prompt button")) == 0
+  wait_until(304)
+  expect later.is_visible("I did finish “Status”")
 }

@@ -74,9 +74,10 @@ pub fn Contact.turn_of(self, id: Int) -> Turn? {
 }
 
 // The job that was left unfinished in the last 20 seconds, which the operator may want to correct.
+// It isn't offered at once, or a double press on Carry over would mark the job as done.
 pub fn Contact.just_left_unfinished(self, now: Int) -> Job? {
   turn = try @turns.last()
-  if turn.outcome == :unfinished and now - turn.end < 20 { turn.slot.job } else { none }
+  if turn.outcome == :unfinished and 2 <= now - turn.end < 20 { turn.slot.job } else { none }
 }
 
 pub fn Contact.done_count(self) -> Int { @turns.count(turn => turn.outcome == :done) }
