@@ -5,6 +5,7 @@ import ./jobs
 import ./rules/agenda { live_outlook }
 import ./rules/pass { current_pass }
 import ./station
+import ./wake_lock
 
 // The example rises this soon after going live, so that nobody has to wait to try it.
 const example_wait_seconds = 15
@@ -39,5 +40,15 @@ task follow {
     seen = clock.now
     await until clock.now != seen
     jobs.follow(station.skies[@shown], clock.now)
+  }
+}
+
+// The browser lets go of the lock whenever the tab is hidden, so it's asked for again on return.
+task stay_awake {
+  restart on @is_live
+
+  loop {
+    wake_lock.set_held(@is_live and Window.is_visible())
+    await Window.wait_for(["visibilitychange"])
   }
 }

@@ -127,3 +127,12 @@ test "a double press on Carry over doesn't land on the button that takes its pla
   wait_until(304)
   expect later.is_visible("I did finish “Status”")
 }
+
+test "a pass goes on while the tab is hidden" {
+  tab = open_tab("/")
+  tab.click("Go live")
+  tab.hide()
+  wait(10s)
+  tab.show()
+  expect prompt_of(tab)[1] == "Rises in 0:05"
+}
