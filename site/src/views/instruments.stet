@@ -6,6 +6,7 @@ import ../rules/radio { megahertz }
 import ../rules/wording { span, whole_degrees }
 import ../session
 import ../station
+import ./doppler_curve { DopplerCurve }
 
 // A card stays lit this long after a call, to catch the eye.
 const lit_seconds = 4
@@ -73,18 +74,26 @@ pub view RadioCard() {
     <h2>
       <Icon name={icons.radio}/>if is_called { "Tune the radio" } else { "Radio" }
     </h2>
-    <dl>
-      <Dial
-        label="Downlink"
-        hertz={tuning.downlink}
-        was={if is_called { before.downlink } else { none }}
+    <div class="face">
+      <dl>
+        <Dial
+          label="Downlink"
+          hertz={tuning.downlink}
+          was={if is_called { before.downlink } else { none }}
+        />
+        <Dial
+          label="Uplink"
+          hertz={tuning.uplink}
+          was={if is_called { before.uplink } else { none }}
+        />
+      </dl>
+      <DopplerCurve
+        pass={session.sky.pass}
+        radio={station.equipment.radio}
+        tunings={session.tunings}
+        now={session.now}
       />
-      <Dial
-        label="Uplink"
-        hertz={tuning.uplink}
-        was={if is_called { before.uplink } else { none }}
-      />
-    </dl>
+    </div>
     <p class="next">
       if session.tunings.get(session.tuning_index + 1) is some(next) {
         "Next step in {span(next.second - session.now)}"

@@ -14,6 +14,12 @@ test "the radio's card calls each step, and says which way to turn" {
   seek(tab, 283)
   expect tab.texts(css(".radio h2, .radio dt, .radio dd"))
     == ["Tune the radio", "Downlink down 1 step", "437.800 MHz", "Uplink", "145.990 MHz"]
+
+  // The picture's top is 13,143 Hz high, so steps of 5000 Hz are 19 apart. Second 283 is at 47.2.
+  steps = tab.attribute(css(".doppler .steps"), "d") else ""
+  expect steps.starts_with("M0 12H")
+    and steps.contains("V31H47.2V50H")
+    and steps.ends_with("V88H100")
   seek(tab, 600)
   expect tab.texts(css(".radio dd, .radio .next"))
     == ["437.790 MHz", "145.995 MHz", "No more steps"]
