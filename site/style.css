@@ -19,7 +19,7 @@
 :root {
   --background: light-dark(#fff, #080c19);
   --card: light-dark(#fff, #151e37);
-  --popover: light-dark(#fff, #151e37);
+  --popover: light-dark(#fff, #10172b);
   --muted: light-dark(#f6f7fa, #1a2441);
   --secondary: light-dark(#eef0f6, #1d2746);
   --accent: light-dark(#e4e8f1, #222d4d);

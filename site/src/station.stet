@@ -30,12 +30,15 @@ live saved_equipment = storage.slot("equipment", Equipment {})
 
 pub live equipment = @saved_equipment.value
 
-// There's always at least one.
-pub live passes = read(@prediction.value) else example_passes(@example_start)
+live found = read(@prediction.value)
+
+// There's always at least one, since the example stands in for a saved table that can't be read.
+pub live passes = @found else example_passes(@example_start)
 pub live skies = @passes.map(pass => Sky(pass, sketch.horizon))
 
-// This is none while the example is in use.
+// This is none if the example was chosen, or nothing has been pasted yet.
 pub live pasted_text: Text? = if @prediction.value is :pasted(text, _) { text } else { none }
+pub live is_example = @pasted_text is none or @found is none
 
 pub fn use_table(text: Str, now: Int) { @prediction.set(:pasted(text, now)) }
 pub fn use_example(start: Int) { @prediction.set(:example(start)) }

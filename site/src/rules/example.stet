@@ -68,8 +68,8 @@ type Outline = crown | spire | roof
 data Obstacle { outline: Outline, azimuth: Int, half_width: F64, height: F64 }
 
 const garden = [
-  Obstacle { outline: :crown, azimuth: 12, half_width: 17.0, height: 15.0 },
-  Obstacle { outline: :crown, azimuth: 34, half_width: 12.0, height: 21.0 },
+  Obstacle { outline: :crown, azimuth: 6, half_width: 17.0, height: 17.0 },
+  Obstacle { outline: :crown, azimuth: 52, half_width: 13.0, height: 22.0 },
   Obstacle { outline: :crown, azimuth: 78, half_width: 16.0, height: 13.0 },
   Obstacle { outline: :roof, azimuth: 114, half_width: 17.0, height: 19.0 },
   Obstacle { outline: :spire, azimuth: 146, half_width: 9.0, height: 31.0 },
@@ -107,7 +107,7 @@ pub fn jobs() -> Logbook {
   logbook.add("Collect the status report", :listen, 60)
   logbook.add("Set the onboard clock", :transmit, 30)
   logbook.add("Upload tomorrow's schedule", :transmit, 70)
-  logbook.add("Download the Earth photo", :listen, 240)
+  logbook.add("Download the Earth photo", :listen, 200)
   logbook.add("Read the battery log", :listen, 45)
   logbook.add("Relay the school's greeting", :transmit, 40)
   logbook

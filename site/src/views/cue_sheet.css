@@ -4,7 +4,8 @@
 .cues :global(:is(td, th)) { height: auto; padding-block: 0.3rem; }
 
 @media screen {
-  .cues { --background: var(--panel); max-height: 21rem; }
+  .cues { max-height: 21rem; border-radius: 0.5rem; }
+  .cues :global(:is(td, th):first-child) { padding-inline-start: 0.6rem; }
   .cues :global(tr:has(.past)) { opacity: 0.55; }
   .listen-cue { color: var(--listen); font-weight: 600; }
   .transmit-cue { color: var(--transmit); font-weight: 600; }

@@ -7,7 +7,7 @@ h2 { display: flex; align-items: center; gap: 0.4rem; margin: 0; color: var(--mu
 .face { display: flex; align-items: center; justify-content: space-between; }
 dl { display: block; align-self: center; margin: 0; }
 dt { color: var(--muted-foreground); font-size: 0.75rem; font-weight: normal; line-height: 1.3; }
-dd { margin: 0; font: 600 clamp(1.15rem, 5vw, 1.75rem) / 1.15 ui-monospace, monospace; white-space: nowrap; }
+dd { margin: 0; font: 600 clamp(1.05rem, 4.8vw, 1.75rem) / 1.15 ui-monospace, monospace; white-space: nowrap; }
 dd small { color: var(--muted-foreground); font: 0.8rem var(--font-sans); }
 .next { margin: 0; color: var(--muted-foreground); font-size: 0.8rem; }
 
@@ -18,3 +18,10 @@ dd small { color: var(--muted-foreground); font: 0.8rem var(--font-sans); }
 .rose line { stroke: var(--done); stroke-width: 3; stroke-linecap: round; }
 .rose .beam { fill: #7fdc9c44; stroke: var(--done); }
 .rose .dot { fill: #fff; stroke: none; }
+
+@media (width < 40rem) {
+  .instrument { padding-inline: 0.65rem; }
+  h2 { letter-spacing: normal; white-space: nowrap; }
+  dd { white-space: normal; }
+  .rose { width: 42%; }
+}

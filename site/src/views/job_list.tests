@@ -18,6 +18,7 @@ test "trees push a job to the next pass, or out altogether" {
   set_horizon(tab, 0, 360, 45)
   expect tab.texts(css(".fate"))
     == ["Pass 1, at 09:05:27", "Carried to pass 2, at 10:45:42", "No room on any pass to come"]
+  expect tab.texts(css(".pass .badge")) == ["1 job", "1 job"]
 }
 
 test "a job can be ticked off, changed and moved up" {

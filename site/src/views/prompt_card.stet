@@ -15,6 +15,7 @@ pub view PromptCard() {
   <section class="panel prompt {tone(session.prompt)}" aria-label="Prompt" tabindex="-1">
     <header>
       <p class="order">{session.script.order}</p>
+      if not on_air.is_live { <p class="pretend">"Rehearsal"</p> }
       if session.sky.is_clear(session.now) { <TimeInView/> }
       if session.prompt == :over and on_air.is_live { <NextPass/> }
     </header>
@@ -39,6 +40,10 @@ view Answers() {
         "I did finish “{job.name}”"
       </button>
     }
+  } else if session.prompt == :not_risen and not player.is_playing {
+    <button class="primary" on.click={player.play_or_pause()}>
+      <Icon name={icons.play}/>"Rehearse this pass"
+    </button>
   } else if session.prompt == :over and session.shown + 1 < station.passes.size {
     <button on.click={player.choose(session.shown + 1)}>"On to pass {session.shown + 2}"</button>
   }

@@ -51,10 +51,10 @@ pub view SketchTools() {
   <div class="tools">
     <form on.submit={level()}>
       <label>
-        "From bearing" <input inputmode="numeric" placeholder="350" value={edit @from}/>
+        "From bearing" <input inputmode="numeric" placeholder="deg" value={edit @from}/>
       </label>
-      <label>"clockwise to" <input inputmode="numeric" placeholder="20" value={edit @to}/></label>
-      <label>"height" <input inputmode="numeric" placeholder="25" value={edit @rise}/></label>
+      <label>"clockwise to" <input inputmode="numeric" placeholder="deg" value={edit @to}/></label>
+      <label>"height" <input inputmode="numeric" placeholder="deg" value={edit @rise}/></label>
       <button disabled={@from is none or @to is none or @rise is none}>"Set"</button>
     </form>
     <div class="row">

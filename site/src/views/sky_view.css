@@ -21,12 +21,13 @@
 .compass span { position: absolute; translate: -50%; white-space: nowrap; }
 .compass small { color: var(--muted-foreground); }
 
-.sketch { position: absolute; top: 0.5rem; right: 0.5rem; background: #0b1330cc; }
+.sketch { position: absolute; top: 0.5rem; right: 0.5rem; box-shadow: inset 0 0 0 1px #4a5c94; }
 
 #panorama .job-track { stroke: var(--kind); stroke-width: 7; stroke-linecap: butt; }
 
 .satellite {
   position: absolute;
+  z-index: 1;
   display: grid;
   place-items: center;
   width: 1.9rem;

@@ -45,6 +45,7 @@ footer { display: flex; justify-content: space-between; margin-top: 0.3rem; colo
 .legend .blocked { --kind: repeating-linear-gradient(135deg, #ff8a93aa 0 1px, transparent 1px 4px); }
 
 @media (width < 40rem) {
+  .timeline { padding-inline: 0.65rem; }
   .bar span { display: none; }
   .bar { height: 1.4rem; }
 }

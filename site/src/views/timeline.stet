@@ -85,7 +85,7 @@ view Bar(booking: Booking, length: Int) {
 
 view Transport() {
   <div class="row">
-    <button class="play" class.primary={not player.is_playing} on.click={player.play_or_pause()}>
+    <button class="play" on.click={player.play_or_pause()}>
       if player.is_playing {
         <Icon name={icons.pause}/>"Pause"
       } else {

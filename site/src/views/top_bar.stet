@@ -17,7 +17,7 @@ pub view TopBar() {
     <h1>
       <Icon name={icons.satellite_dish}/>
       "Pass Prompter"
-      if station.pasted_text is none { <span class="badge">"Example passes"</span> }
+      if station.is_example { <span class="badge">"Example passes"</span> }
     </h1>
     <button aria-label="Paste passes" on.click={@overlay = :pass_table}>
       <Icon name={icons.clipboard_paste}/>
