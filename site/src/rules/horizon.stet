@@ -23,11 +23,21 @@ pub spec fn is_in_arc(degree: Int, first: Int, last: Int) -> Bool {
   if first <= last { first <= degree <= last } else { degree >= first or degree <= last }
 }
 
+spec fn is_on_short_way(degree: Int, from: Int, to: Int) -> Bool {
+  is_clockwise = 0 <= to - from <= 180 or to - from <= -180
+  if is_clockwise { is_in_arc(degree, from, to) } else { is_in_arc(degree, to, from) }
+}
+
 // Whether a satellite stays in view as it moves the short way from one direction to the other. High
 // in the sky it crosses several degrees in a second, so looking at the ends alone could miss a
 // mast.
 pub fn Horizon.clears(self, from: Direction, to: Direction) -> Bool {
   claim if result { not @hides(from) and not @hides(to) }
+  claim result == every degree in 0..360 {
+    if is_on_short_way(degree, from.azimuth / 10, to.azimuth / 10) {
+      @heights[degree] < from.elevation and @heights[degree] < to.elevation
+    }
+  }
 
   lowest = min(from.elevation, to.elevation)
   (a, b) = (from.azimuth / 10, to.azimuth / 10)

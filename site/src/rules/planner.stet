@@ -132,6 +132,7 @@ pub fn plan(sky: Sky, jobs: [Job], from: Int) -> List<Slot> {
     slot.start >= from and sky.fits(slot.start, slot.job.seconds)
   }
 
+  claim every slot in result { jobs.has(slot.job) }
   claim every later in 1..result.size { result[later - 1].end() < result[later].start }
 
   var slots = List<Slot>(), waiting = jobs.list(), free_at = from
