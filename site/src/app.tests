@@ -1,5 +1,6 @@
 import test_tabs { css, open_tab, wait }
-import ./helpers { add_job, prompt_of, seek, set_equipment }
+import ./helpers { add_job, open_flyby, paste_table, prompt_of, seek, set_equipment, set_horizon }
+import ./rules/flyby { flyby_row }
 
 with test_tabs
 
@@ -39,4 +40,33 @@ test "saved data that can't be read gives way to the example" {
 test "random use never breaks the page" {
   set_time_limit(3m)
   open_tab("/").run_random_steps(80)
+}
+
+// Forty flybys, two hours apart, with a row for every five seconds.
+fn largest_table() -> Text {
+  var text = ""
+  for pass in 0..40 {
+    for second in 0..=600 by 5 {
+      (row, at) = (flyby_row(second), 9 * 3600 + 60 + pass * 7200 + second)
+      numbers = [row.azimuth, row.elevation, row.km].map(it => it.to_fixed(1)).join(" ")
+      text.add("2027-03-0{1 + at / 86_400} {at / 3600 % 24}:{at / 60 % 60}:{at % 60} {numbers}\n")
+    }
+  }
+
+  text
+}
+
+test "the largest table takes a long list of jobs, a few on each pass" {
+  set_time_limit(2m)
+  tab = open_flyby()
+  saved = List.filled_by(
+    30,
+    n => "\{\"id\":{n},\"name\":\"Job {n}\",\"kind\":\"listen\",\"seconds\":100}",
+  )
+  tab.store(:local, "logbook", "\{\"jobs\":[{saved.join(",")}],\"next_id\":30}")
+  paste_table(tab, largest_table())
+  seek(tab, 300)
+  set_horizon(tab, 200, 210, 30)
+  expect tab.count(css(".pass")) == 40
+  expect tab.texts(css(".pass .badge")) == List.filled(6, Text("5 jobs"))
 }
