@@ -136,3 +136,16 @@ test "a pass goes on while the tab is hidden" {
   tab.show()
   expect prompt_of(tab)[1] == "Rises in 0:05"
 }
+
+test "a browser that can't save still prompts the jobs" {
+  open_with_jobs().close()
+  wait_until(300)
+  tab = open_tab("/")
+  tab.set_storage_full(true)
+  tab.click("Go live")
+  wait_until(302)
+  expect prompt_of(tab) == ["Listen now", "Status", "0:59 left"]
+  tab.click("Done")
+  wait_until(307)
+  expect prompt_of(tab) == ["Transmit now", "Command", "0:36 left"]
+}

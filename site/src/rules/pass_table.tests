@@ -64,6 +64,7 @@ test "a mistake is refused with its line" {
   expect refusal("{good}25:00 200 5 2000") == (3, :bad_time)
   expect refusal("{good}2027-03-01T10:01:00+02:00 200 5 2000") == (3, :bad_time)
   expect refusal("{good}01/03/2027 10:01 200 5 2000") == (3, :bad_time)
+  expect refusal("{good}9999-12-31 23:59 200 5 2000") == (3, :bad_time)
   expect refusal("{good}10:01 200 5") == (3, :few_numbers)
   expect refusal("{good}10:01 PM 200 5 2000") == (3, :few_numbers)
   expect refusal("{good}10:01 361 5 2000") == (3, :bad_azimuth)

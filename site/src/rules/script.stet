@@ -61,6 +61,6 @@ fn next_job(agenda: Agenda, now: Int) -> Text {
   "The next job is in {span(slot.start - now)}."
 }
 
-pub fn carried_over(names: [Text]) -> Text {
+fn carried_over(names: [Text]) -> Text {
   if names.is_empty() { "Nothing is carried over." } else { "Carried over: {names.join(", ")}." }
 }

@@ -60,6 +60,7 @@ fn position_of(cells: [Text], names: [Str]) -> Size? {
 pub fn read_stamp(cells: [Text]) -> (Stamp, Size)? {
   first = try cells.first()
   if time.Date.parse(first) is some(date) {
+    if not (1970 <= date.year < 3000) { return none }
     return (Stamp { day: date.day_number(), second: try read_clock(try cells.get(1)) }, 2)
   }
 

@@ -40,7 +40,7 @@ test "the antenna's card aims ahead of the satellite" {
   tab = open_flyby()
   set_equipment(tab, 5000)
 
-  // The flyby begins at 171.9° and 10.7° up. The next notch on its way, 155° and 30°, is 25° from
+  // The flyby begins at 171.9° and 10.7° up. The next notch on its way, 155° and 25°, is 21° from
   // there.
   expect tab.texts(css(".antenna dd")) == ["160° S", "25°"]
   expect (tab.attribute(css(".beam"), "cx"), tab.attribute(css(".beam"), "cy")) == ("22.2", "61.1")
