@@ -3,11 +3,12 @@ import test_tabs { BrowserTab, css, open_tab, wait }
 import ./rules/flyby { flyby_row }
 
 // The flyby twice, at 09:01 and at 10:41. It's nearest five minutes in, due east and 53.1° up.
-pub fn flyby_table() -> Text {
+// `later_east` moves the second pass.
+pub fn flyby_table(later_east: F64 = 300.0) -> Text {
   var text = ""
-  for (hour, first_minute) in [(9, 1), (10, 41)] {
+  for (hour, first_minute, east) in [(9, 1, 300.0), (10, 41, later_east)] {
     for minute in 0..=10 {
-      row = flyby_row(minute * 60)
+      row = flyby_row(minute * 60, east: east)
       text.add(
         "2027-03-01 {hour}:{first_minute + minute}:00 {row.azimuth} {row.elevation} {row.km}\n"
       )

@@ -34,6 +34,34 @@ test "a live pass is called aloud, down to the warning before the trees"
   ]
 }
 
+// A voice that never gets to the end of what it's saying.
+data SlowSpeaker {}
+
+SlowSpeaker is Speaker {
+  fn say(self, _words: Str) {}
+  fn hush(self) {}
+  fn is_speaking(self) -> Bool { true }
+}
+
+test "only a new prompt cuts in on the voice, and pausing silences it"
+    with test_tabs, Speaker = SlowSpeaker {} {
+  tab = open_with_jobs()
+  set_equipment(tab, 25_000)
+  seek(tab, 240)
+  tab.click("Voice")
+  tab.click("Play")
+
+  // The antenna's move at second 244 has to wait for the job at second 250.
+  wait(2100ms)
+  expect Speaker.say.calls.map(call => call.args.words)[1..] == [
+    "In view. Stand by. Antenna 160, up 25. Downlink 437.800. Uplink 146.000.",
+    "Listen now. Status. Antenna 120, up 50. Downlink 437.800. Uplink 146.000.",
+  ]
+  hushes = Speaker.hush.calls.size
+  tab.click("Pause")
+  expect Speaker.hush.calls.size == hushes + 1
+}
+
 test "with the voice off, only screen readers are told, and only while time runs"
     with test_tabs, Speaker = QuickSpeaker {} {
   tab = open_with_jobs()

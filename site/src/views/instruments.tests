@@ -1,5 +1,5 @@
 import test_tabs { css }
-import ../helpers { open_flyby, seek, set_equipment }
+import ../helpers { flyby_table, open_flyby, paste_table, seek, set_equipment }
 
 with test_tabs
 
@@ -44,10 +44,28 @@ test "the antenna's card aims ahead of the satellite" {
   // there.
   expect tab.texts(css(".antenna dd")) == ["160° S", "25°"]
   expect (tab.attribute(css(".beam"), "cx"), tab.attribute(css(".beam"), "cy")) == ("22.2", "61.1")
+
+  // At second 244 it's at 142.6° and 39° up, and so just over 20° from that aim.
+  expect tab.texts(css(".antenna .next")) == ["In 4:09: 120° SE, up 50°"]
+  seek(tab, 244)
+  expect tab.texts(css(".antenna h2, .antenna dd")) == ["Move the antenna", "120° SE", "50°"]
   seek(tab, 300)
   expect tab.attribute(css(".dot"), "cx") == "36.9"
   seek(tab, 600)
   expect tab.texts(css(".antenna .next")) == ["No more moves"]
+}
+
+test "another pass has its own calls" {
+  tab = open_flyby()
+  paste_table(tab, flyby_table(later_east: -600.0))
+  set_equipment(tab, 5000)
+  tab.click("Pass 2")
+  expect tab.texts(css(".cues .time"))[0] == "10:41:00"
+
+  // It's to the west and further off, so 20 seconds before its peak the shift is only 1948 Hz.
+  seek(tab, 280)
+  expect tab.texts(css(".radio dd"))[0] == "437.800 MHz"
+  expect tab.texts(css(".antenna dd"))[0].ends_with("W")
 }
 
 test "equipment that makes no sense is refused, and the old is kept" {

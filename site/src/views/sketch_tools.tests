@@ -1,4 +1,4 @@
-import test_tabs { BrowserTab, css }
+import test_tabs { BrowserTab, css, open_tab, wait }
 import ../helpers { open_flyby, set_horizon }
 
 with test_tabs
@@ -28,6 +28,21 @@ test "a measured wall shortens the clear time, and Undo takes it back" {
   tab.click("Undo")
   tab.reload()
   expect clear_time(tab) == "1:14 clear"
+}
+
+test "the skyline is drawn at the bearing that was given" {
+  tab = open_flyby()
+  set_horizon(tab, 272, 273, 30)
+  expect (tab.attribute(css(".skyline"), "d") else "").starts_with("M0 90V90h1V90h1V60h1V60h1V90h1")
+}
+
+test "Undo can't erase what another tab has drawn" {
+  tab = open_flyby()
+  set_horizon(tab, 200, 210, 30)
+  set_horizon(open_tab("/"), 0, 360, 45)
+  wait(1s)
+  tab.click("Sketch your horizon")
+  expect clear_time(tab) == "1:14 clear" and tab.is_disabled("Undo")
 }
 
 test "a measurement that's half filled or out of range can't be set" {
