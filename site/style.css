@@ -29,22 +29,50 @@
 
 html, body { background: var(--background); color-scheme: dark; }
 
-.console { max-width: 90rem; margin-inline: auto; padding: 0.75rem clamp(0.6rem, 2vw, 1.5rem) 2rem; background: none; }
+.console {
+  max-width: 90rem;
+  margin-inline: auto;
+  padding: 0.75rem clamp(0.6rem, 2vw, 1.5rem) 2rem;
+  background: none;
+}
+
 .console > main { display: grid; grid-template-columns: minmax(0, 1fr); gap: 0.75rem; }
 
 /* Whatever stands for a job takes its color from the job's kind. */
 .listen { --kind: var(--listen); }
 .transmit { --kind: var(--transmit); }
 
-.panel { padding: 0.75rem 1rem; border: 1px solid var(--line); border-radius: var(--radius); background: var(--panel); }
-.panel > header { display: flex; align-items: center; justify-content: space-between; gap: 0.5rem; margin-bottom: 0.6rem; }
+.panel {
+  padding: 0.75rem 1rem;
+  border: 1px solid var(--line);
+  border-radius: var(--radius);
+  background: var(--panel);
+}
+
+.panel > header {
+  display: flex;
+  align-items: center;
+  justify-content: space-between;
+  gap: 0.5rem;
+  margin-bottom: 0.6rem;
+}
+
 .panel > header button { flex: none; }
 .panel hgroup h2 { margin: 0; font-size: 1.05rem; }
 .panel hgroup p { margin: 0; font-size: 0.85rem; }
 
-.desk { display: grid; grid-template-columns: repeat(auto-fit, minmax(min(28rem, 100%), 1fr)); align-items: start; gap: 0.75rem; }
+.desk {
+  display: grid;
+  grid-template-columns: repeat(auto-fit, minmax(min(28rem, 100%), 1fr));
+  align-items: start;
+  gap: 0.75rem;
+}
 
-.prompter { display: grid; grid-template-columns: minmax(0, 1.9fr) minmax(0, 1fr) minmax(0, 1fr); gap: 0.75rem; }
+.prompter {
+  display: grid;
+  grid-template-columns: minmax(0, 1.9fr) minmax(0, 1fr) minmax(0, 1fr);
+  gap: 0.75rem;
+}
 
 @media (width < 68rem) {
   .prompter { grid-template-columns: repeat(2, minmax(0, 1fr)); }

@@ -1,5 +1,13 @@
 .job { display: flex; flex: 1; align-items: center; gap: 0.25rem; min-width: 0; }
-.about { display: grid; flex: 1; min-width: 0; margin-inline-start: 0.5rem; overflow-wrap: anywhere; }
+
+.about {
+  display: grid;
+  flex: 1;
+  min-width: 0;
+  margin-inline-start: 0.5rem;
+  overflow-wrap: anywhere;
+}
+
 .about b { font-weight: 600; }
 .about small { display: flex; flex-wrap: wrap; gap: 0 0.75rem; color: var(--muted-foreground); }
 .kind { display: inline-flex; align-items: center; gap: 0.3rem; color: var(--kind); }

@@ -15,7 +15,15 @@
 .pass[aria-pressed="true"] { border-color: var(--primary); background: #16224a; }
 .name { display: flex; align-items: center; justify-content: space-between; gap: 0.75rem; }
 
-.welcome { align-self: center; max-width: 26rem; margin: 0 0 0 auto; padding-inline-start: 0.5rem; color: var(--muted-foreground); font-size: 0.85rem; text-align: end; }
+.welcome {
+  align-self: center;
+  max-width: 26rem;
+  margin: 0 0 0 auto;
+  padding-inline-start: 0.5rem;
+  color: var(--muted-foreground);
+  font-size: 0.85rem;
+  text-align: end;
+}
 
 @media (width < 68rem) {
   .welcome { display: none; }

@@ -1,4 +1,11 @@
-.canvas { position: absolute; inset: 0; cursor: crosshair; touch-action: none; user-select: none; box-shadow: inset 0 0 0 2px var(--primary); }
+.canvas {
+  position: absolute;
+  inset: 0;
+  cursor: crosshair;
+  touch-action: none;
+  user-select: none;
+  box-shadow: inset 0 0 0 2px var(--primary);
+}
 
 .hint {
   position: absolute;

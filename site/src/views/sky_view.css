@@ -1,4 +1,9 @@
-.sky { position: relative; overflow: hidden; border: 1px solid var(--line); border-radius: var(--radius); }
+.sky {
+  position: relative;
+  overflow: hidden;
+  border: 1px solid var(--line);
+  border-radius: var(--radius);
+}
 
 .picture {
   position: relative;
@@ -7,7 +12,14 @@
 }
 
 #panorama { display: block; width: 100%; height: 100%; }
-#panorama path { fill: none; stroke-linecap: round; stroke-linejoin: round; vector-effect: non-scaling-stroke; }
+
+#panorama path {
+  fill: none;
+  stroke-linecap: round;
+  stroke-linejoin: round;
+  vector-effect: non-scaling-stroke;
+}
+
 #panorama .skyline { fill: var(--trees); }
 .star { stroke: #ffffff55; stroke-width: 1.5; }
 .star.bright { stroke: #ffffffaa; stroke-width: 2.5; }
@@ -15,7 +27,13 @@
 .track { stroke: var(--blocked); stroke-width: 2; stroke-dasharray: 1 5; }
 .track.clear { stroke: #e8eeff; stroke-dasharray: none; }
 
-.height { position: absolute; left: 0.5rem; color: #ffffff99; font-size: 0.7rem; pointer-events: none; }
+.height {
+  position: absolute;
+  left: 0.5rem;
+  color: #ffffff99;
+  font-size: 0.7rem;
+  pointer-events: none;
+}
 
 .compass { position: relative; height: 1.6rem; background: var(--trees); font-size: 0.8rem; }
 .compass span { position: absolute; translate: -50%; white-space: nowrap; }
@@ -40,4 +58,9 @@
   pointer-events: none;
 }
 
-.satellite.unseen { border: 1px dashed; background: #1c0d14; color: var(--blocked); box-shadow: none; }
+.satellite.unseen {
+  border: 1px dashed;
+  background: #1c0d14;
+  color: var(--blocked);
+  box-shadow: none;
+}
