@@ -15,7 +15,8 @@
   font-variant-numeric: tabular-nums;
 }
 
-/* The look's surfaces are gray, and these tint them to match the night sky. The light colors are for paper. */
+/* The look's surfaces are gray, and these tint them to match the night sky.
+   The light colors are for paper. */
 :root {
   --background: light-dark(#fff, #080c19);
   --card: light-dark(#fff, #151e37);

@@ -66,7 +66,8 @@
   background: #fff;
 }
 
-/* The slider is invisible, and covers the strip. Its thumb is thin so that it lines up with the playhead. */
+/* The slider is invisible, and covers the strip.
+   Its thumb is thin so that it lines up with the playhead. */
 input {
   position: absolute;
   inset: 0;
