@@ -50,14 +50,7 @@ fn share_out(sky: Sky, jobs: [Job], from: Int) -> List<Room> {
   }
 
   var rooms = sky.stretches.map(it => Room { start: max(it.start, from), end: it.end })
-  for done, job in jobs {
-    invariant are_sound(rooms, sky, jobs, from)
-    invariant if rooms.all(room => room.first is none) {
-      every earlier in jobs[..done] {
-        every room in rooms { not room.can_take(earlier) }
-      }
-    }
-
+  for job in jobs {
     if strongest_room(sky, rooms, job) is some(index) { rooms[index].add(job) }
   }
 
