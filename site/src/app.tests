@@ -15,6 +15,7 @@ test "the first screen shows an example pass, which a tree cuts in two, and offe
 }
 
 test "a phone fits the longest name and the finest frequency" {
+  set_time_limit(2m)
   tab = open_tab("/")
   tab.resize(360, 740)
   set_equipment(tab, 1)

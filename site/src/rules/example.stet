@@ -76,9 +76,9 @@ const garden = [
   Obstacle { outline: :spire, azimuth: 163, half_width: 13.0, height: 52.0 },
   Obstacle { outline: :crown, azimuth: 197, half_width: 15.0, height: 12.0 },
   Obstacle { outline: :crown, azimuth: 226, half_width: 19.0, height: 24.0 },
-  Obstacle { outline: :spire, azimuth: 300, half_width: 8.0, height: 26.0 },
-  Obstacle { outline: :spire, azimuth: 312, half_width: 7.0, height: 19.0 },
-  Obstacle { outline: :crown, azimuth: 340, half_width: 14.0, height: 10.0 },
+  Obstacle { outline: :spire, azimuth: 322, half_width: 8.0, height: 26.0 },
+  Obstacle { outline: :spire, azimuth: 334, half_width: 7.0, height: 19.0 },
+  Obstacle { outline: :crown, azimuth: 292, half_width: 18.0, height: 10.0 },
 ]
 
 pub fn garden_horizon() -> Horizon {
