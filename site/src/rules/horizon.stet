@@ -23,7 +23,7 @@ pub spec fn is_in_arc(degree: Int, first: Int, last: Int) -> Bool {
   if first <= last { first <= degree <= last } else { degree >= first or degree <= last }
 }
 
-spec fn is_on_short_way(degree: Int, from: Int, to: Int) -> Bool {
+pub spec fn is_on_short_way(degree: Int, from: Int, to: Int) -> Bool {
   is_clockwise = 0 <= to - from <= 180 or to - from <= -180
   if is_clockwise { is_in_arc(degree, from, to) } else { is_in_arc(degree, to, from) }
 }

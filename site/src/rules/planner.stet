@@ -4,7 +4,7 @@
 // top of the list have first pick. A stretch's jobs run one after another, in the list's order, and
 // that block slides to where the satellite is strongest.
 import ./job { Job }
-import ./sky { Sky }
+import ./sky { Sky, room_is_in_a_stretch }
 
 // Time between two jobs, to catch breath and hear the next prompt.
 pub const changeover_seconds = 5
@@ -31,6 +31,19 @@ pub fn next_slot(sky: Sky, jobs: [Job], from: Int) -> Slot? {
     every job in jobs {
       every stretch in sky.stretches { job.seconds > stretch.end - max(stretch.start, from) }
     }
+  }
+
+  // The same, said of the sky itself and not of the stretches that were found in it.
+  claim if result is none {
+    every job in jobs { not sky.has_room(from, job.seconds) }
+  }
+
+  prove every job in jobs {
+    if sky.has_room(from, job.seconds) {
+      any stretch in sky.stretches { job.seconds <= stretch.end - max(stretch.start, from) }
+    }
+  } by {
+    room_is_in_a_stretch(sky, from, job.seconds)
   }
 
   rooms = share_out(sky, jobs, from)
@@ -128,12 +141,36 @@ pub fn plan(sky: Sky, jobs: [Job], from: Int) -> List<Slot> {
   claim every slot in result { jobs.has(slot.job) }
   claim every later in 1..result.size { result[later - 1].end() < result[later].start }
 
+  // No job is planned twice.
+  claim every later, slot in result {
+    every earlier in 0..later { result[earlier].job.id != slot.job.id }
+  }
+
+  // A job is left out only if there's no room for it after those that are planned.
+  claim every job in jobs {
+    is_planned(result, job.id) or not sky.has_room(free_after(result, from), job.seconds)
+  }
+
   var slots = List<Slot>(), waiting = jobs.list(), free_at = from
   while next_slot(sky, waiting, free_at) is some(slot) {
+    invariant free_at == free_after(slots, from)
+    invariant every job in jobs { is_planned(slots, job.id) or waiting.has(job) }
+    invariant every job in waiting { not is_planned(slots, job.id) }
+
     waiting.retain(job => job.id != slot.job.id)
     free_at = slot.end() + changeover_seconds
     slots.push(slot)
   }
 
   slots
+}
+
+pub spec fn is_planned(slots: [Slot], id: Int) -> Bool {
+  any slot in slots { slot.job.id == id }
+}
+
+// The soonest that another job could follow these.
+pub spec fn free_after(slots: [Slot], from: Int) -> Int {
+  last = slots.last() else return from
+  last.start + last.job.seconds + changeover_seconds
 }

@@ -1,5 +1,5 @@
 // A pass as it's seen over the drawn horizon: when the satellite is in view, and how strong it is.
-import ./horizon { Horizon }
+import ./horizon { Horizon, is_on_short_way }
 import ./pass { Pass }
 
 // The seconds from `start` up to `end`, which isn't included.
@@ -15,6 +15,14 @@ pub type Sky {
   claim every stretch in @stretches {
     stretch.start < stretch.end and is_clear_stretch(@pass, @horizon, stretch)
   }
+  // No clear second is missed.
+  claim every second in 0..@pass.seconds() {
+    if is_clear_second(@pass, @horizon, second) { is_in_any(@stretches, second) }
+  }
+
+spec fn is_in_any(stretches: [Stretch], second: Int) -> Bool {
+  any stretch in stretches { stretch.start <= second < stretch.end }
+}
 
 // A second is clear only if the satellite is in view from its beginning to its end.
 fn is_clear_second(pass: Pass, horizon: Horizon, second: Int) -> Bool {
@@ -42,10 +50,17 @@ fn clear_stretches(pass: Pass, horizon: Horizon) -> List<Stretch> {
     stretch.start < stretch.end and is_clear_stretch(pass, horizon, stretch)
   }
 
+  claim every second in 0..pass.seconds() {
+    if is_clear_second(pass, horizon, second) { is_in_any(result, second) }
+  }
+
   var stretches = List<Stretch>(), start = 0
   for second in 0..=pass.seconds() {
     invariant 0 <= start <= second and not is_clear_second(pass, horizon, start - 1)
     invariant every earlier in start..second { is_clear_second(pass, horizon, earlier) }
+    invariant every earlier in 0..start {
+      if is_clear_second(pass, horizon, earlier) { is_in_any(stretches, earlier) }
+    }
 
     if is_clear_second(pass, horizon, second) { continue }
     if start < second { stretches.push(Stretch { start, end: second }) }
@@ -66,11 +81,36 @@ fn running_power(pass: Pass) -> List<Int> {
   totals
 }
 
-pub fn Sky.is_clear(self, second: Int) -> Bool { is_clear_second(@pass, @horizon, second) }
+pub fn Sky.is_clear(self, second: Int) -> Bool {
+  // The other claims all lean on this, so it's spelled out from the table and the drawing alone. A
+  // second is clear just when both its ends are above every degree of the horizon that it crosses.
+  claim if not (0 <= second < @pass.fixes.size - 1) { not result }
+  claim if 0 <= second < @pass.fixes.size - 1 {
+    (from, to) = (@pass.fixes[second].direction, @pass.fixes[second + 1].direction)
+    result == every degree in 0..360 {
+      if is_on_short_way(degree, from.azimuth / 10, to.azimuth / 10) {
+        @horizon.heights[degree] < min(from.elevation, to.elevation)
+      }
+    }
+  }
+
+  is_clear_second(@pass, @horizon, second)
+}
 
 // Whether the satellite stays in view for this many seconds from `start`.
 pub spec fn Sky.fits(self, start: Int, seconds: Int) -> Bool {
   every second in start..start + seconds { @is_clear(second) }
+}
+
+// Whether the satellite stays in view for this many seconds at some time from `from` on.
+pub spec fn Sky.has_room(self, from: Int, seconds: Int) -> Bool {
+  any start in from..@pass.fixes.size { @fits(start, seconds) }
+}
+
+// So a search for room only has to look at the stretches.
+pub proof fn room_is_in_a_stretch(sky: Sky, from: Int, seconds: Int) {
+  require seconds > 0 and sky.has_room(from, seconds)
+  claim any stretch in sky.stretches { seconds <= stretch.end - max(stretch.start, from) }
 }
 
 // The first second, from this one on, in which the satellite isn't in view.
