@@ -149,3 +149,22 @@ test "a browser that can't save still prompts the jobs" {
   wait_until(307)
   expect prompt_of(tab) == ["Transmit now", "Command", "0:36 left"]
 }
+
+test "a job whose stretch ended while the page wasn't live is never prompted again" {
+  set_time_limit(2m)
+  tab = open_with_jobs()
+  tab.click("Remove Status")
+  set_horizon(tab, 30, 44, 80)
+  tab.close()
+  wait_until(290)
+  later = open_tab("/")
+  later.click("Go live")
+  wait_until(292)
+  expect prompt_of(later)[0] == "Transmit now"
+  later.click("Rehearse")
+
+  // The satellite has been behind the tree, and sets in five seconds. The clock hasn't yet ticked.
+  wait_until(595)
+  later.click("Go live")
+  expect prompt_of(later) == ["In view", "No more jobs on this pass", "Carried over: Command."]
+}

@@ -1,5 +1,5 @@
 // The jobs of every pass in the table. Whatever one pass leaves unfinished is carried to the next.
-import ./contact { Contact }
+import ./contact { Contact, is_unbroken }
 import ./job { Job }
 import ./planner { Slot }
 import ./sky { Sky }
@@ -7,7 +7,19 @@ import ./sky { Sky }
 // One pass's jobs: those that have had their turn or are having it, and those to come.
 pub data Agenda { contact: Contact = Contact(), ahead: List<Slot> = [] }
 
+// The logbook only catches up as the clock ticks, so `contact` may be stale, as it is on going live
+// again after a while. The prompts come from here, and so this doesn't wait for that tick.
 pub fn Agenda.at(sky: Sky, jobs: [Job], take contact: Contact, now: Int) -> Agenda {
+  // A job goes on just while its stretch lasts, and none is started.
+  claim if result.contact.running is some(slot) {
+    old contact.running == slot and is_unbroken(slot, sky, now)
+  }
+
+  claim if old contact.running is some(slot) and is_unbroken(slot, sky, now) {
+    result.contact.running == slot
+  }
+
+  contact.stop_if_broken(sky, now)
   ahead = contact.ahead(sky, jobs, max(now, 0))
   Agenda { contact, ahead }
 }

@@ -29,18 +29,33 @@ pub fn Contact.advance(edit self, sky: Sky, jobs: [Job], now: Int) {
   }
 
   // No job outlasts its stretch, and none is stopped while that lasts.
-  claim if @running is some(slot) { sky.fits(slot.start, now + 1 - slot.start) }
-  claim if old @running is some(slot) and sky.fits(slot.start, now + 1 - slot.start) {
-    if now >= slot.start { @running == slot }
-  }
+  claim if @running is some(slot) { is_unbroken(slot, sky, now) }
+  claim if old @running is some(slot) and is_unbroken(slot, sky, now) { @running == slot }
 
-  if @running is some(slot) {
-    blocked_at = sky.clear_until(slot.start)
-    if now < blocked_at { return }
-    @end_job(blocked_at, :unfinished)
-  }
-
+  @stop_if_broken(sky, now)
+  if @running is not none { return }
   if @next_slot(sky, jobs, now) is some(slot) and slot.start == now { @running = slot }
+}
+
+// The job has begun, and the satellite has been in view from then to the end of this second.
+pub spec fn is_unbroken(slot: Slot, sky: Sky, now: Int) -> Bool {
+  slot.start <= now and sky.fits(slot.start, now + 1 - slot.start)
+}
+
+// Stops the running job if its stretch has ended, however long ago that was.
+pub fn Contact.stop_if_broken(edit self, sky: Sky, now: Int) {
+  claim if old @running is some(slot) and not is_unbroken(slot, sky, now) {
+    @running is none
+  } else {
+    identical(self, old self)
+  }
+
+  slot = @running else return
+
+  // If the clock has been set back, a job that was running hasn't started yet.
+  if now < slot.start { return @forget(slot.job.id) }
+  blocked_at = sky.clear_until(slot.start)
+  if now >= blocked_at { @end_job(blocked_at, :unfinished) }
 }
 
 pub fn Contact.end_job(edit self, now: Int, outcome: Outcome) {

@@ -1,7 +1,7 @@
 // The list of jobs, in order of importance, and what has become of them on the air. Times here are
 // in seconds since 1970.
 import json { Json }
-import ./contact { Contact, Outcome }
+import ./contact { Contact, Outcome, is_unbroken }
 import ./job { Job, Kind, Length }
 import ./sky { Sky }
 
@@ -69,20 +69,30 @@ pub fn Logbook.follow(edit self, sky: Sky, now: Int) {
     slot.start == now - sky.pass.start and sky.fits(slot.start, slot.job.seconds)
   }
 
+  // A running job is stopped when its stretch ends, and the passing of time doesn't stop it sooner.
+  claim if @contact_on(sky.pass.start).running is some(slot) {
+    is_unbroken(slot, sky, now - sky.pass.start)
+  }
+
+  claim if (old self).contact_on(sky.pass.start).running is some(slot)
+      and is_unbroken(slot, sky, now - sky.pass.start) {
+    @contact_on(sky.pass.start).running == slot
+  }
+
   // The passing of time never loses a job, reorders them, or counts one as done.
   claim are_same_jobs(@jobs, old @jobs)
+
+  second = now - sky.pass.start
+  if @visit.start == sky.pass.start {
+    // A new table may have moved the end of the pass.
+    @visit.end = sky.pass.end()
+    @visit.contact.stop_if_broken(sky, second)
+  }
 
   if @visit.is_open and now >= @visit.end { @close_visit() }
   if not (sky.pass.start <= now < sky.pass.end()) { return }
   if @visit.start != sky.pass.start { @visit = Visit { start: sky.pass.start } }
   (@visit.end, @visit.is_open) = (sky.pass.end(), true)
-
-  // If the clock has been set back, a job that was running hasn't started yet.
-  second = now - sky.pass.start
-  if @visit.contact.running is some(slot) and second < slot.start {
-    @visit.contact.forget(slot.job.id)
-  }
-
   @visit.contact.advance(sky, @jobs, second)
 }
 

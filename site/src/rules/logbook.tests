@@ -55,6 +55,34 @@ test "a job stops if it's removed, or if the clock is set back before it" {
   expect running(removed) is none and running(rewound) is none
 }
 
+test "a job stops if the clock is set back to before the pass" {
+  var logbook = two_jobs()
+  run(edit logbook, 250, 250)
+  run(edit logbook, -30, -30)
+  expect running(logbook) is none
+}
+
+// The flyby's sky, from a table that stops at this second.
+fn sky_ending_at(second: Size) -> Sky {
+  whole = sky_hidden_in([])
+  Sky(Pass { start: 0, fixes: whole.pass.fixes[..second + 1] }, whole.horizon)
+}
+
+test "a job stops when a new table ends the pass sooner" {
+  var logbook = two_jobs()
+  run(edit logbook, 250, 250)
+  logbook.follow(sky_ending_at(280), 280)
+  expect running(logbook) is none and logbook.jobs.map(job => job.times_carried) == [1, 1]
+}
+
+test "a job goes on when a new table ends the pass later" {
+  var logbook = two_jobs()
+  logbook.follow(sky_ending_at(400), 299)
+  expect running(logbook) == "Status"
+  run(edit logbook, 400, 400)
+  expect running(logbook) == "Status" and logbook.jobs.all(job => job.times_carried == 0)
+}
+
 type Step =
   | wait(u8)
   | add(u8)
