@@ -29,6 +29,18 @@ pub fn cues(
     if cue.topic == :transmit { sky.is_clear(cue.second) }
   }
 
+  // Nor does it for a length of time that would run into the trees.
+  claim every cue in result {
+    if cue.topic == :transmit {
+      any booking in bookings { is_safe_call(cue, booking, sky) }
+    }
+  }
+
+  // Each job that's to come, and that fits, is called for the whole of its length.
+  claim every booking in bookings {
+    any cue in result { is_called_in_full(booking, cue, sky) }
+  }
+
   var all = List<Cue>()
   for stretch in sky.stretches {
     length = wording.span(stretch.end - stretch.start)
@@ -45,13 +57,35 @@ pub fn cues(
     all.push(Cue { second: tuning.second, topic: :radio, text })
   }
 
-  for booking in bookings { all.push(job_cue(sky, booking)) }
+  all.extend(bookings.map(booking => job_cue(sky, booking)))
   all.sort_by(cue => (cue.second, Int(cue.topic)))
   all
 }
 
+spec fn calls_for(cue: Cue, booking: Booking, seconds: Int) -> Bool {
+  cue.second == booking.start and cue.text == "{booking.job.name}, for {wording.span(seconds)}"
+}
+
+// The line is for a transmitting job, and the satellite is in view for as long as its words say.
+spec fn is_safe_call(cue: Cue, booking: Booking, sky: Sky) -> Bool {
+  booking.job.kind == :transmit and any seconds in 1..=booking.job.seconds {
+    calls_for(cue, booking, seconds) and sky.fits(cue.second, seconds)
+  }
+}
+
+spec fn is_called_in_full(booking: Booking, cue: Cue, sky: Sky) -> Bool {
+  is_to_come = booking.standing == :planned and booking.start < sky.pass.fixes.size
+  if is_to_come and sky.fits(booking.start, booking.job.seconds) {
+    cue.topic == (if booking.job.kind == :transmit { Topic.transmit } else { Topic.listen })
+      and calls_for(cue, booking, booking.job.seconds)
+  }
+}
+
 // A job that has had its turn is only a record, and no longer a call.
 fn job_cue(sky: Sky, booking: Booking) -> Cue {
+  claim if result.topic == :transmit { is_safe_call(result, booking, sky) }
+  claim is_called_in_full(booking, result, sky)
+
   (second, job) = (booking.start, booking.job)
   if booking.standing == :done {
     return Cue { second, topic: :record, text: "{job.name}: done" }
@@ -61,6 +95,8 @@ fn job_cue(sky: Sky, booking: Booking) -> Cue {
     return Cue { second, topic: :record, text: "{job.name}: unfinished" }
   }
 
+  // A tree may have been drawn in the way of a job since it started.
+  seconds = min(job.seconds, sky.clear_until(second) - second)
   topic: Topic = if job.kind == :transmit { :transmit } else { :listen }
-  Cue { second, topic, text: "{job.name}, for {wording.span(job.seconds)}" }
+  Cue { second, topic, text: "{job.name}, for {wording.span(seconds)}" }
 }

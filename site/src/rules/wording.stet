@@ -5,6 +5,13 @@ import ./pass { Pass }
 
 // A length of time, such as 4:05 or 1:35:00.
 pub fn span(seconds: Int) -> Text {
+  // The cue sheet gives a job's length in this way, and no job lasts an hour.
+  claim every minutes in 0..60 {
+    every rest in 0..60 {
+      if seconds == 60 * minutes + rest { result == "{minutes}:{rest.zero_pad(2)}" }
+    }
+  }
+
   (hours, minutes, rest) = (seconds / 3600, seconds / 60 % 60, (seconds % 60).zero_pad(2))
   if hours > 0 { "{hours}:{minutes.zero_pad(2)}:{rest}" } else { "{minutes}:{rest}" }
 }

@@ -1,5 +1,5 @@
-import test_tabs { BrowserTab, css }
-import ../helpers { open_with_jobs, seek, set_equipment, set_horizon }
+import test_tabs { BrowserTab, css, open_tab }
+import ../helpers { open_with_jobs, seek, set_equipment, set_horizon, wait_until }
 
 with test_tabs
 
@@ -37,4 +37,21 @@ test "a job that has had its turn becomes a record" {
   tab.click("Carry over")
   expect lines_for(tab, ["Record", "Listen", "Transmit"])
     == ["09:05:10 Record Status: done", "09:06:15 Record Command: unfinished"]
+}
+
+test "a tree that's drawn ahead of a running job shortens its line" {
+  set_time_limit(2m)
+  setup = open_with_jobs()
+  setup.click("Remove Status")
+  setup.close()
+  wait_until(319)
+  tab = open_tab("/")
+  tab.click("Go live")
+  wait_until(320)
+  expect lines_for(tab, ["Transmit"]) == ["09:06:20 Transmit Command, for 0:36"]
+
+  // The satellite reaches the tree in second 342.
+  set_horizon(tab, 0, 44, 80)
+  expect lines_for(tab, ["Transmit", "Horizon"])[1..]
+    == ["09:06:20 Transmit Command, for 0:22", "09:06:42 Horizon Hidden. Don't transmit"]
 }
