@@ -41,6 +41,13 @@ pub fn cues(
     any cue in result { is_called_in_full(booking, cue, sky) }
   }
 
+  // A Radio line is one of the tunings, at its own second.
+  claim every cue in result {
+    if cue.topic == :radio {
+      any tuning in tunings { calls_tuning(cue, tuning, step) }
+    }
+  }
+
   var all = List<Cue>()
   for stretch in sky.stretches {
     length = wording.span(stretch.end - stretch.start)
@@ -52,14 +59,19 @@ pub fn cues(
     all.push(Cue { second: move.second, topic: :antenna, text: wording.aim(move.aim) })
   }
 
-  for tuning in tunings {
-    text = "Downlink {megahertz(tuning.downlink, step: step)}, uplink {megahertz(tuning.uplink, step: step)}"
-    all.push(Cue { second: tuning.second, topic: :radio, text })
-  }
+  all.extend(tunings.map(tuning => radio_cue(tuning, step)))
 
+  // Only the jobs' own lines can say Transmit.
+  prove every cue in all { cue.topic != :transmit }
   all.extend(bookings.map(booking => job_cue(sky, booking)))
   all.sort_by(cue => (cue.second, Int(cue.topic)))
   all
+}
+
+spec fn calls_tuning(cue: Cue, tuning: Tuning, step: Step) -> Bool {
+  (downlink, uplink) =
+    (megahertz(tuning.downlink, step: step), megahertz(tuning.uplink, step: step))
+  cue.second == tuning.second and cue.text == "Downlink {downlink}, uplink {uplink}"
 }
 
 spec fn calls_for(cue: Cue, booking: Booking, seconds: Int) -> Bool {
@@ -79,6 +91,13 @@ spec fn is_called_in_full(booking: Booking, cue: Cue, sky: Sky) -> Bool {
     cue.topic == (if booking.job.kind == :transmit { Topic.transmit } else { Topic.listen })
       and calls_for(cue, booking, booking.job.seconds)
   }
+}
+
+fn radio_cue(tuning: Tuning, step: Step) -> Cue {
+  claim result.topic == :radio and calls_tuning(result, tuning, step)
+
+  text = "Downlink {megahertz(tuning.downlink, step: step)}, uplink {megahertz(tuning.uplink, step: step)}"
+  Cue { second: tuning.second, topic: :radio, text }
 }
 
 // A job that has had its turn is only a record, and no longer a call.

@@ -47,6 +47,12 @@ pub fn Radio.tunings(self, pass: Pass) -> List<Tuning> {
   claim result.size > 0 and result[0].second == 0
   claim every call in result { call.downlink % @step == 0 and call.uplink % @step == 0 }
 
+  // That's also true of the text that the operator reads and hears.
+  claim every call in result {
+    is_on_step(megahertz(call.downlink, step: @step), @step)
+      and is_on_step(megahertz(call.uplink, step: @step), @step)
+  }
+
   // Rounding never costs more than it has to.
   claim every call in result {
     call.second < pass.fixes.size
@@ -54,8 +60,23 @@ pub fn Radio.tunings(self, pass: Pass) -> List<Tuning> {
       and 2 * (call.uplink - @sent_at(pass.fixes[call.second].range_rate)).abs() <= @step
   }
 
+  // The dials keep up. Once the latest call is ten seconds old, a drift brings on the next.
+  claim every index, call in result {
+    until = if index + 1 < result.size { result[index + 1].second } else { pass.seconds() }
+    every second in call.second + seconds_between_tunings..min(until, pass.seconds()) {
+      is_near_enough(call, self, pass.fixes[second].range_rate)
+    }
+  }
+
   var calls: List<Tuning> = [@tuning_at(pass, 0)]
   for second in 1..pass.seconds() {
+    invariant every index, call in calls {
+      until = if index + 1 < calls.size { calls[index + 1].second } else { second }
+      every earlier in call.second + seconds_between_tunings..min(until, pass.seconds()) {
+        is_near_enough(call, self, pass.fixes[earlier].range_rate)
+      }
+    }
+
     last = calls[calls.size - 1]
     is_due = second - last.second >= seconds_between_tunings
     if is_due and @has_drifted(last, pass.fixes[second].range_rate) {
@@ -64,6 +85,11 @@ pub fn Radio.tunings(self, pass: Pass) -> List<Tuning> {
   }
 
   calls
+}
+
+spec fn is_near_enough(call: Tuning, radio: Radio, rate: RangeRate) -> Bool {
+  2 * (call.downlink - radio.heard_at(rate)).abs() <= radio.step + 2 * slack_hertz
+    and 2 * (call.uplink - radio.sent_at(rate)).abs() <= radio.step + 2 * slack_hertz
 }
 
 fn Radio.tuning_at(self, pass: Pass, second: Size) -> Tuning {
@@ -83,14 +109,35 @@ fn Radio.has_drifted(self, call: Tuning, rate: RangeRate) -> Bool {
 // Writes a frequency in megahertz, with the places that the step needs. It never drops a digit that
 // isn't zero, so what's shown is exactly what was called.
 pub fn megahertz(hertz: Int, step: Int = 1000) -> Text {
-  var places = 6
-  while places > 3
-      and hertz % Int(10).pow(7 - places) == 0
-      and step % Int(10).pow(7 - places) == 0 {
-    places -= 1
+  claim if hertz >= 0 { hertz_in(result) == hertz }
+
+  var places = 6, last_digit = 1
+  while places > 3 and hertz % (10 * last_digit) == 0 and step % (10 * last_digit) == 0 {
+    invariant (places, last_digit) is (6, 1) | (5, 10) | (4, 100) | (3, 1000)
+    invariant hertz % last_digit == 0
+
+    (places, last_digit) = (places - 1, 10 * last_digit)
   }
 
-  "{hertz / 1_000_000}.{(hertz % 1_000_000).zero_pad(6)[..places]}"
+  "{hertz / 1_000_000}.{(hertz % 1_000_000 / last_digit).zero_pad(places)}"
+}
+
+// The frequency that someone would dial on reading or hearing this text, such as "437.805".
+pub spec fn hertz_in(text: [u8]) -> Int? {
+  (whole, some(fraction)) = text.cut('.') else return none
+  last_digit = match fraction.size {
+    3 => 1000
+    4 => 100
+    5 => 10
+    6 => 1
+    else => return none
+  }
+
+  (try whole.parse_digits(10)) * 1_000_000 + (try fraction.parse_digits(10)) * last_digit
+}
+
+pub spec fn is_on_step(text: [u8], step: Step) -> Bool {
+  hertz_in(text) is some(hertz) and hertz % step == 0
 }
 
 // Reads megahertz as they're typed, such as 437.8 or 145,990.
