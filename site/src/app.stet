@@ -13,6 +13,9 @@ import ./views/timeline { Timeline }
 import ./views/top_bar { TopBar }
 import ./voice
 
+// No handler or task puts words of its own in the voice's mouth.
+claim never uses Speaker.say except [voice.read_out, voice.toggle]
+
 with Speaker = BrowserSpeaker {}
 
 view Page() {

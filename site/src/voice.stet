@@ -3,8 +3,7 @@ import storage
 import ./clock
 import ./on_air
 import ./player
-import ./rules/herald { Herald, Readout, stage_of, warning_for }
-import ./rules/radio { megahertz }
+import ./rules/herald { Herald, Readout }
 import ./session
 import ./speaker { Speaker }
 import ./station
@@ -21,20 +20,16 @@ var herald = Herald()
 live readout: Readout? = if on_air.is_live or player.is_playing { read_cards() } else { none }
 
 fn read_cards() -> Readout {
+  aim = session.moves[session.move_index].aim
   tuning = session.tunings[session.tuning_index]
-  step = station.equipment.radio.step
-  Readout {
-    stage: stage_of(session.prompt, session.now),
-    warning: warning_for(session.prompt, session.sky, session.now),
-    aim: session.moves[session.move_index].aim,
-    downlink: megahertz(tuning.downlink, step: step),
-    uplink: megahertz(tuning.uplink, step: step),
-  }
+  Readout.of(session.prompt, session.sky, session.now, aim, tuning, station.equipment.radio.step)
 }
 
 // Some browsers only speak once they've done so in answer to a press, so this says something at
 // once.
 pub fn toggle() {
+  claim before Speaker.say(said) { said == "Voice on." }
+
   @saved.set(not @is_on)
   @herald = Herald()
   if @is_on { Speaker.say("Voice on.") } else { Speaker.hush() }
@@ -45,9 +40,19 @@ task announce {
   run while @readout is not none
   restart on @readout, clock.now
 
-  current = @readout else return
-  @words = @herald.next_words(current, @is_on and Speaker.is_speaking()) else return
-  if @is_on { Speaker.say(@words) }
+  if @readout is some(current) { read_out(current) }
+}
+
+fn read_out(current: Readout) {
+  claim before Speaker.say(said) {
+    last Herald.next_words(_, readout, _) returned some(next)
+      and readout == current
+      and said == next
+  }
+
+  next = @herald.next_words(current, @is_on and Speaker.is_speaking()) else return
+  @words = next
+  if @is_on { Speaker.say(next) }
 }
 
 task fall_silent {

@@ -4,6 +4,7 @@
 import ./direction { Direction }
 import ./job { Job }
 import ./prompt { Prompt }
+import ./radio { Step, Tuning, hertz_in, megahertz }
 import ./script { warning_seconds }
 import ./sky { Sky }
 import ./wording { whole_degrees }
@@ -16,8 +17,35 @@ pub type Warning = no_warning | time_is_up | closing
 // What the cards show. The frequencies are the very text that's on the radio's card.
 pub data Readout { stage: Stage, warning: Warning, aim: Direction, downlink: Text, uplink: Text }
 
-pub fn stage_of(prompt: Prompt, now: Int) -> Stage {
-  claim (result is :work(_)) == (prompt is :work(_))
+pub fn Readout.of(
+  prompt: Prompt,
+  sky: Sky,
+  now: Int,
+  aim: Direction,
+  tuning: Tuning,
+  step: Step,
+) -> Readout {
+  claim is_stage_of(result.stage, prompt)
+  claim if tuning.downlink >= 0 { hertz_in(result.downlink) == tuning.downlink }
+  claim if tuning.uplink >= 0 { hertz_in(result.uplink) == tuning.uplink }
+
+  Readout {
+    stage: stage_of(prompt, now),
+    warning: warning_for(prompt, sky, now),
+    aim,
+    downlink: megahertz(tuning.downlink, step: step),
+    uplink: megahertz(tuning.uplink, step: step),
+  }
+}
+
+// The stage has the very job that's prompted, if there is one, and is hidden when the prompt is.
+spec fn is_stage_of(stage: Stage, prompt: Prompt) -> Bool {
+  if prompt is :work(slot) { return stage == :work(slot.job) }
+  stage is not :work(_) and (stage == :hidden) == (prompt == :hidden)
+}
+
+fn stage_of(prompt: Prompt, now: Int) -> Stage {
+  claim is_stage_of(result, prompt)
 
   match prompt {
     :not_risen => if now < -60 { :far_off } else { :rising }
@@ -28,7 +56,7 @@ pub fn stage_of(prompt: Prompt, now: Int) -> Stage {
   }
 }
 
-pub fn warning_for(prompt: Prompt, sky: Sky, now: Int) -> Warning {
+fn warning_for(prompt: Prompt, sky: Sky, now: Int) -> Warning {
   :work(slot) = prompt else return :no_warning
   if sky.clear_until(now) - now <= warning_seconds { return :closing }
   if now >= slot.end() { :time_is_up } else { :no_warning }
@@ -38,16 +66,60 @@ pub fn warning_for(prompt: Prompt, sky: Sky, now: Int) -> Warning {
 // started.
 pub type Herald { heard: Readout?, begun: Readout? }
 
-pub fn Herald.new() -> Herald { Herald { heard: none, begun: none } }
+pub fn Herald.new() -> Herald {
+  claim result.latest_stage() is none
+
+  Herald { heard: none, begun: none }
+}
+
+// The stage that `next_words` was last given.
+pub spec fn Herald.latest_stage(self) -> Stage? { @begun?.stage }
 
 // Returns the words that should take the place of whatever is being said, if there are any.
 pub fn Herald.next_words(edit self, now: Readout, is_speaking: Bool) -> Text? {
+  // All that's said is true of this readout. So "Transmit now" is only for its own job.
+  claim if result is some(words) {
+    any calls: List<Text> {
+      words == calls.join(" ") and every call in calls { is_true_of(call, now) }
+    }
+  }
+
+  // A new stage is said at once and first, even if the voice is busy, and so cuts off the old one.
+  claim @latest_stage() == now.stage
+  claim if (old self).latest_stage() != now.stage {
+    result is some(words) and words.starts_with(stage_words(now.stage))
+  }
+
+  // A busy voice is cut off only by that, or by the warning that the trees are near.
+  claim if is_speaking and result is not none {
+    (old self).latest_stage() != now.stage or now.warning == :closing
+  }
+
   if not is_speaking { @heard = @begun }
   is_urgent =
     @begun?.stage != now.stage or (now.warning == :closing and @begun?.warning != :closing)
   if is_speaking and not is_urgent { return none }
 
-  // What's cut off is said again.
+  parts = @news(now)
+  @begun = now
+  if parts.is_empty() { none } else { parts.join(" ") }
+}
+
+// The calls that the voice may make for this readout.
+pub spec fn is_true_of(call: Text, now: Readout) -> Bool {
+  call == stage_words(now.stage)
+    or (call == "Hidden soon. Finish up." and now.warning == :closing)
+    or (call == "Time is up." and now.warning == :time_is_up)
+    or call == "Antenna {whole_degrees(now.aim.azimuth)}, up {whole_degrees(now.aim.elevation)}."
+    or call == "Downlink {now.downlink}."
+    or call == "Uplink {now.uplink}."
+}
+
+// What's cut off is said again.
+fn Herald.news(self, now: Readout) -> List<Text> {
+  claim every call in result { is_true_of(call, now) }
+  claim if @latest_stage() != now.stage { result.first() == stage_words(now.stage) }
+
   var parts = List<Text>()
   if @has_changed(now, it => it.stage) { parts.push(stage_words(now.stage)) }
   if @has_changed(now, it => it.warning) and now.warning != :no_warning {
@@ -60,8 +132,7 @@ pub fn Herald.next_words(edit self, now: Readout, is_speaking: Bool) -> Text? {
 
   if @has_changed(now, it => it.downlink) { parts.push("Downlink {now.downlink}.") }
   if @has_changed(now, it => it.uplink) { parts.push("Uplink {now.uplink}.") }
-  @begun = now
-  if parts.is_empty() { none } else { parts.join(" ") }
+  parts
 }
 
 fn Herald.has_changed<T: Equal>(self, now: Readout, part: fn(Readout) -> T) -> Bool {
@@ -70,6 +141,15 @@ fn Herald.has_changed<T: Equal>(self, now: Readout, part: fn(Readout) -> T) -> B
 }
 
 fn stage_words(stage: Stage) -> Text {
+  claim if stage is :work(job) and job.kind == :transmit {
+    result == "Transmit now. {job.name}."
+  } else {
+    not result.starts_with("Transmit")
+  }
+
+  claim if stage is :work(job) and job.kind == :listen { result == "Listen now. {job.name}." }
+  claim if stage == :hidden { result == "Hidden. Don't transmit." }
+
   match stage {
     :far_off => "Waiting for the next pass."
     :rising => "Get ready."
