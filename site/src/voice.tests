@@ -62,6 +62,57 @@ test "only a new prompt cuts in on the voice, and pausing silences it"
   expect Speaker.hush.calls.size == hushes + 1
 }
 
+// A voice that goes on until it's hushed, which is how a test lets it finish.
+shared type PatientSpeaker { is_busy: Bool = false }
+
+PatientSpeaker is Speaker {
+  fn say(edit self, _words: Str) { @is_busy = true }
+  fn hush(edit self) { @is_busy = false }
+  fn is_speaking(self) -> Bool { @is_busy }
+}
+
+test "a call that had to wait is said as soon as the voice is free"
+    with test_tabs, Speaker = PatientSpeaker {} {
+  set_time_limit(2m)
+  setup = open_with_jobs()
+  set_equipment(setup, 25_000)
+  setup.close()
+  wait_until(240)
+  tab = open_tab("/")
+  tab.click("Voice")
+  tab.click("Go live")
+
+  // The antenna's move is at second 244, and no card changes from then until second 250.
+  wait_until(246)
+  expect openings() == ["Voice on", "In view"]
+  Speaker.hush()
+  wait_until(247)
+  expect openings()[2..] == ["Antenna 120, up 50"]
+}
+
+test "the trees cut in on a busy voice that said to transmit"
+    with test_tabs, Speaker = SlowSpeaker {} {
+  set_time_limit(2m)
+  setup = open_with_jobs()
+  setup.click("Remove Status")
+  set_horizon(setup, 0, 44, 80)
+  setup.close()
+  wait_until(300)
+  tab = open_tab("/")
+  tab.click("Voice")
+  tab.click("Go live")
+  wait_until(341)
+  expect openings()[1..] == ["In view", "Transmit now", "Transmit now"]
+  expect Speaker.say.calls[3].args.words.contains("Hidden soon. Finish up.")
+  wait_until(342)
+  expect openings()[4..] == ["Hidden"]
+}
+
+// The first sentence of each thing that has been said.
+fn openings() -> List<Text> {
+  Speaker.say.calls.map(call => Text(call.args.words.cut('.').0))
+}
+
 test "with the voice off, only screen readers are told, and only while time runs"
     with test_tabs, Speaker = QuickSpeaker {} {
   tab = open_with_jobs()
