@@ -12,19 +12,26 @@ pub data BrowserSpeaker {}
 
 pub BrowserSpeaker is Speaker {
   fn say(self, words: Str) {
+    // A browser would otherwise queue these words, and go on with the old ones.
+    claim before queue_speech(_) { cancel_speech called }
+
     if not can_speak() { return }
     utterance = SpeechSynthesisUtterance(words)
     utterance.lang = "en"
     utterance.rate = 1.15
-    window.speech_synthesis.cancel()
-    window.speech_synthesis.speak(utterance)
+    cancel_speech()
+    queue_speech(utterance)
   }
 
   fn hush(self) {
-    if can_speak() { window.speech_synthesis.cancel() }
+    if can_speak() { cancel_speech() }
   }
 
   fn is_speaking(self) -> Bool { can_speak() and window.speech_synthesis.speaking }
 }
 
 fn can_speak() -> Bool { window.supports("speechSynthesis") }
+
+// A claim can't name the browser's own methods, so it names these.
+fn cancel_speech() { window.speech_synthesis.cancel() }
+fn queue_speech(utterance: SpeechSynthesisUtterance) { window.speech_synthesis.speak(utterance) }

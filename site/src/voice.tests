@@ -125,6 +125,16 @@ test "with the voice off, only screen readers are told, and only while time runs
   expect Speaker.say.calls.is_empty()
 }
 
+test "with the voice off, screen readers don't wait for whatever else the browser is saying"
+    with test_tabs, Speaker = SlowSpeaker {} {
+  tab = open_with_jobs()
+  set_equipment(tab, 25_000)
+  seek(tab, 243)
+  tab.click("Play")
+  wait(300ms)
+  expect tab.texts(css("#spoken")) == ["Antenna 120, up 50."]
+}
+
 test "the browser's own voice can be turned on and off" with test_tabs {
   tab = open_tab("/")
   tab.click("Voice")
