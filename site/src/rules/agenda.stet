@@ -1,11 +1,26 @@
 // The jobs of every pass in the table. Whatever one pass leaves unfinished is carried to the next.
 import ./contact { Contact, is_unbroken }
 import ./job { Job }
-import ./planner { Slot }
+import ./planner { Slot, is_planned }
 import ./sky { Sky }
 
 // One pass's jobs: those that have had their turn or are having it, and those to come.
-pub data Agenda { contact: Contact = Contact(), ahead: List<Slot> = [] }
+pub type Agenda { pub readonly contact: Contact, pub readonly ahead: List<Slot> }
+  // No job is planned twice, or again once it has started.
+  claim every later, slot in @ahead {
+    every earlier in 0..later { @ahead[earlier].job.id != slot.job.id }
+  }
+  claim every slot in @ahead { not @contact.has_started(slot.job.id) }
+
+// For a pass that's over.
+pub fn Agenda.empty() -> Agenda { Agenda { contact: Contact(), ahead: [] } }
+
+// The job is planned on this pass, or is running, or was finished there.
+pub spec fn Agenda.takes(self, id: Int) -> Bool {
+  is_planned(@ahead, id)
+    or @contact.running?.job.id == id
+    or any turn in @contact.turns { turn.slot.job.id == id and turn.outcome == :done }
+}
 
 // The logbook only catches up as the clock ticks, so `contact` may be stale, as it is on going live
 // again after a while. The prompts come from here, and so this doesn't wait for that tick.
@@ -31,6 +46,10 @@ pub data Booking { job: Job, start: Int, end: Int, standing: Standing }
 
 // In order of time. A job that's running over reaches to `now`.
 pub fn Agenda.bookings(self, now: Int = 0) -> List<Booking> {
+  claim every later, it in result {
+    every earlier in 0..later { result[earlier].job.id != it.job.id }
+  }
+
   var all = @contact.turns.map(turn => {
     booking(turn.slot, turn.end, if turn.outcome == :done { :done } else { :unfinished })
   })
@@ -45,6 +64,8 @@ fn booking(slot: Slot, end: Int, standing: Standing) -> Booking {
 
 // The job's booking on this pass, unless it has none or was left unfinished.
 pub fn Agenda.booking_for(self, id: Int) -> Booking? {
+  claim (result is not none) == @takes(id)
+
   @bookings().first_where(it => it.job.id == id and it.standing != :unfinished)
 }
 
@@ -78,7 +99,7 @@ pub fn live_outlook(
   now: Int,
 ) -> List<Agenda> {
   outlook(skies.size, jobs, (index, left) => {
-    if index < current { return Agenda {} }
+    if index < current { return Agenda.empty() }
     if index == current { return Agenda.at(skies[index], left, contact, now) }
     Agenda.at(skies[index], left, Contact(), 0)
   })

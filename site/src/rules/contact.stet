@@ -11,10 +11,27 @@ pub data Turn { slot: Slot, end: Int, outcome: Outcome }
 
 // Only `advance` ever starts a job.
 pub type Contact { pub readonly running: Slot?, pub readonly turns: List<Turn> }
+  // No job has two turns, counting the one that's running.
+  // allow(slow-guard): an hour's pass has room for 720 turns at the most.
+  claim every later, turn in @turns {
+    every earlier in 0..later { @turns[earlier].slot.job.id != turn.slot.job.id }
+  }
+  claim if @running is some(slot) {
+    every turn in @turns { turn.slot.job.id != slot.job.id }
+  }
+
 pub Contact is Json
 
+pub spec fn Contact.has_started(self, id: Int) -> Bool {
+  @running?.job.id == id or any turn in @turns { turn.slot.job.id == id }
+}
+
+pub spec fn Contact.is_waiting(self, job: Job) -> Bool {
+  not job.is_done and not @has_started(job.id)
+}
+
 pub fn Contact.new() -> Contact {
-  claim result.running is none
+  claim result.running is none and result.turns.is_empty()
 
   Contact { running: none, turns: [] }
 }
@@ -107,6 +124,11 @@ pub fn Contact.ahead(self, sky: Sky, jobs: [Job], now: Int) -> List<Slot> {
 }
 
 fn Contact.waiting(self, jobs: [Job]) -> List<Job> {
+  claim every job in result { jobs.has(job) and @is_waiting(job) }
+  claim every job in jobs {
+    if @is_waiting(job) { result.has(job) }
+  }
+
   jobs.filter(job => not job.is_done and not @is_running(job.id) and @turn_of(job.id) is none)
 }
 

@@ -24,7 +24,7 @@ pub fn Rehearsal.end_job(edit self, job_id: Int, outcome: Outcome) {
 // The passes before `first` get no jobs, since they're over.
 pub fn Rehearsal.outlook(self, skies: [Sky], jobs: [Job], first: Size) -> List<Agenda> {
   agenda.outlook(skies.size, jobs, (index, left) => {
-    if index < min(first, @pass) { return Agenda {} }
+    if index < min(first, @pass) { return Agenda.empty() }
     sky = skies[index]
     now = if index < @pass { sky.pass.seconds() } else if index == @pass { @second } else { -1 }
     Agenda.at(sky, left, replay(sky, left, @presses.filter(press => press.pass == index), now), now)
