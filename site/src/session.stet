@@ -3,6 +3,7 @@
 import ./jobs
 import ./on_air
 import ./player
+import ./rules/agenda { left_by }
 import ./rules/antenna
 import ./rules/contact { Outcome }
 import ./rules/prompt { prompt_at }
@@ -19,9 +20,7 @@ pub live sky = station.skies[@shown]
 pub live agenda = @agendas[@shown]
 pub live bookings = @agenda.bookings(now: @now)
 
-// The jobs that no earlier pass has taken.
-live jobs_here =
-  jobs.all.filter(job => @agendas[..@shown].all(it => it.booking_for(job.id) is none))
+live jobs_here = left_by(@agendas[..@shown], jobs.all)
 
 pub live prompt = prompt_at(@sky, @agenda.contact.running, @agenda.ahead.first(), @now)
 pub live script = script_for(@prompt, @sky, @agenda, @jobs_here, @now)

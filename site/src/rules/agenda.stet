@@ -1,7 +1,7 @@
 // The jobs of every pass in the table. Whatever one pass leaves unfinished is carried to the next.
 import ./contact { Contact, is_unbroken }
 import ./job { Job }
-import ./planner { Slot, is_planned }
+import ./planner { Slot, free_after, is_planned }
 import ./sky { Sky }
 
 // One pass's jobs: those that have had their turn or are having it, and those to come.
@@ -13,7 +13,11 @@ pub type Agenda { pub readonly contact: Contact, pub readonly ahead: List<Slot> 
   claim every slot in @ahead { not @contact.has_started(slot.job.id) }
 
 // For a pass that's over.
-pub fn Agenda.empty() -> Agenda { Agenda { contact: Contact(), ahead: [] } }
+pub fn Agenda.empty() -> Agenda {
+  claim result.takes_only([])
+
+  Agenda { contact: Contact(), ahead: [] }
+}
 
 // The job is planned on this pass, or is running, or was finished there.
 pub spec fn Agenda.takes(self, id: Int) -> Bool {
@@ -22,16 +26,38 @@ pub spec fn Agenda.takes(self, id: Int) -> Bool {
     or any turn in @contact.turns { turn.slot.job.id == id and turn.outcome == :done }
 }
 
+pub spec fn Agenda.takes_only(self, jobs: [Job]) -> Bool {
+  every id: Int {
+    if @takes(id) {
+      any job in jobs { job.id == id }
+    }
+  }
+}
+
+// The job is planned on this pass, unless there's no room for it after those that are.
+pub spec fn Agenda.offers(self, sky: Sky, job: Job) -> Bool {
+  is_planned(@ahead, job.id) or not sky.has_room(free_after(@ahead, 0), job.seconds)
+}
+
+// The contact's job goes on just while its stretch lasts, and no other is started.
+pub spec fn Agenda.goes_on_from(self, contact: Contact, sky: Sky, now: Int) -> Bool {
+  if contact.running is some(slot) and is_unbroken(slot, sky, now) {
+    @contact.running == slot
+  } else {
+    @contact.running is none
+  }
+}
+
 // The logbook only catches up as the clock ticks, so `contact` may be stale, as it is on going live
 // again after a while. The prompts come from here, and so this doesn't wait for that tick.
 pub fn Agenda.at(sky: Sky, jobs: [Job], take contact: Contact, now: Int) -> Agenda {
-  // A job goes on just while its stretch lasts, and none is started.
-  claim if result.contact.running is some(slot) {
-    old contact.running == slot and is_unbroken(slot, sky, now)
-  }
+  claim result.goes_on_from(old contact, sky, now)
 
-  claim if old contact.running is some(slot) and is_unbroken(slot, sky, now) {
-    result.contact.running == slot
+  // Only jobs that are still to do are planned, and a pass that hasn't begun is offered them all.
+  claim every slot in result.ahead { jobs.has(slot.job) and not slot.job.is_done }
+  claim if (old contact).has_started_only(jobs) { result.takes_only(jobs) }
+  claim if (old contact).is_unused() and now <= 0 {
+    every job in jobs { job.is_done or result.offers(sky, job) }
   }
 
   contact.stop_if_broken(sky, now)
@@ -71,18 +97,57 @@ pub fn Agenda.booking_for(self, id: Int) -> Booking? {
 
 // The jobs that go on to the next pass, in their order.
 pub fn Agenda.carried(self, jobs: [Job]) -> List<Job> {
-  claim every job in jobs {
-    result.has(job) == (not job.is_done and @booking_for(job.id) is none)
-  }
+  claim result == jobs.filter(job => not job.is_done and not @takes(job.id))
 
   jobs.filter(job => not job.is_done and @booking_for(job.id) is none)
 }
 
-// Returns an agenda for each pass. `agenda_of` is given a pass's index and the jobs that reach it.
-pub fn outlook(passes: Size, jobs: [Job], agenda_of: fn(Size, [Job]) -> Agenda) -> List<Agenda> {
-  var agendas = List<Agenda>(), left = jobs.list()
-  for index in 0..passes {
-    agenda = agenda_of(index, left)
+// The job is still to do after these passes, whether it had no turn or an unfinished one.
+pub spec fn is_left_by(agendas: [Agenda], job: Job) -> Bool {
+  not job.is_done and every agenda in agendas { not agenda.takes(job.id) }
+}
+
+// No job is taken by two passes.
+pub spec fn are_apart(agendas: [Agenda]) -> Bool {
+  every later, agenda in agendas {
+    every earlier in 0..later {
+      every id: Int { not (agendas[earlier].takes(id) and agenda.takes(id)) }
+    }
+  }
+}
+
+// Each pass from `first` on is offered every job that's left by those before it.
+pub spec fn carries_on(agendas: [Agenda], skies: [Sky], jobs: [Job], first: Int) -> Bool {
+  0 <= first and agendas.size <= skies.size and every index in first..agendas.size {
+    every job in jobs {
+      if is_left_by(agendas[..index], job) { agendas[index].offers(skies[index], job) }
+    }
+  }
+}
+
+// The jobs that reach the pass after these, in their order.
+pub fn left_by(agendas: [Agenda], jobs: [Job]) -> List<Job> {
+  claim result == jobs.filter(job => is_left_by(agendas, job))
+
+  jobs.filter(job => not job.is_done and agendas.all(it => it.booking_for(job.id) is none))
+}
+
+// Returns an agenda for each pass, given those of the passes that have begun.
+pub fn outlook(skies: [Sky], jobs: [Job], begun: [Agenda]) -> List<Agenda> {
+  proved require begun.size <= skies.size and are_apart(begun)
+  claim result.size == skies.size and identical(result[..begun.size], begun)
+  claim are_apart(result) and carries_on(result, skies, jobs, begun.size)
+
+  var agendas = begun.list(), left = left_by(begun, jobs)
+  for index in begun.size..skies.size {
+    invariant agendas.size == index and identical(agendas[..begun.size], begun)
+    invariant are_apart(agendas) and carries_on(agendas, skies, jobs, begun.size)
+    invariant every job in left { is_left_by(agendas, job) }
+    invariant every job in jobs {
+      if is_left_by(agendas, job) { left.has(job) }
+    }
+
+    agenda = Agenda.at(skies[index], left, Contact(), 0)
     left = agenda.carried(left)
     agendas.push(agenda)
   }
@@ -98,11 +163,17 @@ pub fn live_outlook(
   contact: Contact,
   now: Int,
 ) -> List<Agenda> {
-  outlook(skies.size, jobs, (index, left) => {
-    if index < current { return Agenda.empty() }
-    if index == current { return Agenda.at(skies[index], left, contact, now) }
-    Agenda.at(skies[index], left, Contact(), 0)
-  })
+  require current < skies.size
+  claim result.size == skies.size and are_apart(result)
+  claim carries_on(result, skies, jobs, current + 1)
+
+  // The passes that are over keep no job, and this one has the job that's really running.
+  claim every agenda in result[..current] { agenda.takes_only([]) }
+  claim result[current].goes_on_from(contact, skies[current], now)
+
+  var begun = List.filled(current, Agenda.empty())
+  begun.push(Agenda.at(skies[current], jobs, contact, now))
+  outlook(skies, jobs, begun)
 }
 
 // Which pass a job gets done on, and its booking there.

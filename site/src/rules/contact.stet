@@ -26,12 +26,22 @@ pub spec fn Contact.has_started(self, id: Int) -> Bool {
   @running?.job.id == id or any turn in @turns { turn.slot.job.id == id }
 }
 
+pub spec fn Contact.has_started_only(self, jobs: [Job]) -> Bool {
+  every id: Int {
+    if @has_started(id) {
+      any job in jobs { job.id == id }
+    }
+  }
+}
+
+pub spec fn Contact.is_unused(self) -> Bool { @running is none and @turns.is_empty() }
+
 pub spec fn Contact.is_waiting(self, job: Job) -> Bool {
   not job.is_done and not @has_started(job.id)
 }
 
 pub fn Contact.new() -> Contact {
-  claim result.running is none and result.turns.is_empty()
+  claim result.is_unused()
 
   Contact { running: none, turns: [] }
 }

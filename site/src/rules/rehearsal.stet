@@ -1,7 +1,7 @@
 // A rehearsal plays the passes through without touching the real list of jobs. It's worked out
 // afresh from its position, so it can be wound back and forth, and it follows any change to the
 // station.
-import ./agenda { Agenda }
+import ./agenda { Agenda, are_apart, carries_on, left_by }
 import ./contact { Contact, Outcome }
 import ./job { Job }
 import ./sky { Sky }
@@ -23,18 +23,31 @@ pub fn Rehearsal.end_job(edit self, job_id: Int, outcome: Outcome) {
 
 // The passes before `first` get no jobs, since they're over.
 pub fn Rehearsal.outlook(self, skies: [Sky], jobs: [Job], first: Size) -> List<Agenda> {
-  agenda.outlook(skies.size, jobs, (index, left) => {
-    if index < min(first, @pass) { return Agenda.empty() }
-    sky = skies[index]
-    now = if index < @pass { sky.pass.seconds() } else if index == @pass { @second } else { -1 }
-    Agenda.at(sky, left, replay(sky, left, @presses.filter(press => press.pass == index), now), now)
-  })
+  require @pass < skies.size
+  claim result.size == skies.size and are_apart(result)
+  claim carries_on(result, skies, jobs, @pass + 1)
+
+  var begun = List.filled(min(first, @pass), Agenda.empty())
+  for index in min(first, @pass)..@pass + 1 {
+    invariant begun.size == index and are_apart(begun)
+
+    (sky, left) = (skies[index], left_by(begun, jobs))
+    now = if index < @pass { sky.pass.seconds() } else { @second }
+    contact = replay(sky, left, @presses.filter(press => press.pass == index), now)
+    begun.push(Agenda.at(sky, left, contact, now))
+  }
+
+  agenda.outlook(skies, jobs, begun)
 }
 
 // Takes a real contact through the pass up to `until`, skipping from one job to the next.
 fn replay(sky: Sky, jobs: [Job], presses: [Press], until: Int) -> Contact {
+  claim result.has_started_only(jobs)
+
   var contact = Contact(), now = 0
   while contact.next_slot(sky, jobs, now) is some(next) and next.start <= until {
+    invariant contact.has_started_only(jobs)
+
     now = next.start
     contact.advance(sky, jobs, now)
 
