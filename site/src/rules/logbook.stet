@@ -9,9 +9,32 @@ import ./sky { Sky }
 data Visit { start: Int = 0, end: Int = 0, is_open: Bool = false, contact: Contact = Contact() }
 
 pub type Logbook { pub readonly jobs: List<Job>, next_id: Int, visit: Visit = Visit {} }
+  // This isn't asked of a saved logbook, which would be lost whole if it failed.
+  claim every method {
+    if (old self).is_sound() { @is_sound() }
+  }
+
 pub Logbook is Json
 
-pub fn Logbook.new() -> Logbook { Logbook { jobs: [], next_id: 1 } }
+// Each job has an id of its own, and a job that's running is on the list and still to do.
+spec fn Logbook.is_sound(self) -> Bool {
+  are_numbered(@jobs, @next_id)
+    and if @visit.contact.running is some(slot) {
+      any job in @jobs { job.id == slot.job.id and not job.is_done }
+    }
+}
+
+spec fn are_numbered(jobs: [Job], next_id: Int) -> Bool {
+  every later, job in jobs {
+    job.id < next_id and every earlier in 0..later { jobs[earlier].id != job.id }
+  }
+}
+
+pub fn Logbook.new() -> Logbook {
+  claim result.is_sound()
+
+  Logbook { jobs: [], next_id: 1 }
+}
 
 pub fn Logbook.add(edit self, name: Str, kind: Kind, seconds: Length) {
   @jobs.push(Job { id: @next_id, name, kind, seconds })
@@ -26,7 +49,8 @@ pub fn Logbook.revise(edit self, id: Int, name: Str, kind: Kind, seconds: Length
 }
 
 pub fn Logbook.set_done(edit self, id: Int, is_done: Bool, now: Int) {
-  if edit @jobs.first_where(it => it.id == id) is some(job) { job.is_done = is_done }
+  position = @jobs.find_where(job => job.id == id) else return
+  @jobs[position].is_done = is_done
   if not is_done { return @visit.contact.forget(id) }
   if @visit.contact.is_running(id) { @visit.contact.end_job(now - @visit.start, :done) }
   @visit.contact.mark_done(id)
@@ -41,6 +65,7 @@ pub fn Logbook.remove(edit self, id: Int) -> (Size, Job)? {
 
 pub fn Logbook.insert(edit self, position: Size, take job: Job) {
   if @jobs.any(other => other.id == job.id) { return }
+  @next_id = max(@next_id, job.id + 1)
   @jobs.insert(min(position, @jobs.size), job)
 }
 
@@ -51,6 +76,9 @@ pub fn Logbook.move_to(edit self, id: Int, position: Size) {
 
 // The id makes sure that a late press can't end the job after the one that it was meant for.
 pub fn Logbook.end_job(edit self, id: Int, outcome: Outcome, now: Int) {
+  // Carrying a job over leaves it on the list, and still to do.
+  claim if outcome == :unfinished { @jobs == old @jobs }
+
   if not @visit.contact.is_running(id) { return }
   if outcome == :done { return @set_done(id, true, now) }
   @visit.contact.end_job(now - @visit.start, :unfinished)

@@ -46,6 +46,23 @@ test "a job that's ticked off by mistake gets another turn" {
   expect running(logbook) == "Status"
 }
 
+test "ticking off a job that's been removed doesn't mark its turn as done" {
+  var logbook = two_jobs()
+  run(edit logbook, 250, 250)
+  logbook.end_job(1, :unfinished, 260)
+  (position, job) = logbook.remove(1) else panic("the job is there")
+  logbook.set_done(1, true, 265)
+  logbook.insert(position, job)
+  expect logbook.contact_on(0).turn_of(1)?.outcome == :unfinished
+}
+
+test "a job that's put back in a fresh logbook doesn't share its id with a new one" {
+  var logbook = Logbook()
+  logbook.insert(0, two_jobs().jobs[0])
+  logbook.add("New", :listen, 30)
+  expect logbook.jobs.map(job => job.id) == [1, 2]
+}
+
 test "a job stops if it's removed, or if the clock is set back before it" {
   var removed = two_jobs(), rewound = two_jobs()
   run(edit removed, 250, 250)
