@@ -59,9 +59,26 @@ pub fn Contact.advance(edit self, sky: Sky, jobs: [Job], now: Int) {
   claim if @running is some(slot) { is_unbroken(slot, sky, now) }
   claim if old @running is some(slot) and is_unbroken(slot, sky, now) { @running == slot }
 
+  // Only a waiting job starts, and it does so in the second that the planner gives it.
+  claim if old @running is none and @running is some(slot) { (old self).is_waiting(slot.job) }
+  claim if old @running is none and (old self).next_slot(sky, jobs, now) is some(slot) {
+    if slot.start == now { @running == slot }
+  }
+
+  // The planner may wait for a stronger signal, but never lets the last chance go by.
+  claim if (old self).is_ready_for(sky, jobs, now) {
+    @running is not none or @is_ready_for(sky, jobs, now + 1)
+  }
+
   @stop_if_broken(sky, now)
   if @running is not none { return }
   if @next_slot(sky, jobs, now) is some(slot) and slot.start == now { @running = slot }
+}
+
+// No job is running, and a waiting one has room, from `now` on and after any changeover.
+pub spec fn Contact.is_ready_for(self, sky: Sky, jobs: [Job], now: Int) -> Bool {
+  from = if @turns.last() is some(last) { max(last.end + changeover_seconds, now) } else { now }
+  @running is none and any job in jobs { @is_waiting(job) and sky.has_room(from, job.seconds) }
 }
 
 // The job has begun, and the satellite has been in view from then to the end of this second.

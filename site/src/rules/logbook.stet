@@ -86,6 +86,9 @@ pub fn Logbook.end_job(edit self, id: Int, outcome: Outcome, now: Int) {
 
 // What has happened on the pass that rises at `start`.
 pub fn Logbook.contact_on(self, start: Int) -> Contact {
+  // Turns on an earlier pass don't count, so a job that was left unfinished there is waiting again.
+  claim if start != @visit.start { result.is_unused() }
+
   if @visit.start == start { @visit.contact } else { Contact() }
 }
 
@@ -105,6 +108,13 @@ pub fn Logbook.follow(edit self, sky: Sky, now: Int) {
   claim if (old self).contact_on(sky.pass.start).running is some(slot)
       and is_unbroken(slot, sky, now - sky.pass.start) {
     @contact_on(sky.pass.start).running == slot
+  }
+
+  // While a waiting job has room, either one starts now or there's still room a second later.
+  claim if sky.pass.start <= now
+      and (old self).contact_on(sky.pass.start).is_ready_for(sky, old @jobs, now - sky.pass.start) {
+    contact = @contact_on(sky.pass.start)
+    contact.running is not none or contact.is_ready_for(sky, @jobs, now + 1 - sky.pass.start)
   }
 
   // The passing of time never loses a job, reorders them, or counts one as done.
