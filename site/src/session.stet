@@ -6,7 +6,6 @@ import ./player
 import ./rules/agenda { left_by }
 import ./rules/antenna
 import ./rules/contact { Outcome }
-import ./rules/prompt { prompt_at }
 import ./rules/script { script_for }
 import ./station
 
@@ -22,7 +21,7 @@ pub live bookings = @agenda.bookings(now: @now)
 
 live jobs_here = left_by(@agendas[..@shown], jobs.all)
 
-pub live prompt = prompt_at(@sky, @agenda.contact.running, @agenda.ahead.first(), @now)
+pub live prompt = @agenda.prompt(@sky, @now)
 pub live script = script_for(@prompt, @sky, @agenda, @jobs_here, @now)
 
 pub live moves = antenna.moves(station.passes[@shown], station.equipment.tolerance)

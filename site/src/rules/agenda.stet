@@ -2,6 +2,7 @@
 import ./contact { Contact, is_unbroken }
 import ./job { Job }
 import ./planner { Slot, free_after, is_planned }
+import ./prompt { Prompt, prompt_at }
 import ./sky { Sky }
 
 // One pass's jobs: those that have had their turn or are having it, and those to come.
@@ -63,6 +64,10 @@ pub fn Agenda.at(sky: Sky, jobs: [Job], take contact: Contact, now: Int) -> Agen
   contact.stop_if_broken(sky, now)
   ahead = contact.ahead(sky, jobs, max(now, 0))
   Agenda { contact, ahead }
+}
+
+pub fn Agenda.prompt(self, sky: Sky, now: Int) -> Prompt {
+  prompt_at(sky, @contact.running, @ahead.first(), now)
 }
 
 pub type Standing = planned | running | done | unfinished

@@ -1,9 +1,74 @@
 // The rules, followed from the sky to the operator's eyes and ears. Each function here joins up the
 // steps as the page does, and only exists to be proved.
 import ./agenda { Agenda }
+import ./contact { Contact, is_unbroken }
+import ./direction { Direction }
+import ./herald { Herald, Readout, is_true_of }
+import ./job { Job }
 import ./logbook { Logbook }
-import ./prompt { Prompt, prompt_at }
+import ./prompt { Prompt }
+import ./radio { Step, Tuning }
+import ./script { script_for }
 import ./sky { Sky }
+
+// A transmitting job is running, and the satellite has been in view ever since it started.
+spec fn may_transmit(contact: Contact, sky: Sky, now: Int) -> Bool {
+  contact.running is some(slot) and slot.job.kind == :transmit and is_unbroken(slot, sky, now)
+}
+
+// The card's order, however stale the record of the contact is.
+pub fn order_shown(sky: Sky, jobs: [Job], contact: Contact, now: Int) -> Text {
+  claim (result == "Transmit now") == may_transmit(contact, sky, now)
+
+  agenda = Agenda.at(sky, jobs, contact, now)
+  script_for(agenda.prompt(sky, now), sky, agenda, jobs, now).order
+}
+
+// All that the voice's words depend on.
+pub data Scene {
+  sky: Sky,
+  jobs: List<Job>,
+  contact: Contact,
+  now: Int,
+  aim: Direction,
+  tuning: Tuning,
+  step: Step,
+  is_speaking: Bool,
+}
+
+// What the voice starts to say, whatever it has said before.
+pub fn words_spoken(edit herald: Herald, scene: Scene) -> Text? {
+  spec is_allowed = may_transmit(scene.contact, scene.sky, scene.now)
+
+  // Of the calls that it strings together, only the running job's own says to transmit.
+  claim if result is some(words) {
+    any calls: List<Text> {
+      words == calls.join(" ") and every call in calls { is_safe_to_say(call, scene) }
+    }
+  }
+
+  // If it last said to transmit, and that no longer holds, other words cut it off at once.
+  claim if (old herald).latest_stage() is some(:work(job)) and job.kind == :transmit {
+    is_allowed or (result is some(words) and not words.starts_with("Transmit"))
+  }
+
+  (sky, now) = (scene.sky, scene.now)
+  prompt = Agenda.at(sky, scene.jobs, scene.contact, now).prompt(sky, now)
+  readout = Readout.of(prompt, sky, now, scene.aim, scene.tuning, scene.step)
+  prove every call: Text {
+    if is_true_of(call, readout) { is_safe_to_say(call, scene) }
+  }
+
+  herald.next_words(readout, scene.is_speaking)
+}
+
+spec fn is_safe_to_say(call: Text, scene: Scene) -> Bool {
+  if call.starts_with("Transmit") {
+    may_transmit(scene.contact, scene.sky, scene.now)
+      and scene.contact.running is some(slot)
+      and call == "Transmit now. {slot.job.name}."
+  }
+}
 
 // A page that never prompted a job would keep the brief's rules too. So follow a pass live from
 // `from` on, with nothing pressed, and return the first job's prompt.
@@ -21,7 +86,7 @@ pub fn first_prompt(take logbook: Logbook, sky: Sky, from: Size) -> Prompt? {
 
     logbook.follow(sky, sky.pass.start + second)
     agenda = Agenda.at(sky, logbook.jobs, logbook.contact_on(sky.pass.start), second)
-    prompt = prompt_at(sky, agenda.contact.running, agenda.ahead.first(), second)
+    prompt = agenda.prompt(sky, second)
     if prompt is :work(_) { return prompt }
   }
 
