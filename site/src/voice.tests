@@ -113,6 +113,16 @@ fn openings() -> List<Text> {
   Speaker.say.calls.map(call => Text(call.args.words.cut('.').0))
 }
 
+test "turning the voice off cuts it off" with test_tabs, Speaker = PatientSpeaker {} {
+  tab = open_with_jobs()
+  seek(tab, 320)
+  tab.click("Voice")
+  tab.click("Play")
+  expect openings() == ["Voice on", "Transmit now"] and Speaker.is_speaking()
+  tab.click("Voice")
+  expect not Speaker.is_speaking()
+}
+
 test "with the voice off, only screen readers are told, and only while time runs"
     with test_tabs, Speaker = QuickSpeaker {} {
   tab = open_with_jobs()

@@ -57,6 +57,11 @@ fn stage_of(prompt: Prompt, now: Int) -> Stage {
 }
 
 fn warning_for(prompt: Prompt, sky: Sky, now: Int) -> Warning {
+  // A job is warned in just the last ten seconds of its stretch.
+  claim if 0 <= now < sky.pass.fixes.size {
+    (result == :closing) == (prompt is :work(_) and not sky.fits(now, 11))
+  }
+
   :work(slot) = prompt else return :no_warning
   if sky.clear_until(now) - now <= warning_seconds { return :closing }
   if now >= slot.end() { :time_is_up } else { :no_warning }

@@ -39,6 +39,14 @@ test "a job that has had its turn becomes a record" {
     == ["09:05:10 Record Status: done", "09:06:15 Record Command: unfinished"]
 }
 
+test "a later pass's sheet has its own jobs" {
+  tab = open_with_jobs()
+  set_horizon(tab, 0, 360, 45)
+  expect lines_for(tab, ["Record", "Listen", "Transmit"]) == ["09:05:27 Listen Status, for 1:00"]
+  tab.click("Pass 2")
+  expect lines_for(tab, ["Record", "Listen", "Transmit"]) == ["10:45:42 Transmit Command, for 0:36"]
+}
+
 test "a tree that's drawn ahead of a running job shortens its line" {
   set_time_limit(2m)
   setup = open_with_jobs()

@@ -36,6 +36,17 @@ test "a job can be ticked off, changed and moved up" {
   expect tab.texts(css(".fate")) == ["Pass 1, at 09:05:00", "Pass 1, at 09:06:01"]
 }
 
+test "editing a job keeps its kind, unless that's what is changed" {
+  tab = open_with_jobs()
+  tab.click("Edit Command")
+  tab.click("Save")
+  expect tab.texts(css(".job .kind")) == ["Listen 1:00", "Transmit 0:36"]
+  tab.click("Edit Command")
+  tab.type("Kind", "Listen")
+  tab.click("Save")
+  expect tab.texts(css(".job .kind")) == ["Listen 1:00", "Listen 0:36"]
+}
+
 test "a removed job can be put back where it was" {
   tab = open_with_jobs()
   tab.click("Remove Status")

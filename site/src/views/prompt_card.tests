@@ -11,10 +11,12 @@ test "the card talks the operator through a pass" {
   expect prompt_of(tab) == ["Stand by", "Next job in 0:01", "Status, for 1:00."]
   seek(tab, 265)
   expect prompt_of(tab) == ["Listen now", "Status", "0:45 left"]
+  expect tab.count(css(".prompt.listen")) == 1 and tab.count(css(".prompt.transmit")) == 0
   expect tab.texts(css(".aside")) == ["Hidden in 5:35"]
   expect (tab.attribute(css(".progress"), "style") else "").contains("width: 25%")
   seek(tab, 315)
   expect prompt_of(tab) == ["Transmit now", "Command", "0:36 left"]
+  expect tab.count(css(".prompt.transmit")) == 1
   seek(tab, 351)
   expect prompt_of(tab) == ["In view", "No more jobs on this pass", "Nothing is carried over."]
   seek(tab, 600)
@@ -30,7 +32,7 @@ test "drawing a tree over the satellite takes away the prompt to transmit" {
   set_horizon(tab, 45, 70, 80)
   expect prompt_of(tab)
     == ["Don't transmit", "Behind your horizon", "In view in 0:23. The next job is in 0:23."]
-  expect not tab.is_visible("Carry over")
+  expect not tab.is_visible("Carry over") and tab.count(css(".prompt.blocked")) == 1
   set_horizon(tab, 0, 70, 80)
   expect prompt_of(tab)[2] == "It stays hidden for the rest of this pass."
 }
