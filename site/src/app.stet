@@ -1,5 +1,6 @@
 // A prompter for a pass of an amateur satellite.
 import widgets/toasts
+import ./clock { DeviceWatch, Watch }
 import ./keys
 import ./session
 import ./speaker { BrowserSpeaker, Speaker }
@@ -16,7 +17,7 @@ import ./voice
 // No handler or task puts words of its own in the voice's mouth.
 claim never uses Speaker.say except [voice.read_out, voice.toggle]
 
-with Speaker = BrowserSpeaker {}
+with Speaker = BrowserSpeaker {}, Watch = DeviceWatch {}
 
 view Page() {
   <div class="console dark" on.keydown={keys.press(event)}>

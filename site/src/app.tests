@@ -1,5 +1,7 @@
 import test_tabs { css, open_tab, wait }
-import ./helpers { add_job, open_flyby, paste_table, prompt_of, seek, set_equipment, set_horizon }
+import ./helpers {
+  add_job, flyby_start, open_flyby, paste_table, prompt_of, seek, set_equipment, set_horizon,
+}
 import ./rules/flyby { flyby_row }
 
 with test_tabs
@@ -70,4 +72,35 @@ test "the largest table takes a long list of jobs, a few on each pass" {
   set_horizon(tab, 200, 210, 30)
   expect tab.count(css(".pass")) == 40
   expect tab.texts(css(".pass .badge")) == List.filled(6, Text("5 jobs"))
+}
+
+// A watch that stays at whichever second of the flyby's first pass it's set to.
+shared type StoppedWatch { second: Int = -60 }
+
+fn StoppedWatch.set(edit self, second: Int) { @second = second }
+
+StoppedWatch is Watch {
+  fn seconds(self) -> Int { flyby_start + @second }
+}
+
+test "the prompts follow the device's clock when it leaps, either way"
+    with Watch = StoppedWatch {} {
+  tab = open_flyby()
+  add_job(tab, "Command", "Transmit", 36)
+
+  // The satellite is behind this tree from second 342 to 374.
+  set_horizon(tab, 30, 44, 80)
+  tab.click("Go live")
+  for (second, order) in [
+    (290, "Transmit now"),
+    (-30, "Get ready"),
+    (200, "Stand by"),
+    (290, "Transmit now"),
+    (350, "Don't transmit"),
+    (400, "In view"),
+  ] {
+    Watch.set(second)
+    wait(1s)
+    expect prompt_of(tab)[0] == order
+  }
 }

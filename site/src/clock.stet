@@ -1,8 +1,19 @@
 // The time of day, in whole seconds since 1970.
 
+// It's behind a port so that a test can make it leap, as it does when a laptop has slept.
+pub port Watch {
+  seconds() -> Int
+}
+
+pub data DeviceWatch {}
+
+pub DeviceWatch is Watch {
+  fn seconds(self) -> Int { Clock.now().ms() / 1000 }
+}
+
 pub var now = seconds_now()
 
-pub fn seconds_now() -> Int { Clock.now().ms() / 1000 }
+pub fn seconds_now() -> Int { Watch.seconds() }
 
 // Each tick reads the clock afresh, so a late timer or a sleeping laptop can't leave it behind.
 task tick {

@@ -2,6 +2,9 @@
 import test_tabs { BrowserTab, css, open_tab, wait }
 import ./rules/flyby { flyby_row }
 
+// When the flyby's first pass begins, in seconds since 1970.
+pub const flyby_start = 1_803_891_660
+
 // The flyby twice, at 09:01 and at 10:41. It's nearest five minutes in, due east and 53.1° up.
 // `later_east` moves the second pass.
 pub fn flyby_table(later_east: F64 = 300.0) -> Text {
@@ -77,6 +80,6 @@ pub fn set_equipment(tab: BrowserTab, step: Int) {
 
 // Waits until the page's clock is half way through this second of the flyby's first pass.
 pub fn wait_until(second: Int) {
-  target = Moment.from_ms((1_803_891_660 + second) * 1000 + 500)
+  target = Moment.from_ms((flyby_start + second) * 1000 + 500)
   wait(target - Clock.now())
 }
