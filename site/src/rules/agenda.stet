@@ -146,6 +146,8 @@ pub fn outlook(skies: [Sky], jobs: [Job], begun: [Agenda]) -> List<Agenda> {
   var agendas = begun.list(), left = left_by(begun, jobs)
   for index in begun.size..skies.size {
     invariant agendas.size == index and identical(agendas[..begun.size], begun)
+
+    // `left` has just the jobs that no pass so far has taken, which keeps both rules.
     invariant are_apart(agendas) and carries_on(agendas, skies, jobs, begun.size)
     invariant every job in left { is_left_by(agendas, job) }
     invariant every job in jobs {

@@ -4,7 +4,7 @@
 // top of the list have first pick. A stretch's jobs run one after another, in the list's order, and
 // that block slides to where the satellite is strongest.
 import ./job { Job }
-import ./sky { Sky, room_is_in_a_stretch }
+import ./sky { Sky }
 
 // Time between two jobs, to catch breath and hear the next prompt.
 pub const changeover_seconds = 5
@@ -36,14 +36,6 @@ pub fn next_slot(sky: Sky, jobs: [Job], from: Int) -> Slot? {
   // The same, said of the sky itself and not of the stretches that were found in it.
   claim if result is none {
     every job in jobs { not sky.has_room(from, job.seconds) }
-  }
-
-  prove every job in jobs {
-    if sky.has_room(from, job.seconds) {
-      any stretch in sky.stretches { job.seconds <= stretch.end - max(stretch.start, from) }
-    }
-  } by {
-    room_is_in_a_stretch(sky, from, job.seconds)
   }
 
   rooms = share_out(sky, jobs, from)

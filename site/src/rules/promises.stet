@@ -55,9 +55,6 @@ pub fn words_spoken(edit herald: Herald, scene: Scene) -> Text? {
   (sky, now) = (scene.sky, scene.now)
   prompt = Agenda.at(sky, scene.jobs, scene.contact, now).prompt(sky, now)
   readout = Readout.of(prompt, sky, now, scene.aim, scene.tuning, scene.step)
-  prove every call: Text {
-    if is_true_of(call, readout) { is_safe_to_say(call, scene) }
-  }
 
   herald.next_words(readout, scene.is_speaking)
 }

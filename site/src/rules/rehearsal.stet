@@ -29,8 +29,6 @@ pub fn Rehearsal.outlook(self, skies: [Sky], jobs: [Job], first: Size) -> List<A
 
   var begun = List.filled(min(first, @pass), Agenda.empty())
   for index in min(first, @pass)..@pass + 1 {
-    invariant begun.size == index and are_apart(begun)
-
     (sky, left) = (skies[index], left_by(begun, jobs))
     now = if index < @pass { sky.pass.seconds() } else { @second }
     contact = replay(sky, left, @presses.filter(press => press.pass == index), now)

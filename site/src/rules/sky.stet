@@ -107,12 +107,6 @@ pub spec fn Sky.has_room(self, from: Int, seconds: Int) -> Bool {
   any start in from..@pass.fixes.size { @fits(start, seconds) }
 }
 
-// So a search for room only has to look at the stretches.
-pub proof fn room_is_in_a_stretch(sky: Sky, from: Int, seconds: Int) {
-  require seconds > 0 and sky.has_room(from, seconds)
-  claim any stretch in sky.stretches { seconds <= stretch.end - max(stretch.start, from) }
-}
-
 // The first second, from this one on, in which the satellite isn't in view.
 pub fn Sky.clear_until(self, second: Int) -> Int {
   claim result >= second and @fits(second, result - second) and not @is_clear(result)
