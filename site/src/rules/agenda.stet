@@ -54,6 +54,16 @@ pub spec fn Agenda.goes_on_from(self, contact: Contact, sky: Sky, now: Int) -> B
 pub fn Agenda.at(sky: Sky, jobs: [Job], take contact: Contact, now: Int) -> Agenda {
   claim result.goes_on_from(old contact, sky, now)
 
+  // The jobs to come fit their stretches, and follow the running job and each other.
+  claim every slot in result.ahead { slot.start >= now and sky.fits(slot.start, slot.job.seconds) }
+  claim every later in 1..result.ahead.size {
+    result.ahead[later - 1].end() < result.ahead[later].start
+  }
+
+  claim if result.contact.running is some(running) {
+    every slot in result.ahead { running.end() < slot.start }
+  }
+
   // Only jobs that are still to do are planned, and a pass that hasn't begun is offered them all.
   claim every slot in result.ahead { jobs.has(slot.job) and not slot.job.is_done }
   claim if (old contact).has_started_only(jobs) { result.takes_only(jobs) }

@@ -9,7 +9,6 @@ pub type Outcome = done | unfinished
 // A job that was started and has ended. Each job gets one turn on a pass.
 pub data Turn { slot: Slot, end: Int, outcome: Outcome }
 
-// Only `advance` ever starts a job.
 pub type Contact { pub readonly running: Slot?, pub readonly turns: List<Turn> }
   // No job has two turns, counting the one that's running.
   // allow(slow-guard): an hour's pass has room for 720 turns at the most.
@@ -19,6 +18,8 @@ pub type Contact { pub readonly running: Slot?, pub readonly turns: List<Turn> }
   claim if @running is some(slot) {
     every turn in @turns { turn.slot.job.id != slot.job.id }
   }
+  // Only `advance` ever starts a job, so its claims cover every start.
+  claim every method except [advance] { @running is none or @running == old @running }
 
 pub Contact is Json
 
