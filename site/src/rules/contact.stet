@@ -66,7 +66,7 @@ pub fn Contact.advance(edit self, sky: Sky, jobs: [Job], now: Int) {
     if slot.start == now { @running == slot }
   }
 
-  // The planner may wait for a stronger signal, but never lets the last chance go by.
+  // The planner may wait for a stronger signal, but never until no job has room.
   claim if (old self).is_ready_for(sky, jobs, now) {
     @running is not none or @is_ready_for(sky, jobs, now + 1)
   }

@@ -9,7 +9,7 @@ import ./sky { Sky }
 data Visit { start: Int = 0, end: Int = 0, is_open: Bool = false, contact: Contact = Contact() }
 
 pub type Logbook { pub readonly jobs: List<Job>, next_id: Int, visit: Visit = Visit {} }
-  // This isn't asked of a saved logbook, which would be lost whole if it failed.
+  // It's a claim on the methods and not on the fields, so that no saved logbook is refused for it.
   claim every method {
     if (old self).is_sound() { @is_sound() }
   }
