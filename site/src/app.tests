@@ -40,6 +40,21 @@ test "saved data that can't be read gives way to the example" {
   expect tab.texts(css(".radio dd"))[0] == "437.5150 MHz"
 }
 
+test "a saved logbook in which a job has two turns gives way to the example" {
+  turns = each(1, 2)
+  job = `{"id":1,"name":"Status","kind":"listen","seconds":60}`
+  turn = "\{\"slot\":\{\"job\":{job},\"start\":0},\"end\":60,\"outcome\":\"unfinished\"}"
+  contact = "\{\"turns\":[{List.filled(turns, turn).join(",")}]}"
+  tab = open_tab("/")
+  tab.store(
+    :local,
+    "logbook",
+    "\{\"jobs\":[{job}],\"next_id\":2,\"visit\":\{\"contact\":{contact}}}",
+  )
+  tab.reload()
+  expect tab.count(css(".job")) == if turns == 1 { 1 } else { 6 }
+}
+
 test "random use never breaks the page" {
   set_time_limit(3m)
   open_tab("/").run_random_steps(80)

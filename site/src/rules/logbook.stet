@@ -79,6 +79,11 @@ pub fn Logbook.end_job(edit self, id: Int, outcome: Outcome, now: Int) {
   // Carrying a job over leaves it on the list, and still to do.
   claim if outcome == :unfinished { @jobs == old @jobs }
 
+  // However it ends, its turn stays on the record.
+  claim every other: Int {
+    @visit.contact.has_started(other) == (old @visit.contact).has_started(other)
+  }
+
   if not @visit.contact.is_running(id) { return }
   if outcome == :done { return @set_done(id, true, now) }
   @visit.contact.end_job(now - @visit.start, :unfinished)
@@ -115,6 +120,13 @@ pub fn Logbook.follow(edit self, sky: Sky, now: Int) {
       and (old self).contact_on(sky.pass.start).is_ready_for(sky, old @jobs, now - sky.pass.start) {
     contact = @contact_on(sky.pass.start)
     contact.running is not none or contact.is_ready_for(sky, @jobs, now + 1 - sky.pass.start)
+  }
+
+  // A job that has started stays on the pass's record, and so can't have a second turn.
+  spec earlier = (old self).contact_on(sky.pass.start)
+  spec is_set_back = earlier.running is some(slot) and now - sky.pass.start < slot.start
+  claim every id: Int {
+    if earlier.has_started(id) and not is_set_back { @contact_on(sky.pass.start).has_started(id) }
   }
 
   // The passing of time never loses a job, reorders them, or counts one as done.
