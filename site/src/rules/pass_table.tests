@@ -35,6 +35,26 @@ test "the usual layouts all give the same pass" {
   expect (last.direction.azimuth, last.direction.elevation, last.km) == (2100, 120, 1700.0)
 }
 
+// The first row's azimuth and elevation, in tenths of a degree, and its distance.
+fn first_fix(text: Str) -> (Int, Int, F64) {
+  fix = read_passes(text, nine_oclock)[0].fixes[0]
+  (fix.direction.azimuth, fix.direction.elevation, fix.km)
+}
+
+test "a heading's names may be shortened, or have their units joined on" {
+  text = each(
+    "Time Elev. Azim. Dist.\n10:00 2 40 2400\n10:01 5 50 2100",
+    "time_utc,az_deg,el_deg,alt_km,range_km\n10:00,40,2,550,2400\n10:01,50,5,550,2100",
+    "# timestamp az el range\n10:00 40 2 2400\n10:01 50 5 2100",
+  )
+  expect first_fix(text) == (400, 20, 2400.0)
+}
+
+test "a heading that can't be matched to the columns is refused" {
+  heading = each("Time Az El Height Slant Footprint", "Time Az El Orbit height Range Footprint")
+  expect refusal("{heading}\n10:00 40 2 550 2400 4800\n10:01 50 5 550 2100 4800")?.0 == 1
+}
+
 test "a long gap, or a dip below the ground, starts a new pass" {
   expect starts("10:00 9 5 900\n10:10 9 5 900\n10:21 9 5 900\n10:22 9 5 900") == [36_000, 37_260]
 
