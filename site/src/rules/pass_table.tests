@@ -1,3 +1,5 @@
+import random
+
 // Midnight UTC at the start of 2027-03-01.
 const march_1 = 1_803_859_200
 const nine_oclock = march_1 + 9 * 3600
@@ -53,6 +55,52 @@ test "a heading's names may be shortened, or have their units joined on" {
 test "a heading that can't be matched to the columns is refused" {
   heading = each("Time Az El Height Slant Footprint", "Time Az El Orbit height Range Footprint")
   expect refusal("{heading}\n10:00 40 2 550 2400 4800\n10:01 50 5 550 2100 4800")?.0 == 1
+}
+
+// Every value would do as some other column's, so no check of its range can give a mix-up away.
+table Column | value: Int | known: Str  | odd: Str {
+  azimuth    | 40         | "Azim"      | "True brg"
+  elevation  | 2          | "Elev"      | "Look angle"
+  distance   | 2400       | "Range"     | "Slant"
+  orbit      | 550        | "Alt"       | "Orbit height"
+  footprint  | 4800       | "Footprint" | "Footprint width"
+  phase      | 77         | "Phase"     | "Mean anomaly"
+}
+
+type Spelling = plain | shortened | joined | quoted | odd
+
+fn spelled(column: Column, spelling: Spelling) -> Text {
+  unit = if column.value > 360 { "km" } else { "deg" }
+  match spelling {
+    :plain => "{column.known} ({unit})"
+    :shortened => "{column.known}."
+    :joined => "{column.known.lower_ascii()}_{unit}"
+    :quoted => "\"{column.known}\""
+    :odd => column.odd
+  }
+}
+
+test "under any heading, a table is read as it was meant or else refused" (seed: u32) {
+  var rng = random.new(seed)
+  for _ in 0..50 {
+    var columns = Column.all[..3 + rng.below(4)].list()
+    rng.shuffle(edit columns)
+
+    // A heading with no known name at all can't be told from a note.
+    spellings = columns.map(column => {
+      Spelling.all[rng.below(Spelling.all.size - Int(column == :elevation))]
+    })
+
+    gap = [" ", ",", "\t"][rng.below(3)]
+    names = List.filled_by(columns.size, index => spelled(columns[index], spellings[index]))
+    values = columns.map(column => "{column.value}").join(gap)
+    text = "Time{gap}{names.join(gap)}\n10:00{gap}{values}\n10:01{gap}{values}"
+    if refusal(text) is none {
+      expect first_fix(text) == (400, 20, 2400.0)
+    } else {
+      expect spellings.has(:odd)
+    }
+  }
 }
 
 test "a long gap, or a dip below the ground, starts a new pass" {
