@@ -10,6 +10,7 @@ const farthest_km = 100_000.0
 
 pub table Fault | advice: Str {
   bad_time      | "The time should look like 09:14:30 or 2027-03-01 09:14:30, in UTC."
+  bad_heading   | "The heading should give each column a name of one word, as in Time Az El Range."
   few_numbers   | "The time should be followed by an azimuth, an elevation and a distance."
   bad_azimuth   | "The azimuth should be from 0 to 360 degrees."
   bad_elevation | "The elevation should be from -90 to 90 degrees."
@@ -31,6 +32,7 @@ pub fn Problem.message(self) -> Text {
 }
 
 data NumberedRow { line: Int, row: Row }
+data Heading { line: Int, cells: List<Text> }
 
 // `now` is in seconds since 1970. It decides the day of a table that has no dates.
 pub fn read_passes(text: Str, now: Int) -> List<Pass> {
@@ -41,20 +43,21 @@ pub fn read_passes(text: Str, now: Int) -> List<Pass> {
 }
 
 fn read_rows(text: Str, now: Int) -> List<NumberedRow> {
-  var rows = List<NumberedRow>(), columns = Columns {}, has_dates = false
+  var rows = List<NumberedRow>(), heading: Heading? = none, has_dates = false
   for index, content in text.lines() {
     line = index + 1
     cells = table_line.cells_of(content)
     if not table_line.is_row(cells) {
       if cells.has("local") { fail Problem { line, fault: :local_time } }
       if cells.has("mi") or cells.has("miles") { fail Problem { line, fault: :miles } }
-      columns = table_line.columns_in(cells) else columns
+      if table_line.is_heading(cells) { heading = Heading { line, cells } }
       continue
     }
 
     (stamp, used) = table_line.read_stamp(cells) else fail Problem { line, fault: :bad_time }
     has_dates = has_dates or stamp.day is not none
     time = time_of(stamp, rows.last()?.row.time, now)
+    columns = columns_under(heading, cells.size - used)
     row = read_row(time, cells[used..], columns) catch fault { fail Problem { line, fault } }
     if rows.last() is some(previous) {
       if row == previous.row { continue }
@@ -70,6 +73,12 @@ fn read_rows(text: Str, now: Int) -> List<NumberedRow> {
   }
 
   rows
+}
+
+fn columns_under(heading: Heading?, width: Size) -> Columns {
+  found = heading else return Columns {}
+  table_line.columns_in(found.cells, width)
+    else fail Problem { line: found.line, fault: :bad_heading }
 }
 
 // Without a date, a time that falls back by over an hour has gone past midnight. The first row is

@@ -54,7 +54,17 @@ test "a heading's names may be shortened, or have their units joined on" {
 
 test "a heading that can't be matched to the columns is refused" {
   heading = each("Time Az El Height Slant Footprint", "Time Az El Orbit height Range Footprint")
-  expect refusal("{heading}\n10:00 40 2 550 2400 4800\n10:01 50 5 550 2100 4800")?.0 == 1
+  expect refusal("{heading}\n10:00 40 2 550 2400 4800\n10:01 50 5 550 2100 4800")
+    == (1, :bad_heading)
+}
+
+test "a note isn't taken for a heading, and a name of two words may follow the three columns" {
+  text = each(
+    "Azimuth is from true north\nTime El Az Range\n10:00 2 40 2400\n10:01 5 50 2100",
+    "Time El Az Range\nMax elevation: 45°\n10:00 2 40 2400\n10:01 5 50 2100",
+    "Time Az El Alt Range Range Rate\n10:00 40 2 550 2400 -5\n10:01 50 5 550 2100 -5",
+  )
+  expect first_fix(text) == (400, 20, 2400.0)
 }
 
 // Every value would do as some other column's, so no check of its range can give a mix-up away.

@@ -10,16 +10,25 @@ pub data Columns { azimuth: Size = 0, elevation: Size = 1, distance: Size = 2 }
 pub data Stamp { day: Int?, second: Int }
 
 // Words in a heading that don't name one of the columns after the time.
-const filler: List<Text> = ["date", "time", "utc", "gmt", "deg", "degrees", "km", "slant"]
+const filler: List<Text> = [
+  "date", "time", "datetime", "timestamp", "utc", "gmt", "deg", "degrees", "km", "slant",
+]
+
+const azimuth_names: List<Text> = ["az", "azi", "azim", "azimuth", "direction", "bearing"]
+const elevation_names: List<Text> = ["el", "ele", "elev", "elevation", "alt", "altitude", "height"]
+const distance_names: List<Text> = ["range", "rng", "dist", "distance"]
 
 const separators = ascii_set(" \t,;|()[]/")
+const punctuation = ascii_set("_.:#\"")
 
 // The cells of a line, in lower case and without their units.
 pub fn cells_of(line: Str) -> List<Text> {
   plain = line.lower_ascii().replace("°", " ").replace("\u{a0}", " ").replace("km/s", " ")
   words = with_dashed_date(plain).split_in(separators).map(word => Text(word.trim_suffix("km")))
-  words.filter(word => not word.is_empty() and not filler.has(word))
+  words.filter(word => is_telling(word))
 }
+
+fn is_telling(word: Str) -> Bool { not word.is_empty() and not filler.has(word) }
 
 // Turns 2027/03/01 into 2027-03-01, and parts the date from the time in 2027-03-01t09:00.
 fn with_dashed_date(line: Str) -> Text {
@@ -35,20 +44,44 @@ pub fn is_row(cells: [Text]) -> Bool {
   first[0].is_digit()
 }
 
-// Returns none unless the line is a heading that names all three columns.
-pub fn columns_in(cells: [Text]) -> Columns? {
-  Columns {
-    azimuth: try position_of(cells, ["az", "azi", "azim", "azimuth", "direction", "bearing"]),
-    elevation: try position_of(cells, [
-      "el", "ele", "elev", "elevation", "alt", "altitude", "height",
-    ]),
-    distance: try position_of(cells, ["range", "rng", "dist", "distance"]),
+// A line that names a column and has no number in it is a heading. So is any that names all three.
+pub fn is_heading(cells: [Text]) -> Bool {
+  names = names_in(cells)
+  named = [azimuth_names, elevation_names, distance_names].count(it => {
+    position_of(names, it) is not none
+  })
+
+  named == 3 or (named > 0 and not cells.any(cell => cell[0].is_digit()))
+}
+
+// Where a heading puts the columns, in a row that has `width` cells after its time. Returns none if
+// that would be a guess.
+pub fn columns_in(heading: [Text], width: Size) -> Columns? {
+  names = names_in(heading)
+  columns = Columns {
+    azimuth: try position_of(names, azimuth_names),
+    elevation: try position_of(names, elevation_names),
+    distance: try position_of(names, distance_names),
   }
+
+  // A name of two words, such as "Orbit height", throws out the count of those after it.
+  last = max(columns.azimuth, max(columns.elevation, columns.distance))
+  if names.size == width or names[..last].all(name => is_known(name)) { columns } else { none }
+}
+
+// A heading's cells without their punctuation or units, so that "Az." and "az_deg" are both "az".
+fn names_in(cells: [Text]) -> List<Text> {
+  names = cells.map(cell => cell.split_in(punctuation).filter(word => is_telling(word)).join("_"))
+  names.filter(name => not name.is_empty())
+}
+
+fn is_known(name: Str) -> Bool {
+  azimuth_names.has(name) or elevation_names.has(name) or distance_names.has(name)
 }
 
 // The earlier names win, since a table that has an elevation uses "alt" for the height of the
 // orbit.
-fn position_of(cells: [Text], names: [Str]) -> Size? {
+fn position_of(cells: [Text], names: [Text]) -> Size? {
   for name in names {
     if cells.find_where(cell => cell == name) is some(position) { return position }
   }
