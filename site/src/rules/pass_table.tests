@@ -158,6 +158,14 @@ test "a mistake is refused with its line" {
   expect refusal("10:00 200 -5 2000\n10:01 200 0 2000") == (none, :no_pass)
 }
 
+test "a table that says it's in another time zone, or in miles, is refused" {
+  rows = "10:00 200 5 1500\n10:01 210 9 1300"
+  expect refusal("Time zone: UTC+2\nTime Az El Range\n{rows}") == (1, :local_time)
+  expect refusal("Time (CET) Az El Range\n10:00 CET 200 5 1500\n10:01 CET 210 9 1300")
+    == (1, :local_time)
+  expect refusal("10:00 200 5 1500 mi\n10:01 210 9 1300 mi") == (1, :miles)
+}
+
 test "a table that's too large to prompt is refused" {
   expect refusal(List.filled_by(8, n => "1{n / 6}:{n % 6}0 9 5 900").join("\n")) == (1, :long_pass)
   hourly = List.filled_by(41, n => "{n % 24}:00 9 5 900\n{n % 24}:01 9 5 900")
