@@ -166,6 +166,27 @@ test "a table that says it's in another time zone, or in miles, is refused" {
   expect refusal("10:00 200 5 1500 mi\n10:01 210 9 1300 mi") == (1, :miles)
 }
 
+test "a zone or a unit is heeded wherever it stands, and however it's set off" {
+  (label, fault): (Str, Fault?) = each(
+    ("Local", :local_time),
+    ("CEST", :local_time),
+    ("pst", :local_time),
+    ("UTC+2", :local_time),
+    ("GMT-03:30", :local_time),
+    ("mi", :miles),
+    ("Miles", :miles),
+    ("nmi", :miles),
+    ("UTC", none),
+    ("UTC+00:00", none),
+    ("km", none),
+  )
+  said = each(label, "({label})", "{label}.", "\"{label}\"", "in_{label}", "{label}:")
+  var lines: List<Text> = ["AO-73", "Time Az El Range", "10:00 200 5 1500", "10:01 210 9 1300"]
+  index = each(0..4)
+  lines[index].add(" {said}")
+  expect refusal(lines.join("\n")) == fault.map(it => (some(index + 1), it))
+}
+
 test "a table that's too large to prompt is refused" {
   expect refusal(List.filled_by(8, n => "1{n / 6}:{n % 6}0 9 5 900").join("\n")) == (1, :long_pass)
   hourly = List.filled_by(41, n => "{n % 24}:00 9 5 900\n{n % 24}:01 9 5 900")
