@@ -47,9 +47,9 @@ fn read_rows(text: Str, now: Int) -> List<NumberedRow> {
   for index, content in text.lines() {
     line = index + 1
     cells = table_line.cells_of(content)
+    if table_line.names_other_zone(cells) { fail Problem { line, fault: :local_time } }
+    if table_line.names_miles(cells) { fail Problem { line, fault: :miles } }
     if not table_line.is_row(cells) {
-      if cells.has("local") { fail Problem { line, fault: :local_time } }
-      if cells.has("mi") or cells.has("miles") { fail Problem { line, fault: :miles } }
       if table_line.is_heading(cells) { heading = Heading { line, cells } }
       continue
     }

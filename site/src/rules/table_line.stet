@@ -18,6 +18,13 @@ const azimuth_names: List<Text> = ["az", "azi", "azim", "azimuth", "direction", 
 const elevation_names: List<Text> = ["el", "ele", "elev", "elevation", "alt", "altitude", "height"]
 const distance_names: List<Text> = ["range", "rng", "dist", "distance"]
 
+const other_zones: List<Text> = [
+  "local", "bst", "cet", "cest", "mez", "mesz", "eet", "eest", "msk", "jst", "aest", "aedt", "nzst",
+  "nzdt", "est", "edt", "cst", "cdt", "mst", "mdt", "pst", "pdt",
+]
+
+const miles: List<Text> = ["mi", "miles", "nmi"]
+
 const separators = ascii_set(" \t,;|()[]/")
 const punctuation = ascii_set("_.:#\"")
 
@@ -36,6 +43,22 @@ fn with_dashed_date(line: Str) -> Text {
   date = trimmed.first_bytes(10).replace("/", "-")
   if time.Date.parse(date) is none { return trimmed }
   "{date} {trimmed[10..].trim_prefix("t")}"
+}
+
+pub fn names_other_zone(cells: [Text]) -> Bool {
+  has_word(cells, word => other_zones.has(word) or is_off_utc(word))
+}
+
+pub fn names_miles(cells: [Text]) -> Bool { has_word(cells, word => miles.has(word)) }
+
+fn has_word(cells: [Text], is_sought: fn(Str) -> Bool) -> Bool {
+  cells.any(cell => cell.split_in(punctuation).any(word => is_sought(word)))
+}
+
+// Such as "utc+2" or "gmt-03", but not "utc+00".
+fn is_off_utc(word: Str) -> Bool {
+  offset = (word.strip_prefix("utc") else word.strip_prefix("gmt")) else return false
+  offset.to_int() is some(hours) and hours != 0
 }
 
 // A row begins with a date or a time. Any other line is a heading or a note.
