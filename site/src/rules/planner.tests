@@ -36,6 +36,14 @@ test "a weak stretch is used when the strong one is full" {
   expect planned([(101, 250), (351, 600)], [100, 50]) == [(2, 41), (1, 250)]
 }
 
+test "a lesser job before a thin mast doesn't crowd out the first job beyond it" {
+  // The stretches are 89 and 61 seconds long, and the mast hides three.
+  hidden = [(0, 200), (289, 292), (353, 600)]
+  expect planned(hidden, [61, 89]) == [(1, 292)]
+  expect planned(hidden, [61, 87]) == [(2, 200), (1, 292)]
+  expect planned(hidden, [59, 89]) == [(2, 200), (1, 294)]
+}
+
 test "the first job that can fit always does, and none is planned twice" (
   trees: List<(u8, u8)>,
   lengths: List<u8>,
