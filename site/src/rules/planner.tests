@@ -1,3 +1,4 @@
+import random
 import ./flyby { any_jobs, any_sky, jobs_of, sky_hidden_in }
 
 // Each planned job's id, and its start.
@@ -53,6 +54,33 @@ test "the first job that can fit always does, and none is planned twice" (
   expect Set.of(ids).size == ids.size
   first = jobs.first_where(job => sky.stretches.any(it => job.seconds <= it.end - it.start))
   if first is some(job) { expect ids.has(job.id) } else { expect ids.is_empty() }
+}
+
+// Stretches that are parted by thin masts, and for each a job that nearly or just fills it.
+fn tight_pass(seed: u32) -> (Sky, List<Job>) {
+  var rng = random.new(seed), end = 2 * (50 + rng.below(100))
+  var hidden: List<(Int, Int)> = [(0, end)], lengths = List<Int>()
+  for _ in 0..2 + rng.below(3) {
+    length = 21 + 2 * rng.below(20)
+    start = end + length
+    end = start + 3 + 2 * rng.below(2)
+    hidden.push((start, end))
+    lengths.push(length - rng.below(4))
+  }
+
+  hidden.push((end - 1, 600))
+  rng.shuffle(edit lengths)
+  (sky_hidden_in(hidden), jobs_of(lengths))
+}
+
+test "no job loses its place on a pass to those below it in the list" (seed: u32) {
+  (sky, jobs) = tight_pass(seed)
+  all = plan(sky, jobs, 0)
+  for index, job in jobs {
+    if plan(sky, jobs[..index + 1], 0).any(slot => slot.job == job) {
+      expect all.any(slot => slot.job == job)
+    }
+  }
 }
 
 test "the plan doesn't change while the operator waits for it" (
