@@ -87,13 +87,13 @@ fn Room.add(edit self, job: Job) {
 // Of the rooms that can take the job, the one where its seconds would bring in the most signal.
 fn strongest_room(sky: Sky, rooms: [Room], job: Job) -> Size? {
   claim if result is some(index) { index < rooms.size and rooms[index].can_take(job) }
-  claim if result is none {
+  claim if result is none and rooms.all(room => room.first is none) {
     every room in rooms { not room.can_take(job) }
   }
 
   var best: Size? = none, best_gain = 0
   for index, room in rooms {
-    if not room.can_take(job) { continue }
+    if not room.can_take(job) or not all_fit_with(rooms, index, job) { continue }
     block = room.block_with(job)
     gain =
       (most_signal(sky, room, block) - most_signal(sky, room, room.block)) / (block - room.block)
@@ -101,6 +101,24 @@ fn strongest_room(sky: Sky, rooms: [Room], job: Job) -> Size? {
   }
 
   best
+}
+
+// Whether every block still fits its room once the job has joined the chosen one. A mast may hide
+// the satellite for less than a changeover, and then one room's block holds up the next.
+fn all_fit_with(rooms: [Room], chosen: Size, job: Job) -> Bool {
+  require chosen < rooms.size
+  claim if rooms.all(room => room.first is none) { result == rooms[chosen].can_take(job) }
+
+  var free_at: Int? = none
+  for index, room in rooms {
+    if index != chosen and room.first is none { continue }
+    block = if index == chosen { room.block_with(job) } else { room.block }
+    end = max(room.start, free_at else room.start) + block
+    if end > room.end { return false }
+    free_at = end + changeover_seconds
+  }
+
+  true
 }
 
 fn most_signal(sky: Sky, room: Room, seconds: Int) -> Int {

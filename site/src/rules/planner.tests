@@ -73,7 +73,7 @@ fn tight_pass(seed: u32) -> (Sky, List<Job>) {
   (sky_hidden_in(hidden), jobs_of(lengths))
 }
 
-test "no job loses its place on a pass to those below it in the list" (seed: u32) {
+test "between thin masts, no job loses its place to those below it in the list" (seed: u32) {
   (sky, jobs) = tight_pass(seed)
   all = plan(sky, jobs, 0)
   for index, job in jobs {
