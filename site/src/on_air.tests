@@ -9,6 +9,19 @@ fn open_live() -> BrowserTab {
   tab
 }
 
+// Goes live late, with only the transmitting job, so that it starts at this second.
+fn open_command_at(second: Int) -> BrowserTab {
+  setup = open_with_jobs()
+  setup.click("Remove Status")
+  setup.close()
+  wait_until(second - 1)
+  tab = open_tab("/")
+  tab.click("Go live")
+  wait_until(second)
+  expect prompt_of(tab) == ["Transmit now", "Command", "0:36 left"]
+  tab
+}
+
 test "a live pass prompts each job on time, and carries over the one that's unfinished" {
   set_time_limit(2m)
   tab = open_live()
@@ -60,6 +73,17 @@ test "a tree that's drawn in the middle of a job stops it at once" {
   expect prompt_of(tab)[0] == "Transmit now"
   set_horizon(tab, 80, 100, 80)
   expect prompt_of(tab)[0] == "Don't transmit"
+}
+
+test "a running job that's changed to listening no longer says to transmit" {
+  set_time_limit(2m)
+  tab = open_command_at(300)
+  tab.click("Edit Command")
+  tab.type("Kind", "Listen")
+  tab.click("Save")
+  expect prompt_of(tab)[0] != "Transmit now"
+  wait_until(301)
+  expect prompt_of(tab) == ["Listen now", "Command", "0:36 left"]
 }
 
 test "going live late starts only the job that still fits" {
