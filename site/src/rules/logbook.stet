@@ -16,11 +16,14 @@ pub type Logbook { pub readonly jobs: List<Job>, next_id: Int, visit: Visit = Vi
 
 pub Logbook is Json
 
-// Each job has an id of its own, and a job that's running is on the list and still to do.
+// Each job has an id of its own. A job that's running is on the list and still to do, and is being
+// prompted as the kind that the list gives it.
 spec fn Logbook.is_sound(self) -> Bool {
   are_numbered(@jobs, @next_id)
     and if @visit.contact.running is some(slot) {
-      any job in @jobs { job.id == slot.job.id and not job.is_done }
+      any job in @jobs {
+        job.id == slot.job.id and job.kind == slot.job.kind and not job.is_done
+      }
     }
 }
 
