@@ -46,6 +46,11 @@ pub fn Logbook.add(edit self, name: Str, kind: Kind, seconds: Length) {
 
 // Another tab may have removed a job by now, so these all do nothing for an id that's gone.
 pub fn Logbook.revise(edit self, id: Int, name: Str, kind: Kind, seconds: Length) {
+  // A running job that changes its kind starts afresh. A new name or length doesn't interrupt it.
+  if @visit.contact.running is some(slot) and slot.job.id == id and slot.job.kind != kind {
+    @visit.contact.forget(id)
+  }
+
   if edit @jobs.first_where(it => it.id == id) is some(job) {
     (job.name, job.kind, job.seconds) = (name, kind, seconds)
   }

@@ -72,6 +72,15 @@ test "a job stops if it's removed, or if the clock is set back before it" {
   expect running(removed) is none and running(rewound) is none
 }
 
+test "a running job goes on if it's renamed, or if another job changes its kind" {
+  var logbook = two_jobs()
+  run(edit logbook, 250, 250)
+  logbook.revise(1, "Report", :listen, 90)
+  logbook.revise(2, "Command", :listen, 36)
+  logbook.revise(2, "Command", :transmit, 36)
+  expect logbook.contact_on(0).running?.start == 250
+}
+
 test "a job stops if the clock is set back to before the pass" {
   var logbook = two_jobs()
   run(edit logbook, 250, 250)
