@@ -39,6 +39,13 @@ test "a job that has had its turn becomes a record" {
     == ["09:05:10 Record Status: done", "09:06:15 Record Command: unfinished"]
 }
 
+test "a sheet that's printed after a rehearsal still calls the jobs" {
+  tab = open_with_jobs()
+  seek(tab, 600)
+  expect lines_for(tab, ["Record", "Listen", "Transmit"])
+    == ["09:05:10 Listen Status, for 1:00", "09:06:15 Transmit Command, for 0:36"]
+}
+
 test "a later pass's sheet has its own jobs" {
   tab = open_with_jobs()
   set_horizon(tab, 0, 360, 45)
