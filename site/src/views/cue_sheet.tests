@@ -46,6 +46,34 @@ test "a sheet that's printed after a rehearsal still calls the jobs" {
     == ["09:05:10 Listen Status, for 1:00", "09:06:15 Transmit Command, for 0:36"]
 }
 
+type Pretending = seek(u8) | press_done | press_carry_over | skip | next_pass
+type Pretendings = List<Pretending> where it.size <= 6
+
+test "nothing that's done in a rehearsal changes either pass's sheet" (steps: Pretendings) {
+  set_time_limit(2m)
+  tab = open_with_jobs()
+  plans: List<List<Text>> = [
+    ["09:05:10 Listen Status, for 1:00", "09:06:15 Transmit Command, for 0:36"],
+    [],
+  ]
+  var shown = 0
+  seek(tab, 260)
+  for step in steps {
+    match step {
+      :seek(second) => seek(tab, 240 + Int(second))
+      :press_done => tab.press("d")
+      :press_carry_over => tab.press("c")
+      :skip => tab.press("s")
+      :next_pass => {
+        shown = 1 - shown
+        tab.click("Pass {shown + 1}")
+      }
+    }
+
+    expect lines_for(tab, ["Record", "Listen", "Transmit"]) == plans[shown]
+  }
+}
+
 test "a later pass's sheet has its own jobs" {
   tab = open_with_jobs()
   set_horizon(tab, 0, 360, 45)
