@@ -30,6 +30,10 @@ live length = station.passes[@shown].seconds()
 pub live now = min(@rehearsal.second, @length)
 pub live agendas = @rehearsal.outlook(station.skies, jobs.all, @upcoming)
 
+// The shown pass as it's planned, with nothing rehearsed.
+live unplayed = Rehearsal { pass: @shown, second: -lead_in_seconds }
+pub live planned = @unplayed.outlook(station.skies, jobs.all, @upcoming)[@shown]
+
 pub fn choose(index: Size) { go_to(index, -lead_in_seconds) }
 
 pub fn seek(second: Int) { go_to(@shown, second) }

@@ -19,6 +19,9 @@ pub live sky = station.skies[@shown]
 pub live agenda = @agendas[@shown]
 pub live bookings = @agenda.bookings(now: @now)
 
+// The cue sheet is taken outdoors, so it shows nothing that has only been rehearsed.
+pub live real_agenda = if on_air.is_live { @agenda } else { player.planned }
+
 live jobs_here = left_by(@agendas[..@shown], jobs.all)
 
 pub live prompt = @agenda.prompt(@sky, @now)

@@ -16,7 +16,7 @@ pub view CueSheet() {
     session.moves,
     session.tunings,
     station.equipment.radio.step,
-    session.agenda.bookings(),
+    session.real_agenda.bookings(),
   )
   live lines = @all.map(cue => Line {
     id: "{cue.second} {cue.topic.name} {cue.text}",

@@ -32,8 +32,14 @@ test "the sheet lists the pass's calls in order of time" {
 }
 
 test "a job that has had its turn becomes a record" {
-  tab = open_with_jobs()
-  seek(tab, 320)
+  set_time_limit(2m)
+  open_with_jobs().close()
+  wait_until(249)
+  tab = open_tab("/")
+  tab.click("Go live")
+  wait_until(310)
+  tab.click("Done")
+  wait_until(320)
   tab.click("Carry over")
   expect lines_for(tab, ["Record", "Listen", "Transmit"])
     == ["09:05:10 Record Status: done", "09:06:15 Record Command: unfinished"]
