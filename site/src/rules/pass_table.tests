@@ -140,6 +140,7 @@ test "a dated table stays on its day, even if that's past" {
 test "a mistake is refused with its line" {
   good = "Time Az El Range\n10:00 200 5 2000\n"
   expect refusal("{good}25:00 200 5 2000") == (3, :bad_time)
+  expect refusal("{good}24:00:20 200 5 2000") == (3, :bad_time)
   expect refusal("{good}2027-03-01T10:01:00+02:00 200 5 2000") == (3, :bad_time)
   expect refusal("{good}01/03/2027 10:01 200 5 2000") == (3, :bad_time)
   expect refusal("{good}9999-12-31 23:59 200 5 2000") == (3, :bad_time)
@@ -204,7 +205,7 @@ test "any rows that are accepted are on the pass" (rows: List<(u8, u8, u8, u8)>)
   for (gap, azimuth, elevation, km) in rows {
     second += Int(gap) + 20
     points.push((second, Int(azimuth), Int(elevation) % 89 + 1))
-    text.add("{10 + second / 3600}:{second / 60 % 60}:{second % 60} ")
+    text.add("{(10 + second / 3600) % 24}:{second / 60 % 60}:{second % 60} ")
     text.add("{azimuth} {elevation % 89 + 1} {100 + Int(km)}\n")
   }
 
