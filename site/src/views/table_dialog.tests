@@ -49,3 +49,11 @@ test "a shorter table replaces the pass that was chosen" {
   tab.click("Use the example")
   expect tab.count(css(".pass")) == 3
 }
+
+test "a table that gave way to the example can be put back" {
+  tab = open_flyby()
+  tab.click("Paste passes")
+  tab.click("Use the example")
+  tab.click("Put back")
+  expect tab.texts(css(".pass b")) == ["Pass 1 · Mar 1, 09:01", "Pass 2 · Mar 1, 10:41"]
+}
