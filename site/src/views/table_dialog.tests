@@ -1,4 +1,4 @@
-import test_tabs { css, open_tab, role }
+import test_tabs { css, open_tab, role, wait }
 import ../helpers { flyby_table, open_flyby }
 
 with test_tabs
@@ -56,4 +56,35 @@ test "a table that gave way to the example can be put back" {
   tab.click("Use the example")
   tab.click("Put back")
   expect tab.texts(css(".pass b")) == ["Pass 1 · Mar 1, 09:01", "Pass 2 · Mar 1, 10:41"]
+}
+
+type Replacement = example | typed | from_file
+
+test "however a table is replaced, Put back restores its text and its day" {
+  undated = "09:00:05 200 5 2000\n09:00:08 200 6 1990"
+  tab = open_tab("/")
+  helpers.paste_table(tab, undated)
+
+  // If these rows were read afresh now, they'd be taken for tomorrow's.
+  wait(10s)
+  tab.click("Paste passes")
+  match each(Replacement.all) {
+    :example => tab.click("Use the example")
+    :typed => {
+      tab.type("Predictions", flyby_table())
+      tab.click("Use this table")
+    }
+    :from_file => {
+      tab.add_file("passes.txt", "text/plain", flyby_table().bytes)
+      tab.type(css("input[type=file]"), "passes.txt")
+      tab.click("Use this table")
+    }
+  }
+
+  expect tab.count(css(".pass")) > 1
+  tab.click("Put back")
+  tab.reload()
+  expect tab.texts(css(".pass b")) == ["Pass 1 · Mar 1, 09:00"]
+  tab.click("Paste passes")
+  expect tab.value("Predictions") == undated
 }
