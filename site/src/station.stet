@@ -1,6 +1,7 @@
 // The operator's station, which is saved in the browser.
 import json { Json }
 import storage
+import widgets/toasts
 import ./clock
 import ./rules/antenna { Tolerance }
 import ./rules/example
@@ -40,9 +41,23 @@ pub live skies = @passes.map(pass => Sky(pass, sketch.horizon))
 pub live pasted_text: Text? = if @prediction.value is :pasted(text, _) { text } else { none }
 pub live is_example = @pasted_text is none or @found is none
 
-pub fn use_table(text: Str, now: Int) { @prediction.set(:pasted(text, now)) }
-pub fn use_example(start: Int) { @prediction.set(:example(start)) }
+pub fn use_table(text: Str, now: Int) { replace_prediction(:pasted(text, now)) }
+pub fn use_example(start: Int) { replace_prediction(:example(start)) }
 pub fn set_equipment(chosen: Equipment) { @saved_equipment.set(chosen) }
+
+// A pasted table can always be put back, even one that gave way to another that was put back.
+action replace_prediction(take chosen: Prediction) {
+  overlap if running
+
+  var next = chosen
+  loop {
+    (replaced, old_text) = (copy @prediction.value, copy @pasted_text)
+    @prediction.set(next)
+    if old_text is none or old_text == @pasted_text { return }
+    if not await toasts.show_with_button("Replaced your table.", "Put back") { return }
+    next = replaced
+  }
+}
 
 fn read(given: Prediction) -> List<Pass>? {
   match given {

@@ -88,3 +88,14 @@ test "however a table is replaced, Put back restores its text and its day" {
   tab.click("Paste passes")
   expect tab.value("Predictions") == undated
 }
+
+test "putting a table back doesn't lose one that was pasted since" {
+  tab = open_flyby()
+  tab.click("Paste passes")
+  tab.click("Use the example")
+  helpers.paste_table(tab, "10:00 200 5 2000\n10:01 210 9 1900")
+  tab.click("Put back")
+  expect tab.count(css(".pass")) == 2
+  tab.click("Put back")
+  expect tab.texts(css(".pass b")) == ["Pass 1 · Mar 1, 10:00"]
+}
