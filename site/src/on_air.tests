@@ -65,6 +65,14 @@ test "transmitting stops on the second that the trees begin, and the job can sti
   expect tab.texts(css(".fate")) == ["Done"] and tab.count(css(".amend")) == 0
 }
 
+test "a job that's cut off by the end of the pass can be ticked off from the card" {
+  set_time_limit(2m)
+  tab = open_command_at(564)
+  wait_until(602)
+  tab.click("I did finish “Command”")
+  expect prompt_of(tab) == ["Pass over", "1 job done", "Nothing is carried over."]
+}
+
 test "a tree that's drawn in the middle of a job stops it at once" {
   set_time_limit(2m)
   tab = open_live()
