@@ -73,6 +73,18 @@ test "a job that's cut off by the end of the pass can be ticked off from the car
   expect prompt_of(tab) == ["Pass over", "1 job done", "Nothing is carried over."]
 }
 
+test "whenever a job is left unfinished, the card offers to correct that from 2 to 19 seconds on" {
+  set_time_limit(2m)
+  tab = open_command_at(564)
+  end = each(570, 581, 590, 599, 600)
+  wait_until(end)
+  if end < 600 { tab.click("Carry over") }
+  for (later, buttons) in [(1, 0), (2, 1), (19, 1), (20, 0)] {
+    wait_until(end + later)
+    expect tab.count(css(".amend")) == buttons
+  }
+}
+
 test "a tree that's drawn in the middle of a job stops it at once" {
   set_time_limit(2m)
   tab = open_live()
