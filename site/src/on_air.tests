@@ -212,3 +212,14 @@ test "a job whose stretch ended while the page wasn't live is never prompted aga
   later.click("Go live")
   expect prompt_of(later) == ["In view", "No more jobs on this pass", "Carried over: Command."]
 }
+
+test "a call in the last seconds of a pass doesn't stay lit after it" {
+  tab = open_tab("/")
+  helpers.paste_table(tab, "09:01:00 90 50 500\n09:01:12 90 50 560")
+  helpers.set_equipment(tab, 10)
+  tab.click("Go live")
+  wait_until(11)
+  expect tab.is_visible("Tune the radio")
+  wait_until(20)
+  expect tab.count(css(".called")) == 0
+}

@@ -8,14 +8,16 @@ import ../session
 import ../station
 import ./doppler_curve { DopplerCurve }
 
-// A card stays lit this long after a call, to catch the eye.
+// A card stays lit this long after a call, to catch the eye, but not past the end of the pass.
 const lit_seconds = 4
 
-fn is_fresh(called_at: Size, now: Int) -> Bool { called_at > 0 and now - called_at < lit_seconds }
+fn is_fresh(called_at: Size) -> Bool {
+  called_at > 0 and session.now - called_at < lit_seconds and session.prompt != :over
+}
 
 pub view AntennaCard() {
   move = session.moves[session.move_index]
-  is_called = is_fresh(move.second, session.now)
+  is_called = is_fresh(move.second)
 
   <section class="panel instrument antenna" class.called={is_called} aria-label="Antenna">
     <h2>
@@ -68,7 +70,7 @@ fn on_rose(direction: Direction) -> (F64, F64) {
 pub view RadioCard() {
   tuning = session.tunings[session.tuning_index]
   before = session.tunings[max(session.tuning_index - 1, 0)]
-  is_called = is_fresh(tuning.second, session.now)
+  is_called = is_fresh(tuning.second)
 
   <section class="panel instrument radio" class.called={is_called} aria-label="Radio">
     <h2>

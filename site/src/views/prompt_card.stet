@@ -35,7 +35,9 @@ view Answers() {
     </button>
     <button class="done" on.click={session.end_job(:done)}><Icon name={icons.check}/>"Done"</button>
   } else if on_air.is_live {
-    if session.agenda.contact.just_left_unfinished(session.now) is some(job) {
+    // session.now stops at the end of the pass, and this offer has to go on being timed.
+    second = clock.now - session.sky.pass.start
+    if session.agenda.contact.just_left_unfinished(second) is some(job) {
       <button class="amend" on.click={jobs.set_done(job.id, true)}>
         "I did finish “{job.name}”"
       </button>
