@@ -34,6 +34,12 @@ test "a pass that's over takes no jobs, unless it's the one being rehearsed" {
   expect standings(Rehearsal { pass: 0, second: -5 }, first: 1).map(it => Int(it.size)) == [2, 1]
 }
 
+test "rehearsing an old pass carries its jobs past the others that are over" {
+  skies = two_passes() + [sky_hidden_in([])]
+  agendas = Rehearsal { pass: 0, second: -5 }.outlook(skies, jobs_of([60, 200]), 2)
+  expect agendas.map(it => it.ahead.map(slot => slot.job.id)) == [[1], [], [2]]
+}
+
 test "the plan stays the same wherever the rehearsal is" (
   trees: List<(u8, u8)>,
   lengths: List<u8>,
