@@ -26,6 +26,9 @@ pub fn Rehearsal.outlook(self, skies: [Sky], jobs: [Job], first: Size) -> List<A
   require @pass < skies.size
   claim result.size == skies.size and are_apart(result)
   claim carries_on(result, skies, jobs, @pass + 1)
+  claim every index, agenda in result {
+    if index < first and index != @pass { agenda.takes_only([]) }
+  }
 
   var begun = List.filled(min(first, @pass), Agenda.empty())
   for index in min(first, @pass)..@pass + 1 {
