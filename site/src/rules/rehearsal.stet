@@ -21,11 +21,11 @@ pub fn Rehearsal.end_job(edit self, job_id: Int, outcome: Outcome) {
   @presses.push(Press { pass: @pass, second: @second, job_id, outcome })
 }
 
-// The passes before `first` get no jobs, since they're over.
+// The passes before `first` are over, and get no jobs unless one is being rehearsed.
 pub fn Rehearsal.outlook(self, skies: [Sky], jobs: [Job], first: Size) -> List<Agenda> {
-  require @pass < skies.size
+  require @pass < skies.size and first <= skies.size
   claim result.size == skies.size and are_apart(result)
-  claim carries_on(result, skies, jobs, @pass + 1)
+  claim carries_on(result, skies, jobs, max(@pass + 1, first))
   claim every index, agenda in result {
     if index < first and index != @pass { agenda.takes_only([]) }
   }
@@ -38,6 +38,7 @@ pub fn Rehearsal.outlook(self, skies: [Sky], jobs: [Job], first: Size) -> List<A
     begun.push(Agenda.at(sky, left, contact, now))
   }
 
+  while begun.size < first { begun.push(Agenda.empty()) }
   agenda.outlook(skies, jobs, begun)
 }
 
