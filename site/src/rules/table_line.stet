@@ -70,11 +70,9 @@ pub fn is_row(cells: [Text]) -> Bool {
 // A line that names a column and has no number in it is a heading. So is any that names all three.
 pub fn is_heading(cells: [Text]) -> Bool {
   names = names_in(cells)
-  named = [azimuth_names, elevation_names, distance_names].count(it => {
-    position_of(names, it) is not none
-  })
-
-  named == 3 or (named > 0 and not cells.any(cell => cell[0].is_digit()))
+  has_number = cells.any(cell => cell[0].is_digit())
+  (has_word(cells, word => is_known(word)) and not has_number)
+    or [azimuth_names, elevation_names, distance_names].all(it => position_of(names, it) is not none)
 }
 
 // Where a heading puts the columns, in a row that has `width` cells after its time. Returns none if
