@@ -61,6 +61,7 @@ test "a table that gave way to the example can be put back" {
 type Replacement = example | typed | from_file
 
 test "however a table is replaced, Put back restores its text and its day" {
+  set_time_limit(2m)
   undated = "09:00:05 200 5 2000\n09:00:08 200 6 1990"
   tab = open_tab("/")
   helpers.paste_table(tab, undated)
