@@ -72,7 +72,9 @@ pub fn is_heading(cells: [Text]) -> Bool {
   names = names_in(cells)
   has_number = cells.any(cell => cell[0].is_digit())
   (has_word(cells, word => is_known(word)) and not has_number)
-    or [azimuth_names, elevation_names, distance_names].all(it => position_of(names, it) is not none)
+    or [azimuth_names, elevation_names, distance_names].all(
+      it => position_of(names, it) is not none
+    )
 }
 
 // Where a heading puts the columns, in a row that has `width` cells after its time. Returns none if
