@@ -223,3 +223,18 @@ test "any rows that are accepted are on the pass" (rows: List<(u8, u8, u8, u8)>)
     expect (direction.azimuth, direction.elevation) == (azimuth * 10, elevation * 10)
   }
 }
+
+fn advice(text: Str) -> Text {
+  _ = read_passes(text, nine_oclock) catch problem { return problem.message() }
+  "accepted"
+}
+
+test "a pass of just its rise and set is refused, unless they're within two minutes" {
+  (rise, set) = ("09:10:00 10 0.1 2500", "09:20:00 190 0.1 2500")
+  refused = "Line 1: The pass that starts here has only two rows. Add a row at its peak."
+  expect advice("{rise}\n{set}") == refused
+  expect advice("{rise}\n{set}\n{set}") == refused
+  expect advice("{rise}\n09:15:00 100 40 700\n{set}") == "accepted"
+  expect advice("{rise}\n09:12:00 40 0.1 2500") == "accepted"
+  expect advice("{rise}\n09:12:01 40 0.1 2500") == refused
+}
