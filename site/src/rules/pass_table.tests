@@ -238,3 +238,24 @@ test "a pass of just its rise and set is refused, unless they're within two minu
   expect advice("{rise}\n09:12:00 40 0.1 2500") == "accepted"
   expect advice("{rise}\n09:12:01 40 0.1 2500") == refused
 }
+
+test "wherever it is in a table, a pass of over two minutes needs a row between its ends" (
+  seed: u32,
+) {
+  var rng = random.new(seed), lines = List<Text>(), first_bare: Int? = none
+  for hour in 10..11 + rng.below(4) {
+    if rng.below(2) == 0 { lines.push("Orbit {hour}") }
+    (first_line, rows) = (lines.size + 1, 2 + rng.below(3))
+    gap = [1 + rng.below(600), 119 + rng.below(4)][rng.below(2)]
+    for row in 0..rows {
+      // It may begin on the ground, and a row that's repeated adds nothing.
+      elevation = if row == 0 { rng.below(3) - 1 } else { 20 }
+      line = "{hour}:{row * gap / 60}:{row * gap % 60} 90 {elevation} 900"
+      for _ in 0..1 + rng.below(2) { lines.push(line) }
+    }
+
+    if rows == 2 and gap > 120 and first_bare is none { first_bare = first_line }
+  }
+
+  expect refusal(lines.join("\n")).map(it => it.0) == first_bare.map(line => some(line))
+}
