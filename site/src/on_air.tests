@@ -154,7 +154,7 @@ test "the example rises soon after going live, and isn't restarted while it's up
 
 test "a table that has run out says so" {
   tab = open_tab("/")
-  helpers.paste_table(tab, "2027-02-01 10:00 90 5 900\n10:05 95 5 900")
+  helpers.paste_table(tab, "2027-02-01 10:00 90 5 900\n10:02 95 5 900")
   tab.click("Go live")
   expect tab.texts(css(".aside")) == ["The table has no more passes"]
 }

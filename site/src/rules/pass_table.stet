@@ -4,6 +4,7 @@ import ./pass { Pass, Row, fastest_meters_a_second, nearest_km }
 import ./table_line { Columns, Stamp, seconds_a_day }
 
 const longest_gap_seconds = 600
+const longest_two_row_seconds = 120
 const longest_pass_seconds = 3600
 const most_passes = 40
 const farthest_km = 100_000.0
@@ -20,6 +21,7 @@ pub table Fault | advice: Str {
   local_time    | "This table seems to be in local time. Predict it again in UTC."
   miles         | "This table seems to be in miles. Predict it again in kilometers."
   lone_row      | "A pass needs at least two rows, no more than ten minutes apart."
+  no_peak       | "The pass that starts here has only two rows. Add a row at its peak."
   long_pass     | "The pass that starts here lasts over an hour, which is too long to prompt."
   many_passes   | "There are over 40 passes. Paste just the next few days."
   no_pass       | "No row has a time, then an azimuth, an elevation above 0 and a distance."
@@ -125,8 +127,12 @@ fn split_into_passes(rows: [NumberedRow]) -> List<List<NumberedRow>> {
 fn checked_pass(group: [NumberedRow]) -> Pass {
   (first, last) = (group[0], group[group.size - 1])
   if group.size < 2 { fail Problem { line: first.line, fault: :lone_row } }
-  if last.row.time - first.row.time > longest_pass_seconds {
-    fail Problem { line: first.line, fault: :long_pass }
+  seconds = last.row.time - first.row.time
+  if seconds > longest_pass_seconds { fail Problem { line: first.line, fault: :long_pass } }
+
+  // Two rows can't show how the satellite's path bends, and so hide its peak and its Doppler shift.
+  if group.size == 2 and seconds > longest_two_row_seconds {
+    fail Problem { line: first.line, fault: :no_peak }
   }
 
   for index in 1..group.size {

@@ -117,8 +117,10 @@ test "under any heading, a table is read as it was meant or else refused" (seed:
   }
 }
 
+fn rows_at(times: [Str]) -> Text { times.map(time => "{time} 9 5 900").join("\n") }
+
 test "a long gap, or a dip below the ground, starts a new pass" {
-  expect starts("10:00 9 5 900\n10:10 9 5 900\n10:21 9 5 900\n10:22 9 5 900") == [36_000, 37_260]
+  expect starts(rows_at(["10:00", "10:10", "10:11", "10:22", "10:23"])) == [36_000, 37_320]
 
   elevations = [-9, -2, 5, -1, -8, -3, 4, 0, -5]
   text = List.filled_by(9, minute => "10:0{minute} 90 {elevations[minute]} 2000").join("\n")
@@ -127,18 +129,18 @@ test "a long gap, or a dip below the ground, starts a new pass" {
 }
 
 test "times without dates fall on the day that makes sense" {
-  expect starts("08:55 9 5 900\n09:05 9 5 900") == [32_100]
-  expect starts("03:00 9 5 900\n03:05 9 5 900") == [86_400 + 10_800]
-  expect starts("03:00 9 5 900\n03:05 9 5 900\n21:00 9 5 900\n21:05 9 5 900") == [10_800, 75_600]
-  expect starts("20:00 9 5 900\n20:05 9 5 900\n09:00 9 5 900\n09:05 9 5 900") == [72_000, 118_800]
+  expect starts(rows_at(["08:55", "08:59", "09:05"])) == [32_100]
+  expect starts(rows_at(["03:00", "03:02"])) == [86_400 + 10_800]
+  expect starts(rows_at(["03:00", "03:02", "21:00", "21:02"])) == [10_800, 75_600]
+  expect starts(rows_at(["20:00", "20:02", "09:00", "09:02"])) == [72_000, 118_800]
 
-  over_midnight = "23:58 9 5 900\n00:06 9 5 900"
+  over_midnight = rows_at(["23:58", "00:02", "00:06"])
   expect starts(over_midnight) == [86_280]
   expect starts(over_midnight, now: march_1 + 120) == [-120]
 }
 
 test "a dated table stays on its day, even if that's past" {
-  expect starts("2027-02-28 03:00 9 5 900\n03:05 9 5 900") == [-86_400 + 10_800]
+  expect starts(rows_at(["2027-02-28 03:00", "03:02"])) == [-86_400 + 10_800]
 }
 
 test "a mistake is refused with its line" {
@@ -214,7 +216,8 @@ test "any rows that are accepted are on the pass" (rows: List<(u8, u8, u8, u8)>)
   }
 
   passes = read_passes(text, nine_oclock) catch problem {
-    expect rows.size < 2 or problem.fault == :long_pass
+    is_bare = rows.size == 2 and points[1].0 - points[0].0 > 120
+    expect rows.size < 2 or problem.fault == if is_bare { :no_peak } else { :long_pass }
     return
   }
 
