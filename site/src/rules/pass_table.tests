@@ -262,3 +262,16 @@ test "wherever it is in a table, a pass of over two minutes needs a row between 
 
   expect refusal(lines.join("\n")).map(it => it.0) == first_bare.map(line => some(line))
 }
+
+const three_rows = "09:01:00 172 11 2159\n09:06:00 90 53 500\n09:11:00 8 11 2159"
+
+test "rows without dates are refused under a note that gives another day" {
+  refused = "Line 1: No row would fall on this date. "
+    + "Begin each row with its date, as in 2027-03-01 09:14:30."
+  expect advice("Date: 2027-03-05\n{three_rows}") == refused
+  expect advice("AOS: 2027/03/05 09:01:00 UTC\n{three_rows}") == refused
+  expect starts("Date: 2027-03-01\n{three_rows}") == [32_460]
+
+  dated = three_rows.lines().map(row => "2027-03-05 {row}").join("\n")
+  expect starts("Elements of 2027-02-27\n{dated}") == [4 * 86_400 + 32_460]
+}
