@@ -8,8 +8,8 @@ fn starts(text: Str, now: Int = nine_oclock) -> List<Int> {
   read_passes(text, now).map(pass => pass.start - march_1)
 }
 
-fn refusal(text: Str) -> (Int?, Fault)? {
-  _ = read_passes(text, nine_oclock) catch problem { return (problem.line, problem.fault) }
+fn refusal(text: Str, now: Int = nine_oclock) -> (Int?, Fault)? {
+  _ = read_passes(text, now) catch problem { return (problem.line, problem.fault) }
   none
 }
 
@@ -274,4 +274,30 @@ test "rows without dates are refused under a note that gives another day" {
 
   dated = three_rows.lines().map(row => "2027-03-05 {row}").join("\n")
   expect starts("Elements of 2027-02-27\n{dated}") == [4 * 86_400 + 32_460]
+}
+
+test "rows without dates are accepted just if they fall on every date that the table gives" (
+  seed: u32,
+) {
+  // Each choice of rows comes with the days that it falls on, where March 1 is 1.
+  (times, now, days): (List<Str>, Int, List<Int>) = each(
+    (["10:00", "10:01"], nine_oclock, [1]),
+    (["03:00", "03:01"], nine_oclock, [2]),
+    (["23:59", "00:01"], nine_oclock, [1, 2]),
+    (["23:59", "00:01"], march_1 + 30, [0, 1]),
+  )
+  var rng = random.new(seed), first_stray: Int? = none
+  var lines = "AO-73\nTime Az El Range\n{rows_at(times)}\nEnd".lines().map(line => Text(line))
+  for index, edit line in lines {
+    for _ in 0..rng.below(5) / 2 {
+      day = if rng.below(4) == 0 { rng.below(4) } else { days[rng.below(days.size)] }
+      date = ["2027-02-28", "2027-03-01", "2027-03-02", "2027-03-03"][day]
+      written = date.replace("-", ["-", "/"][rng.below(2)])
+      before = [" ", " (", " on:", " passes_", " →"][rng.below(5)]
+      line.add("{before}{written}{["", ".", ")", "T09:01:00Z", " 09:01", ".txt"][rng.below(6)]}")
+      if not days.has(day) and first_stray is none { first_stray = index + 1 }
+    }
+  }
+
+  expect refusal(lines.join("\n"), now: now).map(it => it.0) == first_stray.map(line => some(line))
 }
