@@ -20,6 +20,7 @@ pub table Fault | advice: Str {
   too_fast      | "The distance changes faster than any satellite flies."
   local_time    | "This table seems to be in local time. Predict it again in UTC."
   miles         | "This table seems to be in miles. Predict it again in kilometers."
+  other_day     | "No row would fall on this date. Begin each row with its date, as in 2027-03-01 09:14:30."
   lone_row      | "A pass needs at least two rows, no more than ten minutes apart."
   no_peak       | "The pass that starts here has only two rows. Add a row at its peak."
   long_pass     | "The pass that starts here lasts over an hour, which is too long to prompt."
@@ -69,12 +70,25 @@ fn read_rows(text: Str, now: Int) -> List<NumberedRow> {
     rows.push(NumberedRow { line, row })
   }
 
+  if has_dates or rows.is_empty() { return rows }
+
   // Times that are all over for today must be tomorrow's.
-  if not has_dates and rows.all(it => it.row.time < now) {
+  if rows.all(it => it.row.time < now) {
     for edit it in rows { it.row.time += seconds_a_day }
   }
 
+  check_days(text, rows)
   rows
+}
+
+// The days that were chosen for the rows are a guess, which any date in the table has to bear out.
+fn check_days(text: Str, rows: [NumberedRow]) {
+  chosen = Set.of(rows.map(it => it.row.time.floor_div(seconds_a_day)))
+  for index, content in text.lines() {
+    if table_line.days_in(content).any(day => not chosen.has(day)) {
+      fail Problem { line: index + 1, fault: :other_day }
+    }
+  }
 }
 
 fn columns_under(heading: Heading?, width: Size) -> Columns {

@@ -276,6 +276,11 @@ test "rows without dates are refused under a note that gives another day" {
   expect starts("Elements of 2027-02-27\n{dated}") == [4 * 86_400 + 32_460]
 }
 
+test "a number that only resembles a date is passed over, and a date with no rows asks for rows" {
+  expect starts("Serial 12027-03-05, 2027-03-055, 2027-13-05\n{three_rows}") == [32_460]
+  expect refusal("Date: 2027-03-05") == (none, :no_pass)
+}
+
 test "rows without dates are accepted just if they fall on every date that the table gives" (
   seed: u32,
 ) {

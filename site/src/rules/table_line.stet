@@ -45,6 +45,18 @@ fn with_dashed_date(line: Str) -> Text {
   "{date} {trimmed[10..].trim_prefix("t")}"
 }
 
+// The day of each date such as 2027-03-01 or 2027/03/01, unless it's part of a longer number.
+pub fn days_in(line: Str) -> List<Int> {
+  padded = " {line.replace("/", "-")} "
+  var days = List<Int>()
+  for at in 1..padded.size - 10 {
+    if padded[at - 1].is_digit() or padded[at + 10].is_digit() { continue }
+    if time.Date.parse(padded.bytes[at..at + 10]) is some(date) { days.push(date.day_number()) }
+  }
+
+  days
+}
+
 pub fn names_other_zone(cells: [Text]) -> Bool {
   has_word(cells, word => other_zones.has(word) or is_off_utc(word))
 }
