@@ -306,3 +306,23 @@ test "rows without dates are accepted just if they fall on every date that the t
 
   expect refusal(lines.join("\n"), now: now).map(it => it.0) == first_stray.map(line => some(line))
 }
+
+test "a refusal for a zone or a unit quotes the word, and offers to delete only a note" {
+  in_miles = "Line 1: This table seems to be in miles. Predict it again in kilometers."
+  local = "Line 1: This table seems to be in local time. Predict it again in UTC."
+  delete = "You can delete it if it's only a note."
+  expect advice("Observer: Home, Ann Arbor MI\n{three_rows}")
+    == "{in_miles} The line says “mi”. {delete}"
+  expect advice("Local radio club\n{three_rows}") == "{local} The line says “local”. {delete}"
+  expect advice("Est. loss\n{three_rows}") == "{local} The line says “est”. {delete}"
+  expect advice("{three_rows.replace("\n", " mi\n")} mi") == "{in_miles} The line says “mi”."
+}
+
+test "a heading that lacks a name is told which, and given one" {
+  lacking = "Line 1: The heading lacks a name that this page knows."
+  expect advice("Time Az El km\n{three_rows}")
+    == "{lacking} No column is named for the distance, so try “Range”."
+  expect advice("Time Brg Angle Range\n{three_rows}")
+    == "{lacking} No column is named for the azimuth, so try “Az”. "
+      + "No column is named for the elevation, so try “El”."
+}
