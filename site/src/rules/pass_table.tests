@@ -326,3 +326,42 @@ test "a heading that lacks a name is told which, and given one" {
     == "{lacking} No column is named for the azimuth, so try “Az”. "
       + "No column is named for the elevation, so try “El”."
 }
+
+// What stands between each pair of quotation marks.
+fn quoted(message: Str) -> List<Text> {
+  message.split_text("“")[1..].map(part => Text(part.cut_text("”").0))
+}
+
+test "doing as a refusal says, about a zone or a unit, gets a good table accepted" {
+  label = each("Local", "CEST", "Est", "UTC+2", "GMT-03", "MI", "Miles", "nmi")
+  said = each(label, "({label})", "{label}.", "in_{label}")
+  var lines: List<Text> = ["Miami club", "Time Az El Range", "10:00 200 5 1500", "10:01 210 9 1300"]
+  index = each(0..4)
+  lines[index].add(" {said}")
+  message = advice(lines.join("\n"))
+  expect message.starts_with("Line {index + 1}:") and quoted(message) == [label.lower_ascii()]
+
+  // Deleting a heading would have its columns guessed, and deleting a row would lose it.
+  expect message.contains("delete") == (index == 0)
+  if index == 0 { expect advice(lines[1..].join("\n")) == "accepted" }
+}
+
+test "taking the names that a refusal offers gets any heading read as it was meant" (seed: u32) {
+  var rng = random.new(seed), columns = Column.all[..3].list()
+  rng.shuffle(edit columns)
+
+  // One name is always known, or the line would be a note, and one never is.
+  var is_known: List<Bool> = [true, false, rng.below(2) == 0]
+  rng.shuffle(edit is_known)
+  var names = List.filled_by(3, at => Text(if is_known[at] { columns[at].known } else { "Col" }))
+  values = columns.map(column => "{column.value}").join(" ")
+  rows = "10:00 {values}\n10:01 {values}"
+  message = advice("Time {names.join(" ")}\n{rows}")
+  for at, column in columns {
+    (_, rest) = message.cut_text("for the {column.name}")
+    expect (rest is none) == is_known[at]
+    if rest is some(offer) { names[at] = quoted(offer)[0] }
+  }
+
+  expect first_fix("Time {names.join(" ")}\n{rows}") == (400, 20, 2400.0)
+}
