@@ -12,6 +12,7 @@ const farthest_km = 100_000.0
 pub table Fault | advice: Str {
   bad_time      | "The time should look like 09:14:30 or 2027-03-01 09:14:30, in UTC."
   bad_heading   | "The heading should give each column a name of one word, as in Time Az El Range."
+  unknown_name  | "The heading lacks a name that this page knows."
   few_numbers   | "The time should be followed by an azimuth, an elevation and a distance."
   bad_azimuth   | "The azimuth should be from 0 to 360 degrees."
   bad_elevation | "The elevation should be from -90 to 90 degrees."
@@ -28,10 +29,12 @@ pub table Fault | advice: Str {
   no_pass       | "No row has a time, then an azimuth, an elevation above 0 and a distance."
 }
 
-pub data Problem { line: Int?, fault: Fault }
+// `details` are sentences about this very line, to follow the fault's advice.
+pub data Problem { line: Int?, fault: Fault, details: List<Text> = [] }
 
 pub fn Problem.message(self) -> Text {
-  if @line is some(number) { "Line {number}: {@fault.advice}" } else { @fault.advice }
+  advice = ([Text(@fault.advice)] + @details).join(" ")
+  if @line is some(number) { "Line {number}: {advice}" } else { advice }
 }
 
 data NumberedRow { line: Int, row: Row }
@@ -50,8 +53,7 @@ fn read_rows(text: Str, now: Int) -> List<NumberedRow> {
   for index, content in text.lines() {
     line = index + 1
     cells = table_line.cells_of(content)
-    if table_line.names_other_zone(cells) { fail Problem { line, fault: :local_time } }
-    if table_line.names_miles(cells) { fail Problem { line, fault: :miles } }
+    check_words(line, cells)
     if not table_line.is_row(cells) {
       if table_line.is_heading(cells) { heading = Heading { line, cells } }
       continue
@@ -81,6 +83,20 @@ fn read_rows(text: Str, now: Int) -> List<NumberedRow> {
   rows
 }
 
+// Such a word may mean something else, as "MI" does in an address, but only the operator can tell.
+fn check_words(line: Int, cells: [Text]) {
+  (fault, word) = table_line.other_zone_in(cells).map(it => (Fault.local_time, it))
+    else table_line.miles_in(cells).map(it => (Fault.miles, it))
+    else return
+
+  var details: List<Text> = ["The line says “{word}”."]
+  if not table_line.is_row(cells) and not table_line.is_heading(cells) {
+    details.push("You can delete it if it's only a note.")
+  }
+
+  fail Problem { line, fault, details }
+}
+
 // The days that were chosen for the rows are a guess, which any date in the table has to bear out.
 fn check_days(text: Str, rows: [NumberedRow]) {
   chosen = Set.of(rows.map(it => it.row.time.floor_div(seconds_a_day)))
@@ -93,8 +109,13 @@ fn check_days(text: Str, rows: [NumberedRow]) {
 
 fn columns_under(heading: Heading?, width: Size) -> Columns {
   found = heading else return Columns {}
-  table_line.columns_in(found.cells, width)
-    else fail Problem { line: found.line, fault: :bad_heading }
+  if table_line.columns_in(found.cells, width) is some(columns) { return columns }
+  details = table_line.unnamed_in(found.cells).map(it => {
+    "No column is named for the {it.name}, so try “{it.usual_name}”."
+  })
+
+  fault: Fault = if details.is_empty() { :bad_heading } else { :unknown_name }
+  fail Problem { line: found.line, fault, details }
 }
 
 // Without a date, a time that falls back by over an hour has gone past midnight. The first row is

@@ -53,13 +53,12 @@ test "a heading's names may be shortened, or have their units joined on" {
 }
 
 test "a heading that can't be matched to the columns is refused" {
-  heading = each(
-    "Time Az El Height Slant Footprint",
-    "Time Az El Orbit height Range Footprint",
-    "time sat_az sat_el sat_alt sat_range footprint",
+  (heading, fault): (Str, Fault) = each(
+    ("Time Az El Height Slant Footprint", :unknown_name),
+    ("Time Az El Orbit height Range Footprint", :bad_heading),
+    ("time sat_az sat_el sat_alt sat_range footprint", :unknown_name),
   )
-  expect refusal("{heading}\n10:00 40 2 550 2400 4800\n10:01 50 5 550 2100 4800")
-    == (1, :bad_heading)
+  expect refusal("{heading}\n10:00 40 2 550 2400 4800\n10:01 50 5 550 2100 4800") == (1, fault)
 }
 
 test "a note isn't taken for a heading, and a name of two words may follow the three columns" {

@@ -14,9 +14,11 @@ const filler: List<Text> = [
   "date", "time", "datetime", "timestamp", "utc", "gmt", "deg", "degrees", "km", "slant",
 ]
 
-const azimuth_names: List<Text> = ["az", "azi", "azim", "azimuth", "direction", "bearing"]
-const elevation_names: List<Text> = ["el", "ele", "elev", "elevation", "alt", "altitude", "height"]
-const distance_names: List<Text> = ["range", "rng", "dist", "distance"]
+pub table Measure | usual_name: Str | names: List<Text> {
+  azimuth   | "Az"    | ["az", "azi", "azim", "azimuth", "direction", "bearing"]
+  elevation | "El"    | ["el", "ele", "elev", "elevation", "alt", "altitude", "height"]
+  distance  | "Range" | ["range", "rng", "dist", "distance"]
+}
 
 const other_zones: List<Text> = [
   "local", "bst", "cet", "cest", "mez", "mesz", "eet", "eest", "msk", "jst", "aest", "aedt", "nzst",
@@ -57,14 +59,18 @@ pub fn days_in(line: Str) -> List<Int> {
   days
 }
 
-pub fn names_other_zone(cells: [Text]) -> Bool {
-  has_word(cells, word => other_zones.has(word) or is_off_utc(word))
+pub fn other_zone_in(cells: [Text]) -> Text? {
+  first_word(cells, word => other_zones.has(word) or is_off_utc(word))
 }
 
-pub fn names_miles(cells: [Text]) -> Bool { has_word(cells, word => miles.has(word)) }
+pub fn miles_in(cells: [Text]) -> Text? { first_word(cells, word => miles.has(word)) }
 
-fn has_word(cells: [Text], is_sought: fn(Str) -> Bool) -> Bool {
-  cells.any(cell => cell.split_in(punctuation).any(word => is_sought(word)))
+fn first_word(cells: [Text], is_sought: fn(Str) -> Bool) -> Text? {
+  for cell in cells {
+    if cell.split_in(punctuation).first_where(it => is_sought(it)) is some(word) { return word }
+  }
+
+  none
 }
 
 // Such as "utc+2" or "gmt-03", but not "utc+00".
@@ -81,12 +87,15 @@ pub fn is_row(cells: [Text]) -> Bool {
 
 // A line that names a column and has no number in it is a heading. So is any that names all three.
 pub fn is_heading(cells: [Text]) -> Bool {
-  names = names_in(cells)
+  has_name = first_word(cells, word => is_known(word)) is not none
   has_number = cells.any(cell => cell[0].is_digit())
-  (has_word(cells, word => is_known(word)) and not has_number)
-    or [azimuth_names, elevation_names, distance_names].all(
-      it => position_of(names, it) is not none
-    )
+  (has_name and not has_number) or unnamed_in(cells).is_empty()
+}
+
+// The measures that a heading has no known name for.
+pub fn unnamed_in(heading: [Text]) -> List<Measure> {
+  names = names_in(heading)
+  Measure.all.filter(measure => position_of(names, measure) is none)
 }
 
 // Where a heading puts the columns, in a row that has `width` cells after its time. Returns none if
@@ -94,9 +103,9 @@ pub fn is_heading(cells: [Text]) -> Bool {
 pub fn columns_in(heading: [Text], width: Size) -> Columns? {
   names = names_in(heading)
   columns = Columns {
-    azimuth: try position_of(names, azimuth_names),
-    elevation: try position_of(names, elevation_names),
-    distance: try position_of(names, distance_names),
+    azimuth: try position_of(names, :azimuth),
+    elevation: try position_of(names, :elevation),
+    distance: try position_of(names, :distance),
   }
 
   // A name of two words, such as "Orbit height", throws out the count of those after it.
@@ -110,14 +119,12 @@ fn names_in(cells: [Text]) -> List<Text> {
   names.filter(name => not name.is_empty())
 }
 
-fn is_known(name: Str) -> Bool {
-  azimuth_names.has(name) or elevation_names.has(name) or distance_names.has(name)
-}
+fn is_known(name: Str) -> Bool { Measure.all.any(measure => measure.names.has(name)) }
 
 // The earlier names win, since a table that has an elevation uses "alt" for the height of the
 // orbit.
-fn position_of(cells: [Text], names: [Text]) -> Size? {
-  for name in names {
+fn position_of(cells: [Text], measure: Measure) -> Size? {
+  for name in measure.names {
     if cells.find_where(cell => cell == name) is some(position) { return position }
   }
 
