@@ -22,6 +22,9 @@ pub fn flyby(east: F64 = 300.0) -> Pass {
   Pass.through(List.filled_by(11, minute => flyby_row(minute * 60, east: east)))
 }
 
+// The same ten minutes as the shortest of tables, with no dates.
+pub const three_rows = "09:01:00 172 11 2159\n09:06:00 90 53 500\n09:11:00 8 11 2159"
+
 // Ten minutes of sky that are hidden in just these spans of seconds, as in `[(0, 60), (290, 310)]`.
 // The satellite is nearest at second 300, as in the flyby, but it keeps to an elevation of 30°. It
 // crosses a degree of azimuth every two seconds, so a span begins on an odd second and ends on an

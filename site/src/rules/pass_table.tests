@@ -1,4 +1,5 @@
 import random
+import ./flyby { three_rows }
 
 // Midnight UTC at the start of 2027-03-01.
 const march_1 = 1_803_859_200
@@ -261,8 +262,6 @@ test "wherever it is in a table, a pass of over two minutes needs a row between 
 
   expect refusal(lines.join("\n")).map(it => it.0) == first_bare.map(line => some(line))
 }
-
-const three_rows = "09:01:00 172 11 2159\n09:06:00 90 53 500\n09:11:00 8 11 2159"
 
 test "rows without dates are refused under a note that gives another day" {
   refused = "Line 1: No row would fall on this date. "

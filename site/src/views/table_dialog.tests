@@ -1,5 +1,6 @@
 import test_tabs { css, open_tab, role, wait }
 import ../helpers { flyby_table, open_flyby }
+import ../rules/flyby { three_rows }
 
 with test_tabs
 
@@ -99,4 +100,27 @@ test "putting a table back doesn't lose one that was pasted since" {
   expect tab.count(css(".pass")) == 2
   tab.click("Put back")
   expect tab.texts(css(".pass b")) == ["Pass 1 · Mar 1, 10:00"]
+}
+
+test "a table that's refused leaves the present one as it was" {
+  tab = open_flyby()
+  saved = tab.stored(:local, "prediction")
+  tab.click("Paste passes")
+  refusals: List<(Text, Text)> = [
+    ("09:10:00 10 0.1 2500\n09:20:00 190 0.1 2500", "Add a row at its peak."),
+    ("Date: 2027-03-05\n{three_rows}", "Begin each row with its date"),
+    ("Observer: Home, Ann Arbor MI\n{three_rows}", "The line says “mi”."),
+    ("Time Az El km\n{three_rows}", "No column is named for the distance, so try “Range”."),
+  ]
+  for (text, advice) in refusals {
+    tab.type("Predictions", "")
+    tab.paste("Predictions", text)
+    expect tab.has_text(role(:alert), "Line 1: ") and tab.has_text(role(:alert), advice)
+    expect tab.is_disabled("Use this table")
+    tab.press_in("Predictions", "enter")
+    expect tab.stored(:local, "prediction") == saved
+  }
+
+  tab.click("Cancel")
+  expect tab.texts(css(".pass b")) == ["Pass 1 · Mar 1, 09:01", "Pass 2 · Mar 1, 10:41"]
 }
