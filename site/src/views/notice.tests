@@ -1,3 +1,4 @@
+import random
 import test_tabs { BrowserTab, css, open_tab, wait }
 import ../helpers { paste_table, prompt_of }
 import ../rules/flyby { three_rows }
@@ -48,4 +49,75 @@ test "the notice is printed once, on the cue sheet" {
   tab.set_printing(true)
   expect tab.texts(css(".cue-sheet .notice li")) == [example_radio, example_horizon]
   expect notice_of(tab).size == 2
+}
+
+type Step = paste | choose_example | save_radio | cancel_radio | clear | undo | switch_mode | reload
+
+// Whose each part is, by the ticket's words. The only horizon that's drawn here is a flat one.
+data Model {
+  has_table: Bool = false,
+  has_radio: Bool = false,
+  has_horizon: Bool = false,
+  can_undo: Bool = false,
+  is_live: Bool = false,
+}
+
+fn Model.take_step(edit self, tab: BrowserTab, step: Step) {
+  match step {
+    :paste => {
+      paste_table(tab, three_rows)
+      @has_table = true
+    }
+    :choose_example => {
+      use_example(tab)
+      @has_table = false
+    }
+    :save_radio => {
+      save_radio_unchanged(tab)
+      @has_radio = true
+    }
+    :cancel_radio => {
+      tab.click("Radio and antenna")
+      tab.click("Cancel")
+    }
+    :clear => if not @has_horizon {
+      press_in_sketch(tab, "Clear all")
+      (@has_horizon, @can_undo) = (true, true)
+    }
+    :undo => if @can_undo {
+      press_in_sketch(tab, "Undo")
+      (@has_horizon, @can_undo) = (false, false)
+    }
+    :switch_mode => {
+      tab.click(if @is_live { "Rehearse" } else { "Go live" })
+      @is_live = not @is_live
+    }
+    :reload => {
+      tab.reload()
+      @can_undo = false
+    }
+  }
+}
+
+fn press_in_sketch(tab: BrowserTab, button: Str) {
+  tab.click("Sketch your horizon")
+  tab.click(button)
+  tab.click("Finish sketching")
+}
+
+fn Model.notice(self) -> List<Text> {
+  var lines = List<Text>()
+  if @has_table and not @has_radio { lines.push(example_radio) }
+  if @has_table and not @has_horizon { lines.push(example_horizon) }
+  lines
+}
+
+test "whatever is done, the notice names just the parts that could mislead" (seed: u32) {
+  set_time_limit(2m)
+  tab = open_tab("/")
+  var rng = random.new(seed), model = Model {}
+  for _ in 0..8 {
+    model.take_step(tab, Step.all[rng.below(Step.all.size)])
+    expect notice_of(tab) == model.notice()
+  }
 }
