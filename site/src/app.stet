@@ -7,6 +7,7 @@ import ./speaker { BrowserSpeaker, Speaker }
 import ./views/cue_sheet { CueSheet }
 import ./views/instruments { AntennaCard, RadioCard }
 import ./views/job_list { JobList }
+import ./views/notice { Notice }
 import ./views/pass_picker { PassPicker }
 import ./views/prompt_card { PromptCard }
 import ./views/sky_view { SkyView }
@@ -24,6 +25,7 @@ view Page() {
     <TopBar/>
     <main>
       <PassPicker/>
+      <Notice/>
       <div class="prompter"><PromptCard/><AntennaCard/><RadioCard/></div>
       <SkyView sky={session.sky}/>
       <Timeline sky={session.sky}/>

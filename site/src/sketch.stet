@@ -3,6 +3,7 @@ import storage
 import extra/undo
 import ./rules/example
 import ./rules/horizon { Degree, Height, Horizon, PenPoint }
+import ./rules/origins { Origin }
 
 // A line that's being drawn, and the horizon as it would be if the pen were lifted now.
 data Stroke { pointer: Int, pen: PenPoint, drawn: Horizon }
@@ -17,6 +18,9 @@ live saved = storage.slot("horizon", example.garden_horizon(), on.outside_change
 // The prompts follow a stroke as it's drawn, so they always match the picture.
 pub live horizon: Horizon = @stroke?.drawn else @saved.value
 pub live can_undo = @history.can_undo()
+
+// This waits for a stroke to end, or the notice would go and move the picture under the pen.
+pub live origin: Origin = if @saved.value == example.garden_horizon() { :example } else { :own }
 
 pub fn open() { @is_open = true }
 

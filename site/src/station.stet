@@ -5,6 +5,7 @@ import widgets/toasts
 import ./clock
 import ./rules/antenna { Tolerance }
 import ./rules/example
+import ./rules/origins { Origin }
 import ./rules/pass { Pass }
 import ./rules/pass_table
 import ./rules/radio { Radio }
@@ -30,6 +31,7 @@ live prediction = storage.slot("prediction", Prediction.example(@example_start))
 live saved_equipment = storage.slot("equipment", Equipment {})
 
 pub live equipment = @saved_equipment.value
+pub live radio_origin: Origin = if @saved_equipment.found is none { :example } else { :own }
 
 live found = read(@prediction.value)
 
@@ -40,6 +42,7 @@ pub live skies = @passes.map(pass => Sky(pass, sketch.horizon))
 // This is none if the example was chosen, or nothing has been pasted yet.
 pub live pasted_text: Text? = if @prediction.value is :pasted(text, _) { text } else { none }
 pub live is_example = @pasted_text is none or @found is none
+pub live table_origin: Origin = if @is_example { :example } else { :own }
 
 pub fn use_table(text: Str, now: Int) { replace_prediction(:pasted(text, now)) }
 pub fn use_example(start: Int) { replace_prediction(:example(start)) }

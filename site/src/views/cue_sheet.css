@@ -4,6 +4,7 @@
 .cues :global(:is(td, th)) { height: auto; padding-block: 0.3rem; }
 
 @media screen {
+  .on-paper { display: none; }
   .cues { max-height: 21rem; border-radius: 0.5rem; }
   .cues :global(:is(td, th):first-child) { padding-inline-start: 0.6rem; }
   .cues :global(tr:has(.past)) { opacity: 0.55; }

@@ -6,6 +6,7 @@ import ../rules/cues { Topic, cues }
 import ../rules/wording
 import ../session
 import ../station
+import ./notice { Notice }
 
 data Line { id: Text, second: Int, time: Text, topic: Topic, call: Text }
 Line is fields.Fields
@@ -47,6 +48,7 @@ pub view CueSheet() {
       </hgroup>
       <button on.click={Window.print()}><Icon name={icons.printer}/>"Print"</button>
     </header>
+    <div class="on-paper"><Notice/></div>
     <data_table.Table table={@table} label="Cues" class="cues" cards={false}>
       view cell(line, field) {
         match field {

@@ -51,6 +51,30 @@ test "the notice is printed once, on the cue sheet" {
   expect notice_of(tab).size == 2
 }
 
+test "the notice isn't spoken" {
+  tab = open_tab("/")
+  tab.click("Go live")
+  paste_table(tab, three_rows)
+  wait(2s)
+  expect notice_of(tab).size == 2 and not tab.texts(css("#spoken"))[0].contains("example")
+  announced = css("[aria-live], [role=alert], [role=status]")
+  expect tab.count(announced) > 0 and tab.count(announced, showing: "example") == 0
+}
+
+test "the notice stays until the pen is lifted, so the sky doesn't move under it" {
+  tab = open_tab("/")
+  paste_table(tab, three_rows)
+  save_radio_unchanged(tab)
+  tab.click("Sketch your horizon")
+  before = tab.bounding_box(css(".canvas"))
+  tab.point_at(css(".canvas"), 100.0, 100.0)
+  tab.pointer_down()
+  tab.point_at(css(".canvas"), 200.0, 100.0)
+  expect tab.bounding_box(css(".canvas")) == before
+  tab.pointer_up()
+  expect tab.count(css(".notice")) == 0
+}
+
 type Step = paste | choose_example | save_radio | cancel_radio | clear | undo | switch_mode | reload
 
 // Whose each part is, by the ticket's words. The only horizon that's drawn here is a flat one.
@@ -112,11 +136,12 @@ fn Model.notice(self) -> List<Text> {
   lines
 }
 
-test "whatever is done, the notice names just the parts that could mislead" (seed: u32) {
+test "whatever is done, the notice names just the parts that could mislead" {
   set_time_limit(2m)
+  seed = u32(each(0..24))
   tab = open_tab("/")
   var rng = random.new(seed), model = Model {}
-  for _ in 0..8 {
+  for _ in 0..16 {
     model.take_step(tab, Step.all[rng.below(Step.all.size)])
     expect notice_of(tab) == model.notice()
   }
