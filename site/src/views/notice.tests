@@ -1,6 +1,6 @@
 import random
-import test_tabs { BrowserTab, css, open_tab, wait }
-import ../helpers { paste_table, prompt_of }
+import test_tabs { BrowserTab, css, open_tab, role, wait }
+import ../helpers { open_flyby, paste_table, prompt_of, set_horizon }
 import ../rules/flyby { three_rows }
 
 with test_tabs
@@ -145,4 +145,33 @@ test "whatever is done, the notice names just the parts that could mislead" {
     model.take_step(tab, Step.all[rng.below(Step.all.size)])
     expect notice_of(tab) == model.notice()
   }
+}
+
+fn lost(noun: Str, remedy: Str) -> Text {
+  "Your saved {noun} couldn't be read, so the example stands in. {remedy}"
+}
+
+test "a saved horizon that can't be read has a notice until another is drawn" {
+  tab = open_flyby()
+  save_radio_unchanged(tab)
+  tab.store(:local, "horizon", "\{\"heights\":[901{",0".repeat(359)}]}")
+  tab.reload()
+  expect notice_of(tab) == [lost("horizon", "Press Sketch your horizon.")]
+  set_horizon(tab, 10, 20, 30)
+  expect tab.count(css(".notice")) == 0
+}
+
+test "a saved table that's now refused has a notice, over the example's passes" {
+  tab = open_tab("/")
+  rows = `09:10:00 10 0.1 2500\n09:20:00 190 0.1 2500`
+  tab.store(:local, "prediction", "\{\"pasted\":[\"{rows}\",1803891600]}")
+  tab.reload()
+  expect tab.is_visible("Example passes") and tab.count(css(".pass")) == 3
+  expect notice_of(tab) == [lost("table", "Press Paste.")]
+  tab.click("Paste passes")
+  expect tab.has_text(role(:alert), "Add a row at its peak.")
+  tab.click("Use the example")
+  expect tab.count(css(".notice")) == 0
+  tab.click("Put back")
+  expect notice_of(tab) == [lost("table", "Press Paste.")]
 }
