@@ -1,6 +1,6 @@
 import random
 import test_tabs { BrowserTab, css, open_tab, role, wait }
-import ../helpers { open_flyby, paste_table, prompt_of, set_horizon }
+import ../helpers { add_job, open_flyby, paste_table, prompt_of, set_horizon }
 import ../rules/flyby { three_rows }
 
 with test_tabs
@@ -174,4 +174,55 @@ test "a saved table that's now refused has a notice, over the example's passes" 
   expect tab.count(css(".notice")) == 0
   tab.click("Put back")
   expect notice_of(tab) == [lost("table", "Press Paste.")]
+}
+
+// Each is named for the key that it's saved under. `spoiled` is JSON that breaks one of its rules.
+table Saved  | noun: Str      | remedy: Str                        | spoiled: Str {
+  prediction | "table"        | "Press Paste."                     | `{"pasted":["nonsense",0]}`
+  equipment  | "radio"        | "Save yours in Radio and antenna." | `{"radio":{"step":0}}`
+  horizon    | "horizon"      | "Press Sketch your horizon."       | `{"heights":[1,2]}`
+  logbook    | "list of jobs" | "Edit the list."                   | `{"jobs":[{"id":1}],"next_id":2}`
+}
+
+// The pass is under way, and sinking, so a job starts as soon as the page is live.
+const sinking_rows = "09:00:00 90 80 500\n09:02:00 60 70 900\n09:04:00 40 60 1600"
+
+fn save_another(tab: BrowserTab, saved: Saved) {
+  match saved {
+    :prediction => paste_table(tab, sinking_rows)
+    :equipment => save_radio_unchanged(tab)
+    :horizon => press_in_sketch(tab, "Clear all")
+    :logbook => add_job(tab, "Status", "Listen", 60)
+  }
+}
+
+test "whatever can't be read is announced, through anything but saving another" {
+  set_time_limit(2m)
+  saved = each(Saved.all)
+  tab = open_tab("/")
+  tab.store(:local, saved.name, each(saved.spoiled, "\{", "null"))
+  tab.reload()
+  announced = [lost(saved.noun, saved.remedy)]
+  expect notice_of(tab) == announced
+  for other in Saved.all {
+    if other != saved { save_another(tab, other) }
+  }
+
+  // The page saves things of its own as it goes live, and as the pass begins.
+  expect notice_of(tab) == announced
+  tab.click("Go live")
+  wait(17s)
+  expect notice_of(tab) == announced
+  for key in ["c", "d"] {
+    tab.press(key)
+    wait(6s)
+    expect notice_of(tab) == announced
+  }
+
+  tab.reload()
+  expect notice_of(tab) == announced
+  save_another(tab, saved)
+  expect tab.count(css(".notice")) == 0
+  tab.reload()
+  expect tab.count(css(".notice")) == 0
 }
