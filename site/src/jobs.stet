@@ -5,12 +5,28 @@ import ./clock
 import ./rules/contact { Outcome }
 import ./rules/example
 import ./rules/job { Kind, Length }
+import ./rules/logbook { Logbook }
+import ./rules/origins { Origin }
 import ./rules/sky { Sky }
 
 live saved = storage.slot("logbook", example.jobs())
 
 pub live logbook = @saved.value
 pub live all = @logbook.jobs
+
+pub live origin = Origin.of(
+  @saved.found is not none and not @logbook.is_stand_in,
+  @saved.is_unreadable or @logbook.is_stand_in,
+)
+
+// Saves what became of a job. That isn't a new list, so a stand-in stays one.
+fn record(change: pure fn(edit Logbook)) {
+  is_stand_in = @origin == :stand_in
+  @saved.change(it => {
+    if is_stand_in { it.mark_stand_in() }
+    change(edit it)
+  })
+}
 
 pub fn add(name: Str, kind: Kind, seconds: Length) {
   @saved.change(it => it.add(name, kind, seconds))
@@ -22,21 +38,21 @@ pub fn revise(id: Int, name: Str, kind: Kind, seconds: Length) {
 
 pub fn set_done(id: Int, is_done: Bool) {
   now = clock.now
-  @saved.change(it => it.set_done(id, is_done, now))
+  record(it => it.set_done(id, is_done, now))
 }
 
 pub fn move_to(id: Int, position: Size) { @saved.change(it => it.move_to(id, position)) }
 
 pub fn end_job(id: Int, outcome: Outcome) {
   now = clock.now
-  @saved.change(it => it.end_job(id, outcome, now))
+  record(it => it.end_job(id, outcome, now))
 }
 
 // Most seconds change nothing, and those aren't saved.
 pub fn follow(sky: Sky, now: Int) {
   var trial = copy @logbook
   trial.follow(sky, now)
-  if trial != @logbook { @saved.change(it => it.follow(sky, now)) }
+  if trial != @logbook { record(it => it.follow(sky, now)) }
 }
 
 pub action remove(id: Int) {

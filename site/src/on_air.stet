@@ -24,7 +24,7 @@ pub live agendas =
 pub fn go_live() {
   is_under_way = station.passes.any(pass => pass.start <= clock.now < pass.end())
   if station.pasted_text is none and not is_under_way {
-    station.use_example(clock.now + example_wait_seconds)
+    station.move_example(clock.now + example_wait_seconds)
   }
 
   @saved.set(true)

@@ -20,7 +20,7 @@ pub live horizon: Horizon = @stroke?.drawn else @saved.value
 pub live can_undo = @history.can_undo()
 
 // This waits for a stroke to end, or the notice would go and move the picture under the pen.
-pub live origin: Origin = if @saved.value == example.garden_horizon() { :example } else { :own }
+pub live origin = Origin.of(@saved.value != example.garden_horizon(), @saved.is_unreadable)
 
 pub fn open() { @is_open = true }
 

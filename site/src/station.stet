@@ -12,8 +12,9 @@ import ./rules/radio { Radio }
 import ./rules/sky { Sky }
 import ./sketch
 
-// Both times are in seconds since 1970.
-type Prediction = example(start: Int) | pasted(text: Text, pasted_at: Int)
+// The times are in seconds since 1970. A stand-in is the example, which the page itself has saved
+// over something that it couldn't read.
+type Prediction = example(start: Int) | pasted(text: Text, pasted_at: Int) | stand_in(start: Int)
 Prediction is Json
 
 pub data Equipment {
@@ -23,15 +24,19 @@ pub data Equipment {
 
 Equipment is Json
 
+const equipment_key = "equipment"
+
 var opened_at = clock.seconds_now()
 
 // Until a table is pasted, the example's first pass is at the next full hour.
 live example_start = (@opened_at / 3600 + 1) * 3600
 live prediction = storage.slot("prediction", Prediction.example(@example_start))
-live saved_equipment = storage.slot("equipment", Equipment {})
+live saved_equipment = storage.slot(equipment_key, Equipment {})
 
 pub live equipment = @saved_equipment.value
-pub live radio_origin: Origin = if @saved_equipment.found is none { :example } else { :own }
+
+pub live radio_origin =
+  Origin.of(@saved_equipment.found is not none, @saved_equipment.is_unreadable)
 
 live found = read(@prediction.value)
 
@@ -42,11 +47,24 @@ pub live skies = @passes.map(pass => Sky(pass, sketch.horizon))
 // This is none if the example was chosen, or nothing has been pasted yet.
 pub live pasted_text: Text? = if @prediction.value is :pasted(text, _) { text } else { none }
 pub live is_example = @pasted_text is none or @found is none
-pub live table_origin: Origin = if @is_example { :example } else { :own }
+
+pub live table_origin =
+  Origin.of(not @is_example, @prediction.is_unreadable or @prediction.value is not :example(_))
 
 pub fn use_table(text: Str, now: Int) { replace_prediction(:pasted(text, now)) }
 pub fn use_example(start: Int) { replace_prediction(:example(start)) }
-pub fn set_equipment(chosen: Equipment) { @saved_equipment.set(chosen) }
+
+pub fn set_equipment(chosen: Equipment) {
+  @saved_equipment.set(chosen)
+
+  // A slot won't save its own default over text that it can't read, but the operator may choose it.
+  if @saved_equipment.is_unreadable { _ = Storage.set(:local, equipment_key, json.encode(chosen)) }
+}
+
+// This isn't the operator's choice of the example, so a stand-in stays one.
+pub fn move_example(start: Int) {
+  replace_prediction(if @table_origin == :stand_in { :stand_in(start) } else { :example(start) })
+}
 
 // A pasted table can always be put back, even one that gave way to another that was put back.
 action replace_prediction(take chosen: Prediction) {
@@ -64,7 +82,7 @@ action replace_prediction(take chosen: Prediction) {
 
 fn read(given: Prediction) -> List<Pass>? {
   match given {
-    :example(start) => example_passes(start)
+    :example(start) | :stand_in(start) => example_passes(start)
     :pasted(text, pasted_at) => pass_table.read_passes(text, pasted_at) catch _ { none }
   }
 }

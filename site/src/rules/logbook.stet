@@ -8,10 +8,20 @@ import ./sky { Sky }
 // The latest pass that was followed live.
 data Visit { start: Int = 0, end: Int = 0, is_open: Bool = false, contact: Contact = Contact() }
 
-pub type Logbook { pub readonly jobs: List<Job>, next_id: Int, visit: Visit = Visit {} }
+pub type Logbook {
+  pub readonly jobs: List<Job>,
+  next_id: Int,
+  visit: Visit = Visit {},
+  // These are the example's jobs, saved over a list that couldn't be read, and not edited since.
+  pub readonly is_stand_in: Bool = false,
+}
   // It's a claim on the methods and not on the fields, so that no saved logbook is refused for it.
   claim every method {
     if (old self).is_sound() { @is_sound() }
+  }
+  // Only editing the list makes a stand-in the operator's own.
+  claim every method except [add, revise, remove, insert, move_to] {
+    if old @is_stand_in { @is_stand_in }
   }
 
 pub Logbook is Json
@@ -39,9 +49,12 @@ pub fn Logbook.new() -> Logbook {
   Logbook { jobs: [], next_id: 1 }
 }
 
+pub fn Logbook.mark_stand_in(edit self) { @is_stand_in = true }
+
 pub fn Logbook.add(edit self, name: Str, kind: Kind, seconds: Length) {
   @jobs.push(Job { id: @next_id, name, kind, seconds })
   @next_id += 1
+  @is_stand_in = false
 }
 
 // Another tab may have removed a job by now, so these all do nothing for an id that's gone.
@@ -53,6 +66,7 @@ pub fn Logbook.revise(edit self, id: Int, name: Str, kind: Kind, seconds: Length
 
   if edit @jobs.first_where(it => it.id == id) is some(job) {
     (job.name, job.kind, job.seconds) = (name, kind, seconds)
+    @is_stand_in = false
   }
 }
 
@@ -68,6 +82,7 @@ pub fn Logbook.set_done(edit self, id: Int, is_done: Bool, now: Int) {
 pub fn Logbook.remove(edit self, id: Int) -> (Size, Job)? {
   position = try @jobs.find_where(job => job.id == id)
   if @visit.contact.is_running(id) { @visit.contact.forget(id) }
+  @is_stand_in = false
   (position, @jobs.remove(position))
 }
 
@@ -75,6 +90,7 @@ pub fn Logbook.insert(edit self, position: Size, take job: Job) {
   if @jobs.any(other => other.id == job.id) { return }
   @next_id = max(@next_id, job.id + 1)
   @jobs.insert(min(position, @jobs.size), job)
+  @is_stand_in = false
 }
 
 pub fn Logbook.move_to(edit self, id: Int, position: Size) {

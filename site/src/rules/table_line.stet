@@ -15,9 +15,9 @@ const filler: List<Text> = [
 ]
 
 pub table Measure | usual_name: Str | names: List<Text> {
-  azimuth   | "Az"    | ["az", "azi", "azim", "azimuth", "direction", "bearing"]
-  elevation | "El"    | ["el", "ele", "elev", "elevation", "alt", "altitude", "height"]
-  distance  | "Range" | ["range", "rng", "dist", "distance"]
+  azimuth         | "Az"            | ["az", "azi", "azim", "azimuth", "direction", "bearing"]
+  elevation       | "El"            | ["el", "ele", "elev", "elevation", "alt", "altitude", "height"]
+  distance        | "Range"         | ["range", "rng", "dist", "distance"]
 }
 
 const other_zones: List<Text> = [

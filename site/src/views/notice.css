@@ -19,6 +19,10 @@ li > :global(svg) { flex: none; }
   .notice { padding: 0.35rem 0.65rem; font-size: 0.8rem; }
 }
 
+@media (width < 22rem) {
+  .notice { padding-inline: 0.45rem; font-size: 0.75rem; line-height: 1.2; }
+}
+
 @media print {
   .notice { margin-bottom: 0.6rem; background: none; color: inherit; font-weight: 700; }
 }

@@ -226,3 +226,41 @@ test "whatever can't be read is announced, through anything but saving another" 
   tab.reload()
   expect tab.count(css(".notice")) == 0
 }
+
+test "any edit makes a stand-in's jobs the operator's own, but ticking one off doesn't" {
+  tab = open_tab("/")
+  tab.store(:local, "logbook", "\{")
+  tab.reload()
+  tab.click("Set the onboard clock is done")
+  expect notice_of(tab) == [lost("list of jobs", "Edit the list.")]
+  match each("remove", "rename", "move") {
+    "remove" => tab.click("Remove Read the battery log")
+    "rename" => {
+      tab.click("Edit Read the battery log")
+      tab.type("Name", "Status")
+      tab.click("Save")
+    }
+    else => {
+      for key in ["space", "up", "space"] { tab.press_in("Move Read the battery log", key) }
+    }
+  }
+
+  tab.reload()
+  expect tab.count(css(".notice")) == 0
+}
+
+test "the longest notice and the prompt are both in sight, on a phone or a laptop" {
+  set_time_limit(2m)
+  (width, height) = each((320, 568), (360, 640), (1280, 720))
+  tab = open_tab("/")
+  tab.resize(width, height)
+  for saved in Saved.all { tab.store(:local, saved.name, saved.spoiled) }
+  tab.reload()
+  for mode in ["Rehearse", "Go live"] {
+    tab.click(mode)
+    (notice, prompt) = (tab.bounding_box(css(".notice")), tab.bounding_box(css(".prompt")))
+    expect notice_of(tab).size == 4 and not tab.overflows_horizontally(css("html"))
+    expect 0.0 <= notice.y and notice.y + notice.height <= prompt.y
+    expect prompt.y + prompt.height <= F64(height)
+  }
+}
