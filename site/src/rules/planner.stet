@@ -87,6 +87,13 @@ fn Room.add(edit self, job: Job) {
 // Of the rooms that can take the job, the one where its seconds would bring in the most signal.
 fn strongest_room(sky: Sky, rooms: [Room], job: Job) -> Size? {
   claim if result is some(index) { index < rooms.size and rooms[index].can_take(job) }
+
+  // A job is turned down only if no room can take it without pushing out one that's been placed.
+  claim if result is none {
+    every index in 0..rooms.size { is_crowded_out(rooms, index, job) }
+  }
+
+  // So while none has been placed, it's turned down only for its own length.
   claim if result is none and rooms.all(room => room.first is none) {
     every room in rooms { not room.can_take(job) }
   }
@@ -103,14 +110,54 @@ fn strongest_room(sky: Sky, rooms: [Room], job: Job) -> Size? {
   best
 }
 
+// However the blocks are timed, they can't all run once the job has joined the chosen room.
+spec fn is_crowded_out(rooms: [Room], chosen: Int, job: Job) -> Bool {
+  every starts: List<Int> { not is_timetable(starts, rooms, chosen, job) }
+}
+
+// With these starts, each block lies within its room, and a changeover after those before it.
+spec fn is_timetable(starts: [Int], rooms: [Room], chosen: Int, job: Job) -> Bool {
+  starts.size == rooms.size and every index, room in rooms {
+    if block_in(rooms, index, chosen, job) is some(block) {
+      room.start <= starts[index]
+        and starts[index] + block <= room.end
+        and every earlier in 0..index {
+          if block_in(rooms, earlier, chosen, job) is some(before) {
+            starts[earlier] + before + changeover_seconds <= starts[index]
+          }
+        }
+    }
+  }
+}
+
+// The length of a room's block once the job has joined the chosen one, or none if it has no jobs.
+spec fn block_in(rooms: [Room], index: Int, chosen: Int, job: Job) -> Int? {
+  room = try rooms.get(index)
+  if index != chosen {
+    return if room.first is none { none } else { room.block }
+  }
+
+  if room.first is none { job.seconds } else { room.block + changeover_seconds + job.seconds }
+}
+
 // Whether every block still fits its room once the job has joined the chosen one. A mast may hide
 // the satellite for less than a changeover, and then one room's block holds up the next.
 fn all_fit_with(rooms: [Room], chosen: Size, job: Job) -> Bool {
   require chosen < rooms.size
   claim if rooms.all(room => room.first is none) { result == rooms[chosen].can_take(job) }
+  claim if not result { is_crowded_out(rooms, chosen, job) }
 
   var free_at: Int? = none
   for index, room in rooms {
+    // No timetable can start a block sooner than this loop does.
+    invariant every starts: List<Int> {
+      if is_timetable(starts, rooms, chosen, job) and free_at is some(soonest) {
+        every later in index..rooms.size {
+          block_in(rooms, later, chosen, job) is none or soonest <= starts[later]
+        }
+      }
+    }
+
     if index != chosen and room.first is none { continue }
     block = if index == chosen { room.block_with(job) } else { room.block }
     end = max(room.start, free_at else room.start) + block

@@ -37,6 +37,11 @@ test "a weak stretch is used when the strong one is full" {
   expect planned([(101, 250), (351, 600)], [100, 50]) == [(2, 41), (1, 250)]
 }
 
+test "a third stretch is used when two others are full" {
+  hidden = [(0, 100), (161, 200), (261, 300), (361, 600)]
+  expect planned(hidden, [60, 60, 60]) == [(3, 100), (2, 200), (1, 300)]
+}
+
 test "a lesser job before a thin mast doesn't crowd out the first job beyond it" {
   // The stretches are 89 and 61 seconds long, and the mast hides three.
   hidden = [(0, 200), (289, 292), (353, 600)]
