@@ -21,6 +21,8 @@ pub live origin = Origin.of(
 
 // Saves what became of a job. That isn't a new list, so a stand-in stays one.
 fn record(change: pure fn(edit Logbook)) {
+  // Another tab may have just saved a list of her own.
+  @saved.read_again()
   is_stand_in = @origin == :stand_in
   @saved.change(it => {
     if is_stand_in { it.mark_stand_in() }

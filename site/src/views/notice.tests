@@ -264,3 +264,27 @@ test "the longest notice and the prompt are both in sight, on a phone or a lapto
     expect prompt.y + prompt.height <= F64(height)
   }
 }
+
+test "what's saved in one tab takes the notice from another" {
+  set_time_limit(2m)
+  (tab, other) = (open_tab("/"), open_tab("/"))
+  for saved in Saved.all { tab.store(:local, saved.name, saved.spoiled) }
+  for index, saved in Saved.all {
+    wait(1s)
+    expect notice_of(other) == Saved.all[index..].map(it => lost(it.noun, it.remedy))
+    save_another(tab, saved)
+  }
+
+  wait(1s)
+  expect other.count(css(".notice")) == 0
+}
+
+test "a tab that missed the saving of a new list doesn't call that list a stand-in" {
+  tab = open_tab("/")
+  tab.store(:local, "logbook", "\{")
+  tab.reload()
+  own = `{"jobs":[{"id":2,"name":"Status","kind":"listen","seconds":60}],"next_id":3}`
+  tab.store(:local, "logbook", own, is_heard: false)
+  tab.click("Set the onboard clock is done")
+  expect tab.count(css(".job")) == 1 and tab.count(css(".notice")) == 0
+}
