@@ -9,7 +9,7 @@ import ./rules/logbook { Logbook }
 import ./rules/origins { Origin }
 import ./rules/sky { Sky }
 
-live saved = storage.slot("logbook", example.jobs())
+live saved = storage.slot("logbook", example.jobs(), from_text: Logbook.from_text)
 
 pub live logbook = @saved.value
 pub live all = @logbook.jobs

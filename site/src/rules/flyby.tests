@@ -65,3 +65,9 @@ pub fn any_sky(trees: [(u8, u8)]) -> Sky {
 pub fn any_jobs(lengths: [u8]) -> List<Job> {
   jobs_of(lengths[..min(lengths.size, 8)].map(length => 5 + Int(length) * 37 % 236))
 }
+
+// Makes each of these jobs wait, as in `[(2, 1)]` for the second to wait for the first.
+pub fn with_waits(take jobs: List<Job>, waits: [(Int, Int)]) -> List<Job> {
+  for (id, awaited) in waits { jobs[id - 1].waits_for = awaited }
+  jobs
+}

@@ -19,6 +19,8 @@ pub data Job {
   is_done: Bool = false,
   // How many live passes have ended with this job still to do.
   times_carried: Int = 0,
+  // The id of the job that has to be done before this one starts.
+  waits_for: Int? = none,
 }
 
 pub Job is Json

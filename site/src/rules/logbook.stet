@@ -4,6 +4,7 @@ import json { Json }
 import ./contact { Contact, Outcome, is_unbroken }
 import ./job { Job, Kind, Length }
 import ./sky { Sky }
+import ./waits { are_in_chains }
 
 // The latest pass that was followed live.
 data Visit { start: Int = 0, end: Int = 0, is_open: Bool = false, contact: Contact = Contact() }
@@ -20,16 +21,25 @@ pub type Logbook {
     if (old self).is_sound() { @is_sound() }
   }
   // Only editing the list makes a stand-in the operator's own.
-  claim every method except [add, revise, remove, insert, move_to] {
+  claim every method except [add, revise, set_wait, remove, insert, move_to] {
     if old @is_stand_in { @is_stand_in }
   }
 
 pub Logbook is Json
 
-// Each job has an id of its own. A job that's running is on the list and still to do, and is being
-// prompted as the kind that the list gives it.
+pub fn Logbook.from_text(text: Str) -> Logbook? {
+  claim if result is some(logbook) { are_in_chains(logbook.jobs) }
+
+  logbook = try json.try_decode<Logbook>(text)
+  if waits.are_sound(logbook.jobs) { logbook } else { none }
+}
+
+// Each job has an id of its own, and can wait only for another that's on the list and doesn't wait
+// on it. A job that's running is on the list and still to do, and is being prompted as the kind
+// that the list gives it.
 spec fn Logbook.is_sound(self) -> Bool {
   are_numbered(@jobs, @next_id)
+    and are_in_chains(@jobs)
     and if @visit.contact.running is some(slot) {
       any job in @jobs {
         job.id == slot.job.id and job.kind == slot.job.kind and not job.is_done
@@ -70,6 +80,20 @@ pub fn Logbook.revise(edit self, id: Int, name: Str, kind: Kind, seconds: Length
   }
 }
 
+// Returns false if the awaited job has gone, or the job would be waiting for itself.
+pub fn Logbook.set_wait(edit self, id: Int, awaited: Int?) -> Bool {
+  // A running job isn't stopped by being given a wait.
+  claim identical(@visit, old @visit)
+  claim if not result { identical(self, old self) }
+
+  position = @jobs.find_where(job => job.id == id) else return true
+  var changed = copy @jobs
+  changed[position].waits_for = awaited
+  if not waits.are_sound(changed) { return false }
+  (@jobs, @is_stand_in) = (changed, false)
+  true
+}
+
 pub fn Logbook.set_done(edit self, id: Int, is_done: Bool, now: Int) {
   position = @jobs.find_where(job => job.id == id) else return
   @jobs[position].is_done = is_done
@@ -78,16 +102,21 @@ pub fn Logbook.set_done(edit self, id: Int, is_done: Bool, now: Int) {
   @visit.contact.mark_done(id)
 }
 
-// Returns the job and where it was, for `insert` to put back.
+// Returns the job and where it was, for `insert` to put back. It stays if another waits for it.
 pub fn Logbook.remove(edit self, id: Int) -> (Size, Job)? {
+  claim if (old @jobs).any(job => job.waits_for == id) { identical(self, old self) }
+
+  if @jobs.any(job => job.waits_for == id) { return none }
   position = try @jobs.find_where(job => job.id == id)
   if @visit.contact.is_running(id) { @visit.contact.forget(id) }
   @is_stand_in = false
   (position, @jobs.remove(position))
 }
 
+// If the job that it waited for has been removed since, it comes back with no wait.
 pub fn Logbook.insert(edit self, position: Size, take job: Job) {
   if @jobs.any(other => other.id == job.id) { return }
+  if waits.awaited_by(@jobs, job) is none { job.waits_for = none }
   @next_id = max(@next_id, job.id + 1)
   @jobs.insert(min(position, @jobs.size), job)
   @is_stand_in = false
@@ -95,7 +124,9 @@ pub fn Logbook.insert(edit self, position: Size, take job: Job) {
 
 pub fn Logbook.move_to(edit self, id: Int, position: Size) {
   from = @jobs.find_where(job => job.id == id) else return
-  @insert(position, @jobs.remove(from))
+  job = @jobs.remove(from)
+  @jobs.insert(min(position, @jobs.size), job)
+  @is_stand_in = false
 }
 
 // The id makes sure that a late press can't end the job after the one that it was meant for.

@@ -88,6 +88,47 @@ test "a job stops if the clock is set back to before the pass" {
   expect running(logbook) is none
 }
 
+fn waits_of(logbook: Logbook) -> List<Int?> { logbook.jobs.map(job => job.waits_for) }
+
+test "a job can't wait for itself, for one that waits on it, or for one that's gone" {
+  var logbook = two_jobs()
+  expect logbook.set_wait(2, 1)
+  expect not logbook.set_wait(1, each(1, 2, 3))
+  expect waits_of(logbook) == [none, 1]
+  expect logbook.set_wait(2, none) and logbook.set_wait(1, 2)
+}
+
+test "a job that's waited for can be moved but not removed, even if the other is done" {
+  var logbook = two_jobs()
+  expect logbook.set_wait(2, 1)
+  logbook.set_done(2, each(false, true), 0)
+  expect logbook.remove(1) is none
+  logbook.move_to(1, 1)
+  expect waits_of(logbook) == [1, none]
+  expect logbook.remove(2) is not none and logbook.remove(1) is not none
+}
+
+test "a job that's put back keeps its wait, unless the job that it waited for has gone" {
+  var logbook = two_jobs()
+  expect logbook.set_wait(2, 1)
+  (position, job) = logbook.remove(2) else panic("nothing waits for it")
+  logbook.insert(position, job)
+  expect waits_of(logbook) == [none, 1]
+  _ = logbook.remove(2)
+  _ = logbook.remove(1)
+  logbook.insert(position, job)
+  expect waits_of(logbook) == [none]
+}
+
+test "saved waits are read back, unless they form a ring or name a missing job" {
+  var logbook = two_jobs()
+  expect logbook.set_wait(2, 1)
+  text = json.encode(logbook)
+  expect Logbook.from_text(text) == logbook
+  expect Logbook.from_text(text.replace(`"waits_for":1`, each(`"waits_for":2`, `"waits_for":3`)))
+    is none
+}
+
 // The flyby's sky, from a table that stops at this second.
 fn sky_ending_at(second: Size) -> Sky {
   whole = sky_hidden_in([])

@@ -1,0 +1,51 @@
+// Which jobs wait for which. Each waits for one other at the most, so its waits form a chain.
+import ./job { Job }
+
+// No job waits for one that's missing, or for itself, directly or not.
+pub spec fn are_in_chains(jobs: [Job]) -> Bool {
+  names_only_listed(jobs) and every ids: List<Int> { not is_ring(ids, jobs) }
+}
+
+spec fn names_only_listed(jobs: [Job]) -> Bool {
+  every job in jobs {
+    job.waits_for is none or any awaited in jobs { job.waits_for == awaited.id }
+  }
+}
+
+// Each of these jobs waits for one of them, so none could ever start.
+spec fn is_ring(ids: [Int], jobs: [Job]) -> Bool {
+  jobs.any(job => ids.has(job.id)) and every job in jobs {
+    if ids.has(job.id) { job.waits_for is some(awaited) and ids.has(awaited) }
+  }
+}
+
+pub fn are_sound(jobs: [Job]) -> Bool {
+  claim if result { are_in_chains(jobs) }
+
+  jobs.all(job => has_first_link(jobs, job))
+}
+
+// Whether the job's waits lead to a job that waits for nothing.
+fn has_first_link(jobs: [Job], job: Job) -> Bool {
+  var next = job.waits_for
+  for _ in jobs {
+    id = next else return true
+    awaited = jobs.first_where(it => it.id == id) else return false
+    next = awaited.waits_for
+  }
+
+  false
+}
+
+pub fn awaited_by(jobs: [Job], job: Job) -> read Job? {
+  id = try job.waits_for
+  jobs.first_where(it => it.id == id)
+}
+
+pub fn waiting_for(jobs: [Job], id: Int) -> List<Job> { jobs.filter(job => job.waits_for == id) }
+
+// The jobs that this one may be made to wait for: all but itself, and those that wait on it.
+pub fn choices_for(jobs: [Job], id: Int?) -> List<Job> {
+  others = jobs.filter(job => job.id != id)
+  others.filter(job => has_first_link(others, job))
+}
