@@ -40,6 +40,22 @@ pub spec fn Agenda.offers(self, sky: Sky, job: Job) -> Bool {
   is_planned(@ahead, job.id) or not sky.has_room(free_after(@ahead, 0), job.seconds)
 }
 
+// The job waits for this other one, which is still to do and isn't planned on this pass.
+pub spec fn Agenda.holds_up(self, job: Job, awaited: Job) -> Bool {
+  job.waits_for == awaited.id and not awaited.is_done and not is_planned(@ahead, awaited.id)
+}
+
+// The job that each planned one waits for is done, or running, or planned before it.
+pub spec fn Agenda.keeps_order(self, awaited: Job) -> Bool {
+  every later, slot in @ahead {
+    if slot.job.waits_for == awaited.id {
+      @contact.has_done(awaited)
+        or @contact.is_running(awaited.id)
+        or any earlier in 0..later { @ahead[earlier].job.id == awaited.id }
+    }
+  }
+}
+
 // The contact's job goes on just while its stretch lasts, and no other is started.
 pub spec fn Agenda.goes_on_from(self, contact: Contact, sky: Sky, now: Int) -> Bool {
   if contact.running is some(slot) and is_unbroken(slot, sky, now) {
@@ -68,8 +84,12 @@ pub fn Agenda.at(sky: Sky, jobs: [Job], take contact: Contact, now: Int) -> Agen
   claim every slot in result.ahead { jobs.has(slot.job) and not slot.job.is_done }
   claim if (old contact).has_started_only(jobs) { result.takes_only(jobs) }
   claim if (old contact).is_unused() and now <= 0 {
-    every job in jobs { job.is_done or result.offers(sky, job) }
+    every job in jobs {
+      job.is_done or result.offers(sky, job) or any awaited in jobs { result.holds_up(job, awaited) }
+    }
   }
+
+  claim every awaited in jobs { result.keeps_order(awaited) }
 
   contact.stop_if_broken(sky, now)
   ahead = contact.ahead(sky, jobs, max(now, 0))
@@ -131,11 +151,17 @@ pub spec fn are_apart(agendas: [Agenda]) -> Bool {
   }
 }
 
-// Each pass from `first` on is offered every job that's left by those before it.
+// Each pass from `first` on is offered every job that's left by those before it, unless it waits
+// for one that's left too and isn't planned there. If that one is planned there, it comes first.
 pub spec fn carries_on(agendas: [Agenda], skies: [Sky], jobs: [Job], first: Int) -> Bool {
   0 <= first and agendas.size <= skies.size and every index in first..agendas.size {
     every job in jobs {
-      if is_left_by(agendas[..index], job) { agendas[index].offers(skies[index], job) }
+      if is_left_by(agendas[..index], job) {
+        agendas[index].keeps_order(job)
+          and (agendas[index].offers(skies[index], job) or any awaited in jobs {
+            is_left_by(agendas[..index], awaited) and agendas[index].holds_up(job, awaited)
+          })
+      }
     }
   }
 }

@@ -41,6 +41,18 @@ pub spec fn Contact.is_waiting(self, job: Job) -> Bool {
   not job.is_done and not @has_started(job.id)
 }
 
+// The job was done before this pass, or has been on it.
+pub fn Contact.has_done(self, job: Job) -> Bool {
+  job.is_done or @turns.any(turn => turn.slot.job.id == job.id and turn.outcome == :done)
+}
+
+// The job that this one waits for, if any, is done.
+pub spec fn Contact.is_free(self, job: Job, jobs: [Job]) -> Bool {
+  every awaited in jobs {
+    if job.waits_for == awaited.id { @has_done(awaited) }
+  }
+}
+
 pub fn Contact.new() -> Contact {
   claim result.is_unused()
 
@@ -54,6 +66,11 @@ pub fn Contact.advance(edit self, sky: Sky, jobs: [Job], now: Int) {
   // A job starts only if its expected length fits the clear stretch that remains.
   claim if @running is some(slot) and @running != old @running {
     slot.start == now and jobs.has(slot.job) and sky.fits(now, slot.job.seconds)
+  }
+
+  // A job never starts before the job that it waits for is done.
+  claim if @running is some(slot) and @running != old @running {
+    (old self).is_free(slot.job, jobs)
   }
 
   // No job outlasts its stretch, and none is stopped while that lasts.
@@ -76,10 +93,13 @@ pub fn Contact.advance(edit self, sky: Sky, jobs: [Job], now: Int) {
   if @next_slot(sky, jobs, now) is some(slot) and slot.start == now { @running = slot }
 }
 
-// No job is running, and a waiting one has room, from `now` on and after any changeover.
+// No job is running, and a waiting one is free to start and has room, from `now` on and after any
+// changeover.
 pub spec fn Contact.is_ready_for(self, sky: Sky, jobs: [Job], now: Int) -> Bool {
   from = if @turns.last() is some(last) { max(last.end + changeover_seconds, now) } else { now }
-  @running is none and any job in jobs { @is_waiting(job) and sky.has_room(from, job.seconds) }
+  @running is none and any job in jobs {
+    @is_waiting(job) and @is_free(job, jobs) and sky.has_room(from, job.seconds)
+  }
 }
 
 // The job has begun, and the satellite has been in view from then to the end of this second.
@@ -143,12 +163,12 @@ pub fn Contact.just_left_unfinished(self, now: Int) -> Job? {
 pub fn Contact.done_count(self) -> Int { @turns.count(turn => turn.outcome == :done) }
 
 pub fn Contact.next_slot(self, sky: Sky, jobs: [Job], now: Int) -> Slot? {
-  planner.next_slot(sky, @waiting(jobs), @free_at(now))
+  planner.next_slot(sky, @waiting(jobs), @free_at(now), missed: @missed(jobs))
 }
 
-// The jobs that are still to come on this pass.
+// The jobs that are still to come on this pass, if the running one gets done.
 pub fn Contact.ahead(self, sky: Sky, jobs: [Job], now: Int) -> List<Slot> {
-  planner.plan(sky, @waiting(jobs), @free_at(now))
+  planner.plan(sky, @waiting(jobs), @free_at(now), missed: @missed(jobs))
 }
 
 fn Contact.waiting(self, jobs: [Job]) -> List<Job> {
@@ -158,6 +178,11 @@ fn Contact.waiting(self, jobs: [Job]) -> List<Job> {
   }
 
   jobs.filter(job => not job.is_done and not @is_running(job.id) and @turn_of(job.id) is none)
+}
+
+// The ids of the jobs that have had their turn, and aren't done.
+fn Contact.missed(self, jobs: [Job]) -> List<Int> {
+  jobs.filter(job => @turn_of(job.id) is not none and not @has_done(job)).map(job => job.id)
 }
 
 fn Contact.free_at(self, now: Int) -> Int {

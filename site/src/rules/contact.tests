@@ -1,4 +1,4 @@
-import ./flyby { any_jobs, any_sky, jobs_of, sky_hidden_in }
+import ./flyby { any_jobs, any_sky, any_waiting_jobs, jobs_of, sky_hidden_in, with_waits }
 
 fn run(edit contact: Contact, sky: Sky, jobs: [Job], from: Int, to: Int) {
   for now in from..=to { contact.advance(sky, jobs, now) }
@@ -58,4 +58,34 @@ test "an operator who's always on time gets just what was planned" (
 
   expect contact.turns.map(turn => turn.slot) == promised
   expect contact.turns.all(turn => turn.outcome == :done)
+}
+
+test "all that waits on a job leaves the pass if it's left unfinished, until it's marked done" {
+  (sky, jobs) = (sky_hidden_in([]), with_waits(jobs_of([30, 30, 30, 21]), [(2, 1), (3, 2)]))
+  var contact = Contact()
+  run(edit contact, sky, jobs, 0, 240)
+  expect contact.is_running(1)
+  expect starts(contact.ahead(sky, jobs, 240)) == [(2, 272), (3, 307), (4, 342)]
+  contact.end_job(240, :unfinished)
+  expect starts(contact.ahead(sky, jobs, 240)) == [(4, 290)]
+  contact.mark_done(1)
+  expect starts(contact.ahead(sky, jobs, 240)) == [(2, 255), (3, 290), (4, 325)]
+}
+
+test "with waits too, an operator who's always on time gets just what was planned" (
+  trees: List<(u8, u8)>,
+  lengths: List<u8>,
+  links: List<(u8, u8)>,
+) {
+  set_time_limit(2m)
+  (sky, jobs) = (any_sky(trees), any_waiting_jobs(lengths[..min(lengths.size, 4)], links))
+  var contact = Contact()
+  promised = contact.ahead(sky, jobs, 0)
+  for now in 0..=600 {
+    if contact.running?.end() == now { contact.end_job(now, :done) }
+    contact.advance(sky, jobs, now)
+    if contact.running?.job.waits_for is some(id) { expect contact.turn_of(id)?.outcome == :done }
+  }
+
+  expect contact.turns.map(turn => turn.slot) == promised
 }

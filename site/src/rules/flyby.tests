@@ -4,6 +4,7 @@ import ./horizon { Horizon }
 import ./job { Job }
 import ./pass { Fix, Pass, Row }
 import ./sky { Sky }
+import ./waits
 
 // A satellite flies due north in a straight line at 7 km/s, 400 km up and `east` km to the east.
 // It's nearest at second 300. At 300 km to the east it's then 500 km away, and 53.1° up.
@@ -67,7 +68,19 @@ pub fn any_jobs(lengths: [u8]) -> List<Job> {
 }
 
 // Makes each of these jobs wait, as in `[(2, 1)]` for the second to wait for the first.
-pub fn with_waits(take jobs: List<Job>, waits: [(Int, Int)]) -> List<Job> {
-  for (id, awaited) in waits { jobs[id - 1].waits_for = awaited }
+pub fn with_waits(take jobs: List<Job>, links: [(Int, Int)]) -> List<Job> {
+  for (id, awaited) in links { jobs[id - 1].waits_for = awaited }
+  jobs
+}
+
+// Up to eight jobs, with whichever of these waits don't form a ring.
+pub fn any_waiting_jobs(lengths: [u8], links: [(u8, u8)]) -> List<Job> {
+  var jobs = any_jobs(lengths)
+  if jobs.is_empty() { return jobs }
+  for (a, b) in links {
+    changed = with_waits(jobs, [(1 + Int(a) % jobs.size, 1 + Int(b) % jobs.size)])
+    if waits.are_sound(changed) { jobs = changed }
+  }
+
   jobs
 }

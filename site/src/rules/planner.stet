@@ -2,9 +2,11 @@
 //
 // Each job in turn goes to the clear stretch where it would get the most signal, so those at the
 // top of the list have first pick. A stretch's jobs run one after another, in the list's order, and
-// that block slides to where the satellite is strongest.
+// that block slides to where the satellite is strongest. A job that waits for another picks after
+// it, and from its stretch or a later one.
 import ./job { Job }
 import ./sky { Sky }
+import ./waits { pick_order }
 
 // Time between two jobs, to catch breath and hear the next prompt.
 pub const changeover_seconds = 5
@@ -20,57 +22,104 @@ pub fn Slot.end(self) -> Int { @start + @job.seconds }
 // it.
 data Room { start: Int, end: Int, first: Job? = none, block: Int = 0 }
 
+// The id of the job that this one is still waiting for. That's either one of `jobs`, which are to
+// do, or one of `missed`, which won't get done on this pass.
+pub fn still_awaited(job: Job, jobs: [Job], missed: [Int]) -> Int? {
+  id = try job.waits_for
+  if missed.has(id) or jobs.any(it => it.id == id) { id } else { none }
+}
+
 // The job to do next and when to start it, no sooner than `from`.
-pub fn next_slot(sky: Sky, jobs: [Job], from: Int) -> Slot? {
+pub fn next_slot(sky: Sky, jobs: [Job], from: Int, missed: [Int] = []) -> Slot? {
   claim if result is some(slot) {
     jobs.has(slot.job) and slot.start >= from and sky.fits(slot.start, slot.job.seconds)
   }
 
-  // Nothing is planned only if no job would fit what's left of any stretch.
+  claim if result is some(slot) { still_awaited(slot.job, jobs, missed) is none }
+
+  // Nothing is planned only if no job that's free to start would fit what's left of any stretch.
   claim if result is none {
     every job in jobs {
-      every stretch in sky.stretches { job.seconds > stretch.end - max(stretch.start, from) }
+      still_awaited(job, jobs, missed) is not none
+        or every stretch in sky.stretches { job.seconds > stretch.end - max(stretch.start, from) }
     }
   }
 
   // The same, said of the sky itself and not of the stretches that were found in it.
   claim if result is none {
-    every job in jobs { not sky.has_room(from, job.seconds) }
+    every job in jobs {
+      still_awaited(job, jobs, missed) is not none or not sky.has_room(from, job.seconds)
+    }
   }
 
-  rooms = share_out(sky, jobs, from)
+  entrants = pick_order(jobs).map(job => Entrant { job, awaited: still_awaited(job, jobs, missed) })
+  rooms = share_out(sky, entrants, from).rooms
   room = rooms.first_where(it => it.first is not none) else return none
   job = try room.first
   latest = max(room.start, room.end - room.block - cushion_seconds)
   Slot { job, start: strongest_start(sky, room.start, latest, room.block) }
 }
 
-// Returns a room for each of the sky's stretches, with the jobs shared out among them.
-fn share_out(sky: Sky, jobs: [Job], from: Int) -> List<Room> {
-  claim are_sound(result, sky, jobs, from)
-  claim if result.all(room => room.first is none) {
-    every job in jobs {
-      every room in result { not room.can_take(job) }
+// A job that's to pick a room, and the id of any job that has to run before it on this pass.
+data Entrant { job: Job, awaited: Int? }
+
+data Pick { entrant: Entrant, room: Size }
+
+// A room for each of the sky's stretches, and the picks that have been made among them.
+data Share { rooms: List<Room>, picks: List<Pick> = [] }
+
+fn Share.new(sky: Sky, from: Int) -> Share {
+  Share { rooms: sky.stretches.map(it => Room { start: max(it.start, from), end: it.end }) }
+}
+
+fn share_out(sky: Sky, entrants: [Entrant], from: Int) -> Share {
+  claim result.is_sound(sky, entrants, from)
+  claim if result.rooms.all(room => room.first is none) {
+    every it in entrants {
+      it.awaited is not none or every room in result.rooms { not room.can_take(it.job) }
     }
   }
 
-  var rooms = sky.stretches.map(it => Room { start: max(it.start, from), end: it.end })
-  for job in jobs {
-    if strongest_room(sky, rooms, job) is some(index) { rooms[index].add(job) }
+  var share = Share(sky, from)
+  for entrant in entrants {
+    earliest = share.earliest_for(entrant) else continue
+    if strongest_room(sky, share.rooms, entrant.job, earliest) is some(index) {
+      share.add(entrant, index)
+    }
   }
 
-  rooms
+  share
 }
 
-// Each room is what's left of its stretch, and its block fits in it.
-spec fn are_sound(rooms: [Room], sky: Sky, jobs: [Job], from: Int) -> Bool {
-  rooms.size == sky.stretches.size and every index, room in rooms {
-    room.start == max(sky.stretches[index].start, from)
-      and room.end == sky.stretches[index].end
-      and if room.first is some(job) {
-        jobs.has(job) and job.seconds <= room.block <= room.end - room.start
-      }
-  }
+// Each room is what's left of its stretch, and its block fits in it. The very first job is free to
+// start.
+spec fn Share.is_sound(self, sky: Sky, entrants: [Entrant], from: Int) -> Bool {
+  @rooms.size == sky.stretches.size
+    and @picks.all(pick => {
+      entrants.has(pick.entrant) and pick.room < @rooms.size and @rooms[pick.room].first is not none
+    })
+    and every index, room in @rooms {
+      room.start == max(sky.stretches[index].start, from)
+        and room.end == sky.stretches[index].end
+        and if room.first is some(job) {
+          job.seconds <= room.block <= room.end - room.start and any it in entrants {
+            it.job == job
+              and (it.awaited is none
+                or any earlier in 0..index { @rooms[earlier].first is not none })
+          }
+        }
+    }
+}
+
+// The first room that the job may have. There's none if the job that it waits for has no room.
+fn Share.earliest_for(self, entrant: Entrant) -> Size? {
+  id = entrant.awaited else return 0
+  @picks.first_where(pick => pick.entrant.job.id == id)?.room
+}
+
+fn Share.add(edit self, entrant: Entrant, room: Size) {
+  @rooms[room].add(entrant.job)
+  @picks.push(Pick { entrant, room })
 }
 
 fn Room.block_with(self, job: Job) -> Int {
@@ -84,23 +133,29 @@ fn Room.add(edit self, job: Job) {
   if @first is none { @first = job }
 }
 
-// Of the rooms that can take the job, the one where its seconds would bring in the most signal.
-fn strongest_room(sky: Sky, rooms: [Room], job: Job) -> Size? {
-  claim if result is some(index) { index < rooms.size and rooms[index].can_take(job) }
+// Of the rooms from `earliest` on that can take the job, the one where its seconds would bring in
+// the most signal.
+fn strongest_room(sky: Sky, rooms: [Room], job: Job, earliest: Size) -> Size? {
+  claim if result is some(index) {
+    earliest <= index < rooms.size and rooms[index].can_take(job)
+  }
 
   // A job is turned down only if no room can take it without pushing out one that's been placed.
   claim if result is none {
-    every index in 0..rooms.size { is_crowded_out(rooms, index, job) }
+    every index in earliest..rooms.size { is_crowded_out(rooms, index, job) }
   }
 
   // So while none has been placed, it's turned down only for its own length.
   claim if result is none and rooms.all(room => room.first is none) {
-    every room in rooms { not room.can_take(job) }
+    every index in earliest..rooms.size { not rooms[index].can_take(job) }
   }
 
   var best: Size? = none, best_gain = 0
   for index, room in rooms {
-    if not room.can_take(job) or not all_fit_with(rooms, index, job) { continue }
+    if index < earliest or not room.can_take(job) or not all_fit_with(rooms, index, job) {
+      continue
+    }
+
     block = room.block_with(job)
     gain =
       (most_signal(sky, room, block) - most_signal(sky, room, room.block)) / (block - room.block)
@@ -190,7 +245,7 @@ fn strongest_start(sky: Sky, earliest: Int, latest: Int, seconds: Int) -> Int {
 
 // The rest of the pass, if each job takes just as long as expected. Each step is the one that the
 // prompter will really take, so the plan and the prompts agree.
-pub fn plan(sky: Sky, jobs: [Job], from: Int) -> List<Slot> {
+pub fn plan(sky: Sky, jobs: [Job], from: Int, missed: [Int] = []) -> List<Slot> {
   claim every slot in result {
     slot.start >= from and sky.fits(slot.start, slot.job.seconds)
   }
@@ -203,13 +258,23 @@ pub fn plan(sky: Sky, jobs: [Job], from: Int) -> List<Slot> {
     every earlier in 0..later { result[earlier].job.id != slot.job.id }
   }
 
-  // A job is left out only if there's no room for it after those that are planned.
+  // A job comes after the one that it's waiting for.
+  claim every later, slot in result {
+    if still_awaited(slot.job, jobs, missed) is some(id) {
+      not missed.has(id) and any earlier in 0..later { result[earlier].job.id == id }
+    }
+  }
+
+  // A job is left out only if it's waiting for one that is, or has no room after those that aren't.
   claim every job in jobs {
-    is_planned(result, job.id) or not sky.has_room(free_after(result, from), job.seconds)
+    is_planned(result, job.id)
+      or not sky.has_room(free_after(result, from), job.seconds)
+      or (still_awaited(job, jobs, missed) is some(id)
+        and (missed.has(id) or not is_planned(result, id)))
   }
 
   var slots = List<Slot>(), waiting = jobs.list(), free_at = from
-  while next_slot(sky, waiting, free_at) is some(slot) {
+  while next_slot(sky, waiting, free_at, missed: missed) is some(slot) {
     invariant free_at == free_after(slots, from)
     invariant every job in jobs { is_planned(slots, job.id) or waiting.has(job) }
     invariant every job in waiting { not is_planned(slots, job.id) }

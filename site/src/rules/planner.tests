@@ -1,5 +1,5 @@
 import random
-import ./flyby { any_jobs, any_sky, jobs_of, sky_hidden_in }
+import ./flyby { any_jobs, any_sky, jobs_of, sky_hidden_in, with_waits }
 
 // Each planned job's id, and its start.
 fn planned(hidden: [(Int, Int)], lengths: [Int], from: Int = 0) -> List<(Int, Int)> {
@@ -97,4 +97,18 @@ test "the plan doesn't change while the operator waits for it" (
   for from in [slot.start / 2, slot.start - 1, slot.start] {
     expect next_slot(sky, jobs, from) == slot
   }
+}
+
+fn planned_with(hidden: [(Int, Int)], lengths: [Int], links: [(Int, Int)]) -> List<(Int, Int)> {
+  jobs = with_waits(jobs_of(lengths), links)
+  plan(sky_hidden_in(hidden), jobs, 0).map(slot => (slot.job.id, slot.start))
+}
+
+test "a job is planned after the one that it waits for, which picks just ahead of it" {
+  expect planned_with([], [61, 35], [(1, 2)]) == [(2, 250), (1, 290)]
+  expect planned_with([(0, 250), (351, 600)], [61, 61, 35], [(1, 3)]) == [(3, 250), (1, 290)]
+}
+
+test "a job is left out with the one that it waits for, directly or not" {
+  expect planned_with([], [700, 30, 30, 61], [(2, 1), (3, 2)]) == [(4, 270)]
 }

@@ -49,3 +49,24 @@ pub fn choices_for(jobs: [Job], id: Int?) -> List<Job> {
   others = jobs.filter(job => job.id != id)
   others.filter(job => has_first_link(others, job))
 }
+
+// The list's order, except that an awaited job moves up to just ahead of the first that waits on
+// it.
+pub fn pick_order(jobs: [Job]) -> List<Job> {
+  claim every job in result { jobs.has(job) }
+  claim every job in jobs { result.has(job) }
+
+  var order = List<Job>(), is_ordered = List.filled(jobs.size, false)
+  for index in 0..jobs.size {
+    place = order.size
+    var next: Size? = index
+    while next is some(link) and not is_ordered[link] {
+      order.insert(place, jobs[link])
+      is_ordered[link] = true
+      id = jobs[link].waits_for else break
+      next = jobs.find_where(job => job.id == id)
+    }
+  }
+
+  order
+}

@@ -27,3 +27,11 @@ test "the choices are just the waits that would be sound" (waits: List<(u8, u8)>
     if are_sound(changed) { jobs = changed }
   }
 }
+
+test "an awaited job moves up to pick ahead of the first that waits on it, and never down" {
+  expect ids(pick_order(four_jobs([]))) == [1, 2, 3, 4]
+  expect ids(pick_order(four_jobs([(1, 3)]))) == [3, 1, 2, 4]
+  expect ids(pick_order(four_jobs([(1, 3), (3, 4)]))) == [4, 3, 1, 2]
+  expect ids(pick_order(four_jobs([(2, 4), (3, 4)]))) == [1, 4, 2, 3]
+  expect ids(pick_order(four_jobs([(4, 1)]))) == [1, 2, 3, 4]
+}
