@@ -3,10 +3,11 @@
 // Each job in turn goes to the clear stretch where it would get the most signal, so those at the
 // top of the list have first pick. A stretch's jobs run one after another, in the list's order, and
 // that block slides to where the satellite is strongest. A job that waits for another picks after
-// it, and from its stretch or a later one.
+// it, and from its stretch or a later one. So an awaited job looks ahead, and settles for a weaker
+// stretch if more of its chain can follow it from there.
 import ./job { Job }
 import ./sky { Sky }
-import ./waits { pick_order }
+import ./waits { chain_length, pick_order }
 
 // Time between two jobs, to catch breath and hear the next prompt.
 pub const changeover_seconds = 5
@@ -52,74 +53,65 @@ pub fn next_slot(sky: Sky, jobs: [Job], from: Int, missed: [Int] = []) -> Slot? 
     }
   }
 
-  entrants = pick_order(jobs).map(job => Entrant { job, awaited: still_awaited(job, jobs, missed) })
-  rooms = share_out(sky, entrants, from).rooms
+  rooms = share_out(sky, jobs, from, missed)
   room = rooms.first_where(it => it.first is not none) else return none
   job = try room.first
   latest = max(room.start, room.end - room.block - cushion_seconds)
   Slot { job, start: strongest_start(sky, room.start, latest, room.block) }
 }
 
-// A job that's to pick a room, and the id of any job that has to run before it on this pass.
-data Entrant { job: Job, awaited: Int? }
-
-data Pick { entrant: Entrant, room: Size }
-
-// A room for each of the sky's stretches, and the picks that have been made among them.
-data Share { rooms: List<Room>, picks: List<Pick> = [] }
-
-fn Share.new(sky: Sky, from: Int) -> Share {
-  Share { rooms: sky.stretches.map(it => Room { start: max(it.start, from), end: it.end }) }
-}
-
-fn share_out(sky: Sky, entrants: [Entrant], from: Int) -> Share {
-  claim result.is_sound(sky, entrants, from)
-  claim if result.rooms.all(room => room.first is none) {
-    every it in entrants {
-      it.awaited is not none or every room in result.rooms { not room.can_take(it.job) }
+// Returns a room for each of the sky's stretches, with the jobs shared out among them.
+fn share_out(sky: Sky, jobs: [Job], from: Int, missed: [Int]) -> List<Room> {
+  claim are_sound(result, sky, jobs, from) and starts_free(result, jobs, missed)
+  claim if result.all(room => room.first is none) {
+    every job in jobs {
+      still_awaited(job, jobs, missed) is not none
+        or every room in result { not room.can_take(job) }
     }
   }
 
-  var share = Share(sky, from)
-  for entrant in entrants {
-    earliest = share.earliest_for(entrant) else continue
-    if strongest_room(sky, share.rooms, entrant.job, earliest) is some(index) {
-      share.add(entrant, index)
+  var rooms = sky.stretches.map(it => Room { start: max(it.start, from), end: it.end })
+  var room_of = Map<Int, Size>(), earliest: Size = 0, chain_end = 0
+
+  // A job that's too long for the whole pass mustn't come between the links of a chain.
+  order = pick_order(jobs).filter(job => sky.stretches.any(it => job.seconds <= it.end - it.start))
+  for position, job in order {
+    if position >= chain_end {
+      awaited = still_awaited(job, jobs, missed)
+      earliest = if awaited is some(id) { room_of.get(id) else continue } else { 0 }
+      chain_end = position + chain_length(order[position..])
     }
+
+    // The chain ends where it stops fitting, and the jobs beyond that pick for themselves.
+    choice = strongest_room(sky, rooms, job, earliest, order[position + 1..chain_end])
+    chain_end = position + 1 + (choice?.followers else 0)
+    index = choice?.index else continue
+    rooms[index].add(job)
+    room_of[job.id] = index
+    earliest = index
   }
 
-  share
+  rooms
 }
 
-// Each room is what's left of its stretch, and its block fits in it. The very first job is free to
-// start.
-spec fn Share.is_sound(self, sky: Sky, entrants: [Entrant], from: Int) -> Bool {
-  @rooms.size == sky.stretches.size
-    and @picks.all(pick => {
-      entrants.has(pick.entrant) and pick.room < @rooms.size and @rooms[pick.room].first is not none
-    })
-    and every index, room in @rooms {
-      room.start == max(sky.stretches[index].start, from)
-        and room.end == sky.stretches[index].end
-        and if room.first is some(job) {
-          job.seconds <= room.block <= room.end - room.start and any it in entrants {
-            it.job == job
-              and (it.awaited is none
-                or any earlier in 0..index { @rooms[earlier].first is not none })
-          }
-        }
+// Each room is what's left of its stretch, and its block fits in it.
+spec fn are_sound(rooms: [Room], sky: Sky, jobs: [Job], from: Int) -> Bool {
+  rooms.size == sky.stretches.size and every index, room in rooms {
+    room.start == max(sky.stretches[index].start, from)
+      and room.end == sky.stretches[index].end
+      and if room.first is some(job) {
+        jobs.has(job) and job.seconds <= room.block <= room.end - room.start
+      }
+  }
+}
+
+// The very first job isn't waiting for another.
+spec fn starts_free(rooms: [Room], jobs: [Job], missed: [Int]) -> Bool {
+  every index, room in rooms {
+    if room.first is some(job) and still_awaited(job, jobs, missed) is not none {
+      any earlier in 0..index { rooms[earlier].first is not none }
     }
-}
-
-// The first room that the job may have. There's none if the job that it waits for has no room.
-fn Share.earliest_for(self, entrant: Entrant) -> Size? {
-  id = entrant.awaited else return 0
-  @picks.first_where(pick => pick.entrant.job.id == id)?.room
-}
-
-fn Share.add(edit self, entrant: Entrant, room: Size) {
-  @rooms[room].add(entrant.job)
-  @picks.push(Pick { entrant, room })
+  }
 }
 
 fn Room.block_with(self, job: Job) -> Int {
@@ -133,11 +125,14 @@ fn Room.add(edit self, job: Job) {
   if @first is none { @first = job }
 }
 
-// Of the rooms from `earliest` on that can take the job, the one where its seconds would bring in
-// the most signal.
-fn strongest_room(sky: Sky, rooms: [Room], job: Job, earliest: Size) -> Size? {
-  claim if result is some(index) {
-    earliest <= index < rooms.size and rooms[index].can_take(job)
+// A room for a job, and how many jobs of its chain could follow it from there.
+data Choice { index: Size, followers: Size }
+
+// Of the rooms from `earliest` on that can take the job, and let the most of its chain follow, the
+// one where its seconds would bring in the most signal.
+fn strongest_room(sky: Sky, rooms: [Room], job: Job, earliest: Size, chain: [Job]) -> Choice? {
+  claim if result is some(it) {
+    earliest <= it.index < rooms.size and rooms[it.index].can_take(job)
   }
 
   // A job is turned down only if no room can take it without pushing out one that's been placed.
@@ -150,7 +145,7 @@ fn strongest_room(sky: Sky, rooms: [Room], job: Job, earliest: Size) -> Size? {
     every index in earliest..rooms.size { not rooms[index].can_take(job) }
   }
 
-  var best: Size? = none, best_gain = 0
+  var best: Choice? = none, best_gain = 0
   for index, room in rooms {
     if index < earliest or not room.can_take(job) or not all_fit_with(rooms, index, job) {
       continue
@@ -159,10 +154,30 @@ fn strongest_room(sky: Sky, rooms: [Room], job: Job, earliest: Size) -> Size? {
     block = room.block_with(job)
     gain =
       (most_signal(sky, room, block) - most_signal(sky, room, room.block)) / (block - room.block)
-    if best is none or gain > best_gain { (best, best_gain) = (index, gain) }
+    followers = count_followers(rooms, index, job, chain)
+    if best is some(it) and (followers, gain) <= (it.followers, best_gain) { continue }
+    (best, best_gain) = (Choice { index, followers }, gain)
   }
 
   best
+}
+
+// How many of the chain's jobs fit in their order, once the job has joined the chosen room. Each
+// takes the earliest room that it can, which leaves the most for the rest.
+fn count_followers(rooms: [Room], chosen: Size, job: Job, chain: [Job]) -> Size {
+  if chain.is_empty() { return 0 }
+  var trial = rooms.list(), index = chosen, count = 0
+  trial[index].add(job)
+  while index < trial.size and chain.get(count) is some(next) {
+    if all_fit_with(trial, index, next) {
+      trial[index].add(next)
+      count += 1
+    } else {
+      index += 1
+    }
+  }
+
+  count
 }
 
 // However the blocks are timed, they can't all run once the job has joined the chosen room.

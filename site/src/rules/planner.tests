@@ -1,5 +1,5 @@
 import random
-import ./flyby { any_jobs, any_sky, jobs_of, sky_hidden_in, with_waits }
+import ./flyby { any_jobs, any_sky, any_waiting_jobs, jobs_of, sky_hidden_in, with_waits }
 
 // Each planned job's id, and its start.
 fn planned(hidden: [(Int, Int)], lengths: [Int], from: Int = 0) -> List<(Int, Int)> {
@@ -111,4 +111,89 @@ test "a job is planned after the one that it waits for, which picks just ahead o
 
 test "a job is left out with the one that it waits for, directly or not" {
   expect planned_with([], [700, 30, 30, 61], [(2, 1), (3, 2)]) == [(4, 270)]
+}
+
+test "a chain settles for a weaker signal to be planned whole, or else goes as far as it can" {
+  hidden = [(0, 100), (161, 270), (335, 600)]
+  expect planned_with(hidden, [35, 61], []) == [(2, 100), (1, 283)]
+  expect planned_with(hidden, [35, 61], [(2, 1)]) == [(1, 116), (2, 270)]
+  expect planned_with(hidden, [35, 61, 61], [(2, 1), (3, 2)]) == [(1, 116), (2, 270)]
+  expect planned_with(hidden, [35, 66], [(2, 1)]) == [(1, 283)]
+}
+
+test "a job that's too long for the pass doesn't part a chain" {
+  hidden = [(0, 100), (161, 270), (335, 600)]
+  expect planned_with(hidden, [35, 66, 61], [(3, 1)]) == [(1, 116), (3, 270)]
+}
+
+test "a chain gives up no more signal than it has to" {
+  hidden = [(0, 20), (81, 100), (161, 270), (335, 600)]
+  expect planned_with(hidden, [35, 61], [(2, 1)]) == [(1, 116), (2, 270)]
+}
+
+test "a job that two others wait for makes way for both" {
+  hidden = [(0, 50), (201, 250), (351, 600)]
+  expect planned_with(hidden, [35, 61, 61], [(2, 1), (3, 1)]) == [(1, 90), (3, 130), (2, 270)]
+}
+
+test "a job that doesn't fit takes no others out with it but those that wait on it" {
+  expect planned_with([], [35, 700, 61], [(2, 1), (3, 1)]) == [(1, 250), (3, 290)]
+}
+
+test "a chain takes neither the place nor the stretch of a job that picked before it" {
+  hidden = [(0, 100), (161, 270), (335, 600)]
+  expect planned_with(hidden, [61, 35, 61], [(3, 2)]) == [(2, 116), (1, 270)]
+  expect planned_with(hidden, [35, 61, 61], [(3, 1)]) == [(2, 100), (1, 283)]
+}
+
+// How many of these jobs can run in this order. It reads the sky second by second, and shares no
+// code with the planner.
+fn most_in_order(sky: Sky, jobs: [Job]) -> Int {
+  var count = 0, clear_for = 0
+  for second in 0..600 {
+    clear_for = if clear_for < 0 or sky.is_clear(second) { clear_for + 1 } else { 0 }
+    if jobs.get(count)?.seconds == clear_for { (count, clear_for) = (count + 1, -5) }
+  }
+
+  count
+}
+
+test "a chain that picks first goes just as far as it could in order" (seed: u32) {
+  var rng = random.new(seed)
+  for _ in 0..10 {
+    (sky, loose) = if rng.below(2) == 0 {
+      tight_pass(u32(rng.below(1_000_000)))
+    } else {
+      trees = List.filled_by(6, _ => (u8(rng.below(256)), u8(rng.below(256))))
+      (any_sky(trees), any_jobs(List.filled_by(8, _ => u8(rng.below(256)))))
+    }
+
+    length = 1 + rng.below(loose.size)
+    jobs = with_waits(loose, List.filled_by(length - 1, link => (link + 2, link + 1)))
+
+    // The chain's last job is at the top of the list, and the rest of it at the bottom.
+    listed = jobs[length - 1..].list() + jobs[..length - 1].reversed()
+    expect plan(sky, listed, 0).count(slot => slot.job.id <= length)
+      == most_in_order(sky, jobs[..length])
+  }
+}
+
+test "with waits too, the plan doesn't change while the operator waits for it" (seed: u32) {
+  var rng = random.new(seed)
+  for _ in 0..10 {
+    pairs = List.filled_by(12, _ => (u8(rng.below(256)), u8(rng.below(256))))
+    sky = any_sky(pairs[..6])
+    jobs = any_waiting_jobs(List.filled_by(6, _ => u8(rng.below(256))), pairs[6..])
+    slot = next_slot(sky, jobs, 0) else continue
+    for from in [slot.start / 2, slot.start - 1, slot.start] {
+      expect next_slot(sky, jobs, from) == slot
+    }
+  }
+}
+
+test "a job doesn't give up signal for one that's crowded out later, and then change its mind" {
+  sky = sky_hidden_in([(15, 60), (63, 66), (237, 362), (529, 600)])
+  jobs = with_waits(jobs_of([19, 59, 109, 20, 42, 228]), [(1, 4), (3, 4), (5, 1), (6, 3)])
+  slot = next_slot(sky, jobs, 0) else panic("a job fits")
+  for from in 0..=slot.start { expect next_slot(sky, jobs, from) == slot }
 }

@@ -70,3 +70,12 @@ pub fn pick_order(jobs: [Job]) -> List<Job> {
 
   order
 }
+
+// How many jobs at the front of these go together: the first, and then each that waits on it.
+pub fn chain_length(jobs: [Job]) -> Size {
+  for length in 1..jobs.size {
+    if awaited_by(jobs[..length], jobs[length]) is none { return length }
+  }
+
+  jobs.size
+}
