@@ -54,6 +54,28 @@ pub fn add_job(tab: BrowserTab, name: Str, kind: Str, seconds: Int) {
   tab.click("Save")
 }
 
+pub fn set_wait(tab: BrowserTab, name: Str, awaited: Str) {
+  tab.click("Edit {name}")
+  tab.type("Waits for", awaited)
+  tab.click("Save")
+}
+
+// The flyby with these jobs. Request and Wake transmit for 35 seconds, and the others listen for 61.
+// Reply waits for Request.
+pub fn open_routine(names: [Str]) -> BrowserTab {
+  tab = open_flyby()
+  for name in names {
+    if name is "Request" | "Wake" {
+      add_job(tab, name, "Transmit", 35)
+    } else {
+      add_job(tab, name, "Listen", 61)
+    }
+  }
+
+  if names.has("Reply") { set_wait(tab, "Reply", "Request") }
+  tab
+}
+
 // The flyby with two jobs. They're centered on the peak at 09:06:00, so "Status" runs from second
 // 250 to 310, and "Command" from 315 to 351.
 pub fn open_with_jobs() -> BrowserTab {

@@ -4,10 +4,10 @@ import widgets/toasts
 import ./clock
 import ./rules/contact { Outcome }
 import ./rules/example
-import ./rules/job { Kind, Length }
-import ./rules/logbook { Logbook }
+import ./rules/logbook { Form, Logbook }
 import ./rules/origins { Origin }
 import ./rules/sky { Sky }
+import ./rules/waits
 
 live saved = storage.slot("logbook", example.jobs(), from_text: Logbook.from_text)
 
@@ -30,13 +30,8 @@ fn record(change: pure fn(edit Logbook)) {
   })
 }
 
-pub fn add(name: Str, kind: Kind, seconds: Length) {
-  @saved.change(it => it.add(name, kind, seconds))
-}
-
-pub fn revise(id: Int, name: Str, kind: Kind, seconds: Length) {
-  @saved.change(it => it.revise(id, name, kind, seconds))
-}
+// Returns false if the form's wait is refused, as it may be after a change in another tab.
+pub fn save(id: Int?, form: Form) -> Bool { @saved.change(it => it.save(id, form)) }
 
 pub fn set_done(id: Int, is_done: Bool) {
   now = clock.now
@@ -60,8 +55,21 @@ pub fn follow(sky: Sky, now: Int) {
 pub action remove(id: Int) {
   overlap if running
 
-  (position, removed) = @saved.change(it => it.remove(id)) else return
-  if await toasts.show_with_button("Removed “{removed.name}”.", "Put back") {
-    @saved.change(it => it.insert(position, removed))
+  (position, removed) = @saved.change(it => it.remove(id)) else return say_why_kept(id)
+  if not await toasts.show_with_button("Removed “{removed.name}”.", "Put back") { return }
+  @saved.change(it => it.insert(position, removed))
+  if removed.waits_for is not none and waits.awaited_by(@all, removed) is none {
+    toasts.show("“{removed.name}” no longer waits, since that job was removed.", kind: :warning)
   }
+}
+
+fn say_why_kept(id: Int) {
+  kept = @all.first_where(job => job.id == id) else return
+  names = waits.waiting_for(@all, id).map(job => "“{job.name}”")
+  verb = if names.size == 1 { "waits" } else { "wait" }
+  toasts.show(
+    "“{kept.name}” can't be removed while {names.join(" and ")} {verb} for it.",
+    kind: :warning,
+    duration: 10s,
+  )
 }

@@ -21,7 +21,7 @@ pub type Logbook {
     if (old self).is_sound() { @is_sound() }
   }
   // Only editing the list makes a stand-in the operator's own.
-  claim every method except [add, revise, set_wait, remove, insert, move_to] {
+  claim every method except [add, revise, set_wait, save, remove, insert, move_to] {
     if old @is_stand_in { @is_stand_in }
   }
 
@@ -91,6 +91,23 @@ pub fn Logbook.set_wait(edit self, id: Int, awaited: Int?) -> Bool {
   changed[position].waits_for = awaited
   if not waits.are_sound(changed) { return false }
   (@jobs, @is_stand_in) = (changed, false)
+  true
+}
+
+// What a job's form holds.
+pub data Form { name: Text, kind: Kind, seconds: Length, waits_for: Int? }
+
+// Saves the form for the job with this id, or else for a new one. If its wait is refused, this
+// changes nothing and returns false.
+pub fn Logbook.save(edit self, id: Int?, form: Form) -> Bool {
+  claim if not result { identical(self, old self) }
+
+  var changed = copy self
+  if id is none { changed.add(form.name, form.kind, form.seconds) }
+  target = id else @next_id
+  if not changed.set_wait(target, form.waits_for) { return false }
+  changed.revise(target, form.name, form.kind, form.seconds)
+  self = changed
   true
 }
 

@@ -3,11 +3,14 @@ import unicode
 import widgets/dialog
 import ../jobs
 import ../rules/job { Job, Kind, Length, longest_seconds, shortest_seconds }
+import ../rules/logbook { Form }
+import ../rules/waits
 
 pub view JobDialog(job: Job?, on.close) {
   var name = job?.name else ""
   var kind = job?.kind else Kind.listen
   var seconds: Int? = job?.seconds else 60
+  var waits_for: Int? = job?.waits_for
   var problem: Text? = none
   live title = if job is none { "Add a job" } else { "Edit the job" }
 
@@ -17,13 +20,10 @@ pub view JobDialog(job: Job?, on.close) {
     if trimmed.is_empty() {
       @problem = "Give the job a name."
     } else if length is some(valid) {
-      if job is some(existing) {
-        jobs.revise(existing.id, trimmed, @kind, valid)
-      } else {
-        jobs.add(trimmed, @kind, valid)
-      }
-
-      on.close()
+      form = Form { name: trimmed, kind: @kind, seconds: valid, waits_for: @waits_for }
+      if jobs.save(job?.id, form) { return on.close() }
+      @waits_for = none
+      @problem = "The list has changed, and this job can no longer wait for that one."
     } else {
       @problem = "A job takes from {shortest_seconds} to {longest_seconds} seconds."
     }
@@ -40,6 +40,15 @@ pub view JobDialog(job: Job?, on.close) {
         </select>
       </label>
       <label>"Expected seconds" <input inputmode="numeric" value={edit @seconds}/></label>
+      <label>
+        "Waits for"
+        <select class="waits" value={edit @waits_for}>
+          <option value="">"Nothing"</option>
+          for other in waits.choices_for(jobs.all, job?.id) {
+            <option value={other.id}>{other.name}</option>
+          }
+        </select>
+      </label>
       if @problem is some(message) { <p class="alert danger" role="alert">{message}</p> }
       <footer>
         <button type="button" on.click={on.close()}>"Cancel"</button>

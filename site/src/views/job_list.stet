@@ -4,6 +4,7 @@ import extra/sortable { Sortable }
 import ../jobs
 import ../rules/agenda
 import ../rules/job { Job, Kind }
+import ../rules/waits
 import ../rules/wording
 import ../session
 import ../station
@@ -54,6 +55,9 @@ view JobRow(job: Job, on.edit) {
         <span class="kind">
           <KindIcon kind={job.kind}/>"{job.kind.verb} {wording.span(job.seconds)}"
         </span>
+        if waits.awaited_by(jobs.all, job) is some(awaited) {
+          <span class="rule">"Waits for {awaited.name}"</span>
+        }
         <Fate job={job}/>
         if job.times_carried > 0 and not job.is_done {
           <span class="waited warning">
