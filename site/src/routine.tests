@@ -1,12 +1,29 @@
 // Jobs that wait for others, through the whole page.
 import test_tabs { BrowserTab, css, open_tab, role, wait }
-import ./helpers { open_flyby, open_routine, set_wait }
+import ./helpers { open_flyby, open_routine, prompt_of, seek, set_horizon, set_wait, wait_until }
 
 with test_tabs
 
 fn names(tab: BrowserTab) -> List<Text> { tab.texts(css(".job b")) }
 fn rules(tab: BrowserTab) -> List<Text> { tab.texts(css(".job .rule")) }
 fn fates(tab: BrowserTab) -> List<Text> { tab.texts(css(".fate")) }
+
+// The times and calls of the jobs' lines on the cue sheet.
+fn calls(tab: BrowserTab) -> List<Text> {
+  lines = tab.texts(css(".cues .time, .cues .topic, .cues .call")).chunks(3).list()
+  lines.filter(line => line[1] is "Listen" | "Transmit").map(line => "{line[0]} {line[2]}")
+}
+
+// Closes the tab, and goes live in a new one just before this second, so that few ticks have to
+// run.
+fn live_at(tab: BrowserTab, second: Int) -> BrowserTab {
+  tab.close()
+  wait_until(second - 1)
+  later = open_tab("/")
+  later.click("Go live")
+  wait_until(second)
+  later
+}
 
 test "a new job waits for nothing at first, and a wait can be given, kept and taken away" {
   tab = open_routine(["Request"])
@@ -94,6 +111,95 @@ test "a job is planned after the one that it waits for, and the list keeps its o
     expect names(tab) == ["Reply", "Request"] and rules(tab) == ["Waits for Request"]
     expect fates(tab) == ["Pass 1, at 09:05:50", "Pass 1, at 09:05:10"]
     expect tab.texts(css(".pass .badge")) == ["2 jobs"]
+    expect calls(tab)
+      == ["09:05:10 Request, for 0:35", "09:05:50 Reply, for 1:01, only if Request is done"]
     tab.reload()
   }
+}
+
+test "a job leaves the pass with the one that it waits for, and is never prompted there" {
+  set_time_limit(2m)
+  tab = live_at(open_routine(["Reply", "Request"]), 250)
+  wait_until(260)
+  tab.click("Carry over")
+  expect fates(tab) == ["Carried to pass 2, at 10:45:50", "Carried to pass 2, at 10:45:10"]
+  expect calls(tab).is_empty()
+  for second in 260..600 by 10 {
+    wait_until(second)
+    expect prompt_of(tab)
+      == ["In view", "No more jobs on this pass", "Carried over: Reply, Request."]
+  }
+}
+
+test "it comes back once the other is marked done" {
+  tab = live_at(open_routine(["Reply", "Request"]), 250)
+  wait_until(260)
+  tab.click("Carry over")
+  wait_until(265)
+  tab.click(each("I did finish “Request”", "Request is done"))
+  expect calls(tab) == ["09:05:30 Reply, for 1:01"] and tab.texts(css(".pass .badge")) == ["2 jobs"]
+  wait_until(270)
+  expect prompt_of(tab) == ["Listen now", "Reply", "1:01 left"]
+}
+
+test "a job isn't started while the one that it waits for runs over, or after it's cut off" {
+  set_time_limit(2m)
+  tab = open_routine(["Reply", "Request"])
+
+  // The satellite is behind this mast from second 368 to 375.
+  set_horizon(tab, 30, 31, 80)
+  later = live_at(tab, 250)
+  wait_until(367)
+  expect prompt_of(later)[1] == "Request" and fates(later)[0].starts_with("Pass 1")
+  wait_until(380)
+  expect prompt_of(later)[1] == "No more jobs on this pass"
+  expect fates(later).all(fate => fate.starts_with("Carried to pass 2"))
+}
+
+test "a running job goes on when it's given a wait, or the job that it waited for is unticked" {
+  tab = open_routine(["Photo", "Request"])
+  tab.click("Request is done")
+  is_given_late = each(true, false)
+  if not is_given_late { set_wait(tab, "Photo", "Request") }
+  later = live_at(tab, 270)
+  later.click("Request is done")
+  if is_given_late { set_wait(later, "Photo", "Request") }
+  wait_until(272)
+  expect prompt_of(later) == ["Listen now", "Photo", "0:59 left"]
+  expect calls(later) == ["09:05:30 Photo, for 1:01", "09:06:36 Request, for 0:35"]
+}
+
+test "a job that's done in a rehearsal counts only there" {
+  tab = open_routine(["Reply", "Request"])
+  seek(tab, 260)
+  tab.click("Done")
+  seek(tab, 270)
+  expect prompt_of(tab) == ["Listen now", "Reply", "1:01 left"]
+  expect calls(tab)[1] == "09:05:50 Reply, for 1:01, only if Request is done"
+  seek(tab, 255)
+  tab.click("Carry over")
+  expect fates(tab) == ["Carried to pass 2, at 10:45:50", "Carried to pass 2, at 10:45:10"]
+  tab.click("Go live")
+  expect fates(tab) == ["Pass 1, at 09:05:50", "Pass 1, at 09:05:10"]
+}
+
+fn set_length(tab: BrowserTab, name: Str, seconds: Int) {
+  tab.click("Edit {name}")
+  tab.type("Expected seconds", "{seconds}")
+  tab.click("Save")
+}
+
+const no_room = "No room on any pass to come"
+
+test "the list says when a wait is why a job isn't planned, and only then" {
+  tab = open_routine(["Request", "Reply"])
+  set_length(tab, "Request", 700)
+  expect fates(tab) == [no_room, "Not planned, waiting for Request"]
+  tab.click("Request is done")
+  expect fates(tab) == ["Done", "Pass 1, at 09:05:30"]
+    and calls(tab) == ["09:05:30 Reply, for 1:01"]
+  set_length(tab, "Reply", 700)
+  expect fates(tab) == ["Done", no_room]
+  tab.click("Request is done")
+  expect fates(tab) == [no_room, no_room]
 }

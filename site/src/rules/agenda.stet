@@ -6,7 +6,12 @@ import ./prompt { Prompt, prompt_at }
 import ./sky { Sky }
 
 // One pass's jobs: those that have had their turn or are having it, and those to come.
-pub type Agenda { pub readonly contact: Contact, pub readonly ahead: List<Slot> }
+pub type Agenda {
+  pub readonly contact: Contact,
+  pub readonly ahead: List<Slot>,
+  // The ids of the jobs that there would be time for, if they weren't waiting for another.
+  pub readonly held_back: List<Int> = [],
+}
   // No job is planned twice, or again once it has started.
   claim every later, slot in @ahead {
     every earlier in 0..later { @ahead[earlier].job.id != slot.job.id }
@@ -85,7 +90,9 @@ pub fn Agenda.at(sky: Sky, jobs: [Job], take contact: Contact, now: Int) -> Agen
   claim if (old contact).has_started_only(jobs) { result.takes_only(jobs) }
   claim if (old contact).is_unused() and now <= 0 {
     every job in jobs {
-      job.is_done or result.offers(sky, job) or any awaited in jobs { result.holds_up(job, awaited) }
+      job.is_done
+        or result.offers(sky, job)
+        or any awaited in jobs { result.holds_up(job, awaited) }
     }
   }
 
@@ -93,7 +100,8 @@ pub fn Agenda.at(sky: Sky, jobs: [Job], take contact: Contact, now: Int) -> Agen
 
   contact.stop_if_broken(sky, now)
   ahead = contact.ahead(sky, jobs, max(now, 0))
-  Agenda { contact, ahead }
+  held_back = contact.held_back(sky, jobs, max(now, 0), ahead)
+  Agenda { contact, ahead, held_back }
 }
 
 pub fn Agenda.prompt(self, sky: Sky, now: Int) -> Prompt {

@@ -1,8 +1,9 @@
 // What has happened so far on one pass. Times are seconds into that pass.
 import json { Json }
 import ./job { Job }
-import ./planner { Slot, changeover_seconds }
+import ./planner { Slot, changeover_seconds, longest_spare }
 import ./sky { Sky }
+import ./waits
 
 pub type Outcome = done | unfinished
 
@@ -169,6 +170,21 @@ pub fn Contact.next_slot(self, sky: Sky, jobs: [Job], now: Int) -> Slot? {
 // The jobs that are still to come on this pass, if the running one gets done.
 pub fn Contact.ahead(self, sky: Sky, jobs: [Job], now: Int) -> List<Slot> {
   planner.plan(sky, @waiting(jobs), @free_at(now), missed: @missed(jobs))
+}
+
+// The ids of the jobs that this pass has time for, and that only a wait keeps out of `ahead`.
+pub fn Contact.held_back(self, sky: Sky, jobs: [Job], now: Int, ahead: [Slot]) -> List<Int> {
+  longest = longest_spare(sky, [], @free_at(now))
+  spare = longest_spare(sky, ahead, @free_at(now))
+  coming = ahead.map(slot => slot.job.id)
+  @waiting(jobs).filter_map(job => {
+    awaited = try waits.awaited_by(jobs, job)
+    if @has_done(awaited) or coming.has(job.id) { return none }
+
+    // If the awaited job won't be done here, this one never got its pick.
+    had_pick = @is_running(awaited.id) or coming.has(awaited.id)
+    if job.seconds <= (if had_pick { spare } else { longest }) { job.id } else { none }
+  })
 }
 
 fn Contact.waiting(self, jobs: [Job]) -> List<Job> {

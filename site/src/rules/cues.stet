@@ -1,6 +1,8 @@
 // Every call of a pass in one list, to read through beforehand or to take outdoors on paper.
 import ./agenda { Booking }
 import ./antenna { Move }
+import ./contact { Contact }
+import ./job { Job }
 import ./radio { Step, Tuning, megahertz }
 import ./sky { Sky }
 import ./wording
@@ -15,7 +17,20 @@ pub table Topic | label: Str {
   record        | "Record"
 }
 
-pub data Cue { second: Int, topic: Topic, text: Text }
+// `awaits` is the id of a job that has to be done before the call is made.
+pub data Cue { second: Int, topic: Topic, text: Text, awaits: Int? = none }
+
+// The line's words, with its condition for as long as that hasn't been met on this pass.
+pub fn Cue.call(self, jobs: [Job], contact: Contact) -> Text {
+  claim if jobs.first_where(job => @awaits == job.id) is some(job) and not contact.has_done(job) {
+    result == "{@text}, only if {job.name} is done"
+  } else {
+    result == @text
+  }
+
+  awaited = jobs.first_where(job => @awaits == job.id) else return @text
+  if contact.has_done(awaited) { @text } else { "{@text}, only if {awaited.name} is done" }
+}
 
 pub fn cues(
   sky: Sky,
@@ -90,6 +105,7 @@ spec fn is_called_in_full(booking: Booking, cue: Cue, sky: Sky) -> Bool {
   if is_to_come and sky.fits(booking.start, booking.job.seconds) {
     cue.topic == (if booking.job.kind == :transmit { Topic.transmit } else { Topic.listen })
       and calls_for(cue, booking, booking.job.seconds)
+      and cue.awaits == booking.job.waits_for
   }
 }
 
@@ -117,5 +133,8 @@ fn job_cue(sky: Sky, booking: Booking) -> Cue {
   // A tree may have been drawn in the way of a job since it started.
   seconds = min(job.seconds, sky.clear_until(second) - second)
   topic: Topic = if job.kind == :transmit { :transmit } else { :listen }
-  Cue { second, topic, text: "{job.name}, for {wording.span(seconds)}" }
+
+  // A job that has started goes on, whatever becomes of the one that it waited for.
+  awaits = if booking.standing == :planned { job.waits_for } else { none }
+  Cue { second, topic, text: "{job.name}, for {wording.span(seconds)}", awaits }
 }

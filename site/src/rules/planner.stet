@@ -311,3 +311,14 @@ pub spec fn free_after(slots: [Slot], from: Int) -> Int {
   last = slots.last() else return from
   last.start + last.job.seconds + changeover_seconds
 }
+
+// The longest job that some stretch has time for beside these, wherever they had to slide.
+pub fn longest_spare(sky: Sky, slots: [Slot], from: Int) -> Int {
+  spares = sky.stretches.map(stretch => {
+    within = slots.filter(slot => stretch.start <= slot.start < stretch.end)
+    taken = within.sum(slot => slot.job.seconds + changeover_seconds)
+    stretch.end - max(stretch.start, from) - taken
+  })
+
+  spares.max() else 0
+}

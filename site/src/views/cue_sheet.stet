@@ -2,6 +2,7 @@
 import fields
 import icons { Icon }
 import extra/data_table
+import ../jobs
 import ../rules/cues { Topic, cues }
 import ../rules/wording
 import ../session
@@ -24,7 +25,7 @@ pub view CueSheet() {
     second: cue.second,
     time: wording.clock_time(session.sky.pass.start + cue.second),
     topic: cue.topic,
-    call: cue.text,
+    call: cue.call(jobs.all, session.real_agenda.contact),
   })
 
   live columns = [

@@ -92,6 +92,9 @@ view Fate(job: Job) {
       </span>
       else => <span class="fate">"Pass {pass + 1}, at {at}"</span>
     }
+  } else if waits.awaited_by(jobs.all, job) is some(awaited)
+      and session.agendas.any(it => it.held_back.has(job.id)) {
+    <span class="fate warning">"Not planned, waiting for {awaited.name}"</span>
   } else {
     <span class="fate danger">"No room on any pass to come"</span>
   }
