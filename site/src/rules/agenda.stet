@@ -138,23 +138,28 @@ pub fn Agenda.booking_for(self, id: Int) -> Booking? {
   @bookings().first_where(it => it.job.id == id and it.standing != :unfinished)
 }
 
-// The jobs that go on to the next pass, in their order.
-pub fn Agenda.carried(self, jobs: [Job]) -> List<Job> {
-  claim result == jobs.filter(job => not job.is_done and not @takes(job.id))
+// The jobs that are due on the next pass, in their order.
+pub fn Agenda.due_next(self, jobs: [Job]) -> List<Job> {
+  claim result == jobs.filter(job => job.is_every_pass or (not job.is_done and not @takes(job.id)))
 
-  jobs.filter(job => not job.is_done and @booking_for(job.id) is none)
+  jobs.filter(job => job.is_every_pass or (not job.is_done and @booking_for(job.id) is none))
 }
 
-// The job is still to do after these passes, whether it had no turn or an unfinished one.
+// The job is due after these passes. Either it's for every pass, whatever became of it on them, or
+// it had no turn or an unfinished one.
 pub spec fn is_left_by(agendas: [Agenda], job: Job) -> Bool {
-  not job.is_done and every agenda in agendas { not agenda.takes(job.id) }
+  job.is_every_pass or (not job.is_done and every agenda in agendas { not agenda.takes(job.id) })
 }
 
-// No job is taken by two passes.
-pub spec fn are_apart(agendas: [Agenda]) -> Bool {
+// No job is taken by two passes, unless it's for every pass.
+pub spec fn are_apart(agendas: [Agenda], jobs: [Job]) -> Bool {
   every later, agenda in agendas {
     every earlier in 0..later {
-      every id: Int { not (agendas[earlier].takes(id) and agenda.takes(id)) }
+      every id: Int {
+        if agendas[earlier].takes(id) and agenda.takes(id) {
+          any job in jobs { job.id == id and job.is_every_pass }
+        }
+      }
     }
   }
 }
@@ -178,28 +183,30 @@ pub spec fn carries_on(agendas: [Agenda], skies: [Sky], jobs: [Job], first: Int)
 pub fn left_by(agendas: [Agenda], jobs: [Job]) -> List<Job> {
   claim result == jobs.filter(job => is_left_by(agendas, job))
 
-  jobs.filter(job => not job.is_done and agendas.all(it => it.booking_for(job.id) is none))
+  jobs.filter(job => {
+    job.is_every_pass or (not job.is_done and agendas.all(it => it.booking_for(job.id) is none))
+  })
 }
 
 // Returns an agenda for each pass, given those of the passes that have begun.
 pub fn outlook(skies: [Sky], jobs: [Job], begun: [Agenda]) -> List<Agenda> {
-  proved require begun.size <= skies.size and are_apart(begun)
+  proved require begun.size <= skies.size and are_apart(begun, jobs)
   claim result.size == skies.size and identical(result[..begun.size], begun)
-  claim are_apart(result) and carries_on(result, skies, jobs, begun.size)
+  claim are_apart(result, jobs) and carries_on(result, skies, jobs, begun.size)
 
   var agendas = begun.list(), left = left_by(begun, jobs)
   for index in begun.size..skies.size {
     invariant agendas.size == index and identical(agendas[..begun.size], begun)
 
-    // `left` has just the jobs that no pass so far has taken, which keeps both rules.
-    invariant are_apart(agendas) and carries_on(agendas, skies, jobs, begun.size)
-    invariant every job in left { is_left_by(agendas, job) }
+    // `left` has just the jobs that are still due, which keeps both rules.
+    invariant are_apart(agendas, jobs) and carries_on(agendas, skies, jobs, begun.size)
+    invariant every job in left { jobs.has(job) and is_left_by(agendas, job) }
     invariant every job in jobs {
       if is_left_by(agendas, job) { left.has(job) }
     }
 
     agenda = Agenda.at(skies[index], left, Contact(), 0)
-    left = agenda.carried(left)
+    left = agenda.due_next(left)
     agendas.push(agenda)
   }
 
@@ -215,7 +222,7 @@ pub fn live_outlook(
   now: Int,
 ) -> List<Agenda> {
   require current < skies.size
-  claim result.size == skies.size and are_apart(result)
+  claim result.size == skies.size and are_apart(result, jobs)
   claim carries_on(result, skies, jobs, current + 1)
 
   // The passes that are over keep no job, and this one has the job that's really running.
@@ -227,10 +234,11 @@ pub fn live_outlook(
   outlook(skies, jobs, begun)
 }
 
-// Which pass a job gets done on, and its booking there.
-pub fn find_booking(agendas: [Agenda], id: Int) -> (Size, Booking)? {
+// Which pass a job gets done on, and its booking there. For an every-pass job, that's the next.
+pub fn find_booking(agendas: [Agenda], job: Job) -> (Size, Booking)? {
   for index, agenda in agendas {
-    if agenda.booking_for(id) is some(found) { return (index, found) }
+    found = agenda.booking_for(job.id) else continue
+    if not job.is_every_pass or found.standing != :done { return (index, found) }
   }
 
   none

@@ -37,3 +37,30 @@ test "a job is held back if there's time before the one that it waits for, but n
   expect held_back([sky_hidden_in([(0, 100), (161, 270), (335, 600)])], jobs) == [[2]]
   expect held_back([sky_hidden_in([(0, 102), (161, 270), (335, 600)])], jobs) == [[]]
 }
+
+fn every_pass(take jobs: List<Job>, ids: [Int]) -> List<Job> {
+  for id in ids { jobs[id - 1].is_every_pass = true }
+  jobs
+}
+
+fn clear_passes() -> List<Sky> { [sky_hidden_in([]), sky_hidden_in([])] }
+
+test "an every-pass job is planned on each pass, in its place in the list" {
+  expect planned(clear_passes(), every_pass(jobs_of([61]), [1])) == [[(1, 270)], [(1, 270)]]
+  skies = List.filled(3, clear_in(270, 335))
+  expect planned(skies, every_pass(jobs_of([61, 61, 61]), [2]))
+    == [[(1, 270)], [(2, 270)], [(2, 270)]]
+}
+
+test "a job that waits for an every-pass job needs it on the same pass" {
+  jobs = every_pass(request_and_reply(), [1])
+  expect planned(clear_passes(), jobs) == [[(1, 250), (2, 290)], [(1, 283)]]
+  expect planned([clear_in(270, 335), clear_in(270, 335)], jobs) == [[(1, 283)], [(1, 283)]]
+}
+
+test "an every-pass job may wait for either kind" {
+  expect planned(clear_passes(), every_pass(request_and_reply(), [2]))
+    == [[(1, 250), (2, 290)], [(2, 270)]]
+  expect planned(clear_passes(), every_pass(request_and_reply(), [1, 2]))
+    == [[(1, 250), (2, 290)], [(1, 250), (2, 290)]]
+}

@@ -21,6 +21,8 @@ pub data Job {
   times_carried: Int = 0,
   // The id of the job that has to be done before this one starts.
   waits_for: Int? = none,
-}
+  // Such a job is never done for good. Each pass's contact says whether it's been done there.
+  is_every_pass: Bool = false,
+} where not (is_every_pass and is_done)
 
 pub Job is Json

@@ -24,7 +24,7 @@ pub fn Rehearsal.end_job(edit self, job_id: Int, outcome: Outcome) {
 // The passes before `first` are over, and get no jobs unless one is being rehearsed.
 pub fn Rehearsal.outlook(self, skies: [Sky], jobs: [Job], first: Size) -> List<Agenda> {
   require @pass < skies.size and first <= skies.size
-  claim result.size == skies.size and are_apart(result)
+  claim result.size == skies.size and are_apart(result, jobs)
   claim carries_on(result, skies, jobs, max(@pass + 1, first))
   claim every index, agenda in result {
     if index < first and index != @pass { agenda.takes_only([]) }

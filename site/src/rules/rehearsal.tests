@@ -49,8 +49,8 @@ test "the plan stays the same wherever the rehearsal is" (
   before = Rehearsal { pass: 0, second: -1 }.outlook(skies, jobs, 0)
   during = Rehearsal { pass: 0, second: second % 601 }.outlook(skies, jobs, 0)
   for job in jobs {
-    expect agenda.find_booking(before, job.id).map(((pass, it)) => (pass, it.start))
-      == agenda.find_booking(during, job.id).map(((pass, it)) => (pass, it.start))
+    expect agenda.find_booking(before, job).map(((pass, it)) => (pass, it.start))
+      == agenda.find_booking(during, job).map(((pass, it)) => (pass, it.start))
     expect during.count(it => it.booking_for(job.id) is not none) <= 1
   }
 }

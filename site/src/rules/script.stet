@@ -46,12 +46,12 @@ pub fn script_for(prompt: Prompt, sky: Sky, agenda: Agenda, jobs: [Job], now: In
     :idle => Script {
       order: "In view",
       title: "No more jobs on this pass",
-      detail: carried_over(agenda.carried(jobs).map(job => job.name)),
+      detail: carried_over(agenda, jobs),
     }
     :over => Script {
       order: "Pass over",
       title: "{agenda.contact.done_count().with_noun("job", "jobs")} done",
-      detail: carried_over(agenda.carried(jobs).map(job => job.name)),
+      detail: carried_over(agenda, jobs),
     }
   }
 }
@@ -61,6 +61,7 @@ fn next_job(agenda: Agenda, now: Int) -> Text {
   "The next job is in {span(slot.start - now)}."
 }
 
-fn carried_over(names: [Text]) -> Text {
+fn carried_over(agenda: Agenda, jobs: [Job]) -> Text {
+  names = agenda.due_next(jobs).filter(job => not job.is_every_pass).map(job => job.name)
   if names.is_empty() { "Nothing is carried over." } else { "Carried over: {names.join(", ")}." }
 }

@@ -82,7 +82,7 @@ pub view KindIcon(kind: Kind) {
 view Fate(job: Job) {
   if job.is_done {
     <span class="fate success">"Done"</span>
-  } else if agenda.find_booking(session.agendas, job.id) is some((pass, booking)) {
+  } else if agenda.find_booking(session.agendas, job) is some((pass, booking)) {
     at = wording.clock_time(station.passes[pass].start + booking.start)
     match booking.standing {
       :running => <span class="fate">"Now"</span>
