@@ -31,7 +31,10 @@ fn record(change: pure fn(edit Logbook)) {
 }
 
 // Returns false if the form's wait is refused, as it may be after a change in another tab.
-pub fn save(id: Int?, form: Form) -> Bool { @saved.change(it => it.save(id, form)) }
+pub fn save(id: Int?, form: Form) -> Bool {
+  now = clock.now
+  @saved.change(it => it.save(id, form, now))
+}
 
 pub fn set_done(id: Int, is_done: Bool) {
   now = clock.now

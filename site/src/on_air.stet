@@ -22,7 +22,7 @@ pub live agendas =
   live_outlook(station.skies, jobs.all, @shown, jobs.logbook.contact_on(@start), @now)
 
 pub fn go_live() {
-  is_under_way = station.passes.any(pass => pass.start <= clock.now < pass.end())
+  is_under_way = station.passes.any(pass => pass.is_under_way(clock.now))
   if station.pasted_text is none and not is_under_way {
     station.move_example(clock.now + example_wait_seconds)
   }

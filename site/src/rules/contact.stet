@@ -10,7 +10,14 @@ pub type Outcome = done | unfinished
 // A job that was started and has ended. Each job gets one turn on a pass.
 pub data Turn { slot: Slot, end: Int, outcome: Outcome }
 
-pub type Contact { pub readonly running: Slot?, pub readonly turns: List<Turn> }
+// An every-pass job that was ticked off without having a turn.
+pub data Tick { id: Int, second: Int }
+
+pub type Contact {
+  pub readonly running: Slot?,
+  pub readonly turns: List<Turn>,
+  pub readonly ticks: List<Tick> = [],
+}
   // No job has two turns, counting the one that's running.
   // allow(slow-guard): an hour's pass has room for 720 turns at the most.
   claim every later, turn in @turns {
@@ -36,15 +43,30 @@ pub spec fn Contact.has_started_only(self, jobs: [Job]) -> Bool {
   }
 }
 
-pub spec fn Contact.is_unused(self) -> Bool { @running is none and @turns.is_empty() }
+pub spec fn Contact.is_unused(self) -> Bool {
+  @running is none and @turns.is_empty() and @ticks.is_empty()
+}
 
 pub spec fn Contact.is_waiting(self, job: Job) -> Bool {
-  not job.is_done and not @has_started(job.id)
+  not job.is_done and not @has_started(job.id) and every tick in @ticks { tick.id != job.id }
 }
 
 // The job was done before this pass, or has been on it.
 pub fn Contact.has_done(self, job: Job) -> Bool {
-  job.is_done or @turns.any(turn => turn.slot.job.id == job.id and turn.outcome == :done)
+  claim result == (job.is_done or @saw_done(job.id))
+
+  job.is_done or @done_at(job.id) is not none
+}
+
+// The job was finished in its turn on this pass, or ticked off during it.
+pub spec fn Contact.saw_done(self, id: Int) -> Bool {
+  @ticks.any(tick => tick.id == id)
+    or any turn in @turns { turn.slot.job.id == id and turn.outcome == :done }
+}
+
+pub fn Contact.done_at(self, id: Int) -> Int? {
+  if @turn_of(id) is some(turn) and turn.outcome == :done { return turn.end }
+  @ticks.first_where(tick => tick.id == id)?.second
 }
 
 // The job that this one waits for, if any, is done.
@@ -140,12 +162,19 @@ pub fn Contact.mark_done(edit self, id: Int) {
   }
 }
 
+pub fn Contact.tick(edit self, id: Int, now: Int) {
+  if @done_at(id) is none { @ticks.push(Tick { id, second: now }) }
+}
+
+pub fn Contact.untick(edit self, id: Int) { @ticks.retain(tick => tick.id != id) }
+
 // Strikes a job from the record, so that it can have another turn if it's still wanted.
 pub fn Contact.forget(edit self, id: Int) {
   claim @running is none or @running == old @running
 
   if @is_running(id) { @running = none }
   @turns.retain(turn => turn.slot.job.id != id)
+  @untick(id)
 }
 
 pub fn Contact.is_running(self, id: Int) -> Bool { @running?.job.id == id }
@@ -193,7 +222,7 @@ fn Contact.waiting(self, jobs: [Job]) -> List<Job> {
     if @is_waiting(job) { result.has(job) }
   }
 
-  jobs.filter(job => not job.is_done and not @is_running(job.id) and @turn_of(job.id) is none)
+  jobs.filter(job => not @has_done(job) and not @is_running(job.id) and @turn_of(job.id) is none)
 }
 
 // The ids of the jobs that have had their turn, and aren't done.

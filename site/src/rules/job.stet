@@ -23,6 +23,8 @@ pub data Job {
   waits_for: Int? = none,
   // Such a job is never done for good. Each pass's contact says whether it's been done there.
   is_every_pass: Bool = false,
+  // When it was last done live, in seconds since 1970, on a pass before the logbook's latest.
+  done_earlier: Int? = none,
 } where not (is_every_pass and is_done)
 
 pub Job is Json

@@ -3,6 +3,7 @@
 import json { Json }
 import ./contact { Contact, Outcome, is_unbroken }
 import ./job { Job, Kind, Length }
+import ./pass { Pass }
 import ./sky { Sky }
 import ./waits { are_in_chains }
 
@@ -94,12 +95,24 @@ pub fn Logbook.set_wait(edit self, id: Int, awaited: Int?) -> Bool {
   true
 }
 
+// A finished job that becomes an every-pass one is due again, apart from any turn that it has had.
+// One that stops being so is finished just if its tick is showing.
+fn Logbook.set_every_pass(edit self, id: Int, is_every_pass: Bool, now: Int) {
+  position =
+    @jobs.find_where(job => job.id == id and job.is_every_pass != is_every_pass) else return
+  @jobs[position] = Job { ..@jobs[position], is_every_pass, is_done: false, times_carried: 0 }
+  if is_every_pass or @visit.contact.done_at(id) is none { return }
+  @jobs[position].done_earlier = @last_done(@jobs[position])
+  @visit.contact.untick(id)
+  @set_done(id, @visit.start <= now < @visit.end, now)
+}
+
 // What a job's form holds.
-pub data Form { name: Text, kind: Kind, seconds: Length, waits_for: Int? }
+pub data Form { name: Text, kind: Kind, seconds: Length, waits_for: Int?, is_every_pass: Bool }
 
 // Saves the form for the job with this id, or else for a new one. If its wait is refused, this
 // changes nothing and returns false.
-pub fn Logbook.save(edit self, id: Int?, form: Form) -> Bool {
+pub fn Logbook.save(edit self, id: Int?, form: Form, now: Int) -> Bool {
   claim if not result { identical(self, old self) }
 
   var changed = copy self
@@ -107,16 +120,58 @@ pub fn Logbook.save(edit self, id: Int?, form: Form) -> Bool {
   target = id else @next_id
   if not changed.set_wait(target, form.waits_for) { return false }
   changed.revise(target, form.name, form.kind, form.seconds)
+  changed.set_every_pass(target, form.is_every_pass, now)
   self = changed
   true
 }
 
+// For an every-pass job, this only changes the record of its turn on the latest pass.
 pub fn Logbook.set_done(edit self, id: Int, is_done: Bool, now: Int) {
+  claim every job in old @jobs {
+    if job.is_every_pass or job.id != id { @jobs.has(job) }
+  }
+
+  // A running job isn't stopped when another is ticked or unticked.
+  claim if old @visit.contact.running is some(slot) and slot.job.id != id {
+    @visit.contact.running == slot
+  }
+
   position = @jobs.find_where(job => job.id == id) else return
-  @jobs[position].is_done = is_done
+  if not @jobs[position].is_every_pass { @jobs[position].is_done = is_done }
   if not is_done { return @visit.contact.forget(id) }
   if @visit.contact.is_running(id) { @visit.contact.end_job(now - @visit.start, :done) }
   @visit.contact.mark_done(id)
+}
+
+// Ticks or unticks an every-pass job, which only works while the pass is under way.
+pub fn Logbook.tick_on(edit self, pass: Pass, id: Int, is_done: Bool, now: Int) {
+  claim if not pass.is_under_way(now) { identical(self, old self) }
+
+  if not pass.is_under_way(now) or not @jobs.any(job => job.id == id and job.is_every_pass) {
+    return
+  }
+
+  // Just after going live, the clock hasn't yet ticked, and the latest visit may be an old one.
+  if @visit.start != pass.start and @visit.is_open and now >= @visit.end { @close_visit() }
+  @open_visit(pass)
+  @set_done(id, is_done, now)
+  if is_done { @visit.contact.tick(id, now - pass.start) }
+}
+
+// The ids of the every-pass jobs whose ticks are showing. It goes by the time, and so doesn't
+// depend on the page having been open when the pass ended.
+pub fn Logbook.ticked_on(self, pass: Pass, now: Int) -> List<Int> {
+  claim if now >= pass.start + pass.seconds() { result.is_empty() }
+
+  if not pass.is_under_way(now) { return [] }
+  contact = @contact_on(pass.start)
+  @jobs.filter(job => job.is_every_pass and contact.has_done(job)).map(job => job.id)
+}
+
+// When the job was last done live.
+pub fn Logbook.last_done(self, job: Job) -> Int? {
+  second = @visit.contact.done_at(job.id) else return job.done_earlier
+  @visit.start + second
 }
 
 // Returns the job and where it was, for `insert` to put back. It stays if another waits for it.
@@ -177,6 +232,18 @@ pub fn Logbook.follow(edit self, sky: Sky, now: Int) {
     slot.start == now - sky.pass.start and sky.fits(slot.start, slot.job.seconds)
   }
 
+  // A job never starts before the job that it waits for is done, and done on this very pass if it's
+  // an every-pass job.
+  claim if @visit.contact.running is some(slot)
+      and @visit.contact.running != old @visit.contact.running {
+    every awaited in old @jobs {
+      if slot.job.waits_for == awaited.id {
+        (old self).contact_on(sky.pass.start).saw_done(awaited.id)
+          or (awaited.is_done and not awaited.is_every_pass)
+      }
+    }
+  }
+
   // A running job is stopped when its stretch ends, and the passing of time doesn't stop it sooner.
   claim if @contact_on(sky.pass.start).running is some(slot) {
     is_unbroken(slot, sky, now - sky.pass.start)
@@ -212,10 +279,20 @@ pub fn Logbook.follow(edit self, sky: Sky, now: Int) {
   }
 
   if @visit.is_open and now >= @visit.end { @close_visit() }
-  if not (sky.pass.start <= now < sky.pass.end()) { return }
-  if @visit.start != sky.pass.start { @visit = Visit { start: sky.pass.start } }
-  (@visit.end, @visit.is_open) = (sky.pass.end(), true)
+  if not sky.pass.is_under_way(now) { return }
+  @open_visit(sky.pass)
   @visit.contact.advance(sky, @jobs, second)
+}
+
+fn Logbook.open_visit(edit self, pass: Pass) {
+  claim are_same_jobs(@jobs, old @jobs)
+
+  if @visit.start != pass.start {
+    @jobs = @jobs.map(job => Job { ..job, done_earlier: @last_done(job) })
+    @visit = Visit { start: pass.start }
+  }
+
+  (@visit.end, @visit.is_open) = (pass.end(), true)
 }
 
 fn Logbook.close_visit(edit self) {
@@ -223,11 +300,15 @@ fn Logbook.close_visit(edit self) {
 
   @visit.contact.end_job(@visit.end - @visit.start, :unfinished)
   @visit.is_open = false
-  @jobs = @jobs.map(job => Job { ..job, times_carried: job.times_carried + Int(not job.is_done) })
+  @jobs = @jobs.map(job => {
+    is_carried = not job.is_done and not job.is_every_pass
+    Job { ..job, times_carried: job.times_carried + Int(is_carried) }
+  })
 }
 
 spec fn are_same_jobs(after: [Job], before: [Job]) -> Bool {
   after.size == before.size and every index, job in after {
-    Job { ..job, times_carried: before[index].times_carried } == before[index]
+    was = before[index]
+    Job { ..job, times_carried: was.times_carried, done_earlier: was.done_earlier } == was
   }
 }

@@ -188,3 +188,76 @@ test "whatever the operator does, jobs start only where they fit, and stop at th
     for second in now..=last { expect is_in_view(sky, second) }
   }
 }
+
+// The same sky as the first pass, which rises at 0.
+fn pass_at(start: Int) -> Sky {
+  Sky(Pass { ..sky_hidden_in([]).pass, start }, sky_hidden_in([]).horizon)
+}
+
+// "Status" is for every pass, and "Command" waits for it.
+fn routine() -> Logbook {
+  var logbook = two_jobs()
+  logbook.set_every_pass(1, true, 0)
+  expect logbook.set_wait(2, 1)
+  logbook
+}
+
+fn status_last_done(logbook: Logbook) -> Int? { logbook.last_done(logbook.jobs[0]) }
+
+test "an every-pass job is ticked until its pass ends, and is due again on the next" {
+  var logbook = routine()
+  run(edit logbook, 250, 250)
+  logbook.end_job(1, :done, 300)
+  expect logbook.ticked_on(pass_at(0).pass, 599) == [1]
+  expect logbook.ticked_on(pass_at(0).pass, 600).is_empty()
+  logbook.follow(pass_at(6000), 6250)
+  expect logbook.contact_on(6000).is_running(1) and status_last_done(logbook) == 300
+  expect logbook.jobs.map(job => job.times_carried) == [0, 1]
+}
+
+test "a job doesn't start on the strength of an every-pass job that was done on another pass" {
+  var logbook = routine()
+  logbook.tick_on(pass_at(0).pass, 1, true, 100)
+  logbook.follow(pass_at(6000), 6250)
+  logbook.end_job(1, :unfinished, 6260)
+  for now in 6260..6600 { logbook.follow(pass_at(6000), now) }
+  expect logbook.contact_on(6000).turns.size == 1 and logbook.contact_on(6000).running is none
+}
+
+test "a tick takes the place of a turn, and an untick takes back when the job was last done" {
+  var logbook = routine()
+  logbook.tick_on(pass_at(0).pass, 1, true, 100)
+  run(edit logbook, 101, 282)
+  expect running(logbook) == "Command" and status_last_done(logbook) == 100
+
+  // The clock hasn't yet ticked on this pass.
+  logbook.tick_on(pass_at(6000).pass, 1, true, 6010)
+  expect logbook.ticked_on(pass_at(6000).pass, 6010) == [1] and status_last_done(logbook) == 6010
+  expect logbook.jobs[1].times_carried == 1
+  logbook.tick_on(pass_at(6000).pass, 1, false, 6011)
+  expect logbook.ticked_on(pass_at(6000).pass, 6011).is_empty() and status_last_done(logbook) == 100
+}
+
+test "a finished job that becomes an every-pass one is due wherever it hasn't had a turn" {
+  has_had_turn = each(true, false)
+  var logbook = two_jobs()
+  _ = logbook.remove(2)
+  run(edit logbook, 200, if has_had_turn { 270 } else { 200 })
+  logbook.set_done(1, true, 280)
+  logbook.set_every_pass(1, true, 281)
+  run(edit logbook, 290, 290)
+  expect (running(logbook) is none) == has_had_turn
+  logbook.follow(pass_at(6000), 6270)
+  expect logbook.contact_on(6000).is_running(1)
+}
+
+test "an every-pass job that becomes a one-off is finished just if its tick is showing" {
+  var logbook = routine()
+  if each(true, false) { run(edit logbook, 250, 250) }
+  logbook.tick_on(pass_at(0).pass, 1, true, 300)
+  now = each(599, 600)
+  logbook.set_every_pass(1, false, now)
+  expect logbook.jobs[0].is_done == (now == 599)
+  expect logbook.contact_on(0).has_done(logbook.jobs[0]) == (now == 599)
+  expect status_last_done(logbook) == 300
+}

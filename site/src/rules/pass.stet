@@ -22,6 +22,7 @@ pub data Pass { start: Int, fixes: List<Fix> } where fixes.size >= 2
 
 pub fn Pass.seconds(self) -> Size { @fixes.size - 1 }
 pub fn Pass.end(self) -> Int { @start + @seconds() }
+pub fn Pass.is_under_way(self, now: Int) -> Bool { @start <= now < @end() }
 
 // Before the pass this is where it will begin, and afterward it's where it ended.
 pub fn Pass.fix_at(self, second: Int) -> Fix { @fixes[second.clamp(0, @seconds())] }
