@@ -60,8 +60,14 @@ pub fn set_wait(tab: BrowserTab, name: Str, awaited: Str) {
   tab.click("Save")
 }
 
+pub fn switch_every_pass(tab: BrowserTab, name: Str) {
+  tab.click("Edit {name}")
+  tab.click("Every pass")
+  tab.click("Save")
+}
+
 // The flyby with these jobs. Request and Wake transmit for 35 seconds, and the others listen for 61.
-// Reply waits for Request.
+// Reply waits for Request, and Wake and Status are for every pass.
 pub fn open_routine(names: [Str]) -> BrowserTab {
   tab = open_flyby()
   for name in names {
@@ -70,6 +76,8 @@ pub fn open_routine(names: [Str]) -> BrowserTab {
     } else {
       add_job(tab, name, "Listen", 61)
     }
+
+    if name is "Wake" | "Status" { switch_every_pass(tab, name) }
   }
 
   if names.has("Reply") { set_wait(tab, "Reply", "Request") }

@@ -6,6 +6,7 @@ import ./rules/contact { Outcome }
 import ./rules/example
 import ./rules/logbook { Form, Logbook }
 import ./rules/origins { Origin }
+import ./rules/pass { Pass }
 import ./rules/sky { Sky }
 import ./rules/waits
 
@@ -39,6 +40,11 @@ pub fn save(id: Int?, form: Form) -> Bool {
 pub fn set_done(id: Int, is_done: Bool) {
   now = clock.now
   record(it => it.set_done(id, is_done, now))
+}
+
+pub fn tick_on(pass: Pass, id: Int, is_done: Bool) {
+  now = clock.now
+  record(it => it.tick_on(pass, id, is_done, now))
 }
 
 pub fn move_to(id: Int, position: Size) { @saved.change(it => it.move_to(id, position)) }

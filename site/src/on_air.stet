@@ -21,6 +21,12 @@ pub live now = min(clock.now - @start, station.passes[@shown].seconds())
 pub live agendas =
   live_outlook(station.skies, jobs.all, @shown, jobs.logbook.contact_on(@start), @now)
 
+// The every-pass jobs that are done on the pass that's under way, even if it's no longer followed.
+pub live ticked = jobs.logbook.ticked_on(station.passes[@shown], clock.now)
+pub live can_tick = @is_live and station.passes[@shown].is_under_way(clock.now)
+
+pub fn tick(id: Int, is_done: Bool) { jobs.tick_on(station.passes[@shown], id, is_done) }
+
 pub fn go_live() {
   is_under_way = station.passes.any(pass => pass.is_under_way(clock.now))
   if station.pasted_text is none and not is_under_way {

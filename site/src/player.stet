@@ -1,6 +1,7 @@
 // Plays a rehearsal: where it has got to, and how fast it's going.
 import ./clock
 import ./jobs
+import ./on_air
 import ./rules/contact { Outcome }
 import ./rules/rehearsal { Rehearsal }
 import ./station
@@ -28,11 +29,11 @@ live rehearsal: Rehearsal = if @touched is some(it) and it.pass < station.passes
 pub live shown = @rehearsal.pass
 live length = station.passes[@shown].seconds()
 pub live now = min(@rehearsal.second, @length)
-pub live agendas = @rehearsal.outlook(station.skies, jobs.all, @upcoming)
+pub live agendas = @rehearsal.outlook(station.skies, jobs.all, @upcoming, ticked: on_air.ticked)
 
 // The shown pass as it's planned, with nothing rehearsed.
 live unplayed = Rehearsal { pass: @shown, second: -lead_in_seconds }
-pub live planned = @unplayed.outlook(station.skies, jobs.all, @upcoming)[@shown]
+pub live planned = @unplayed.outlook(station.skies, jobs.all, @upcoming, ticked: on_air.ticked)[@shown]
 
 pub fn choose(index: Size) { go_to(index, -lead_in_seconds) }
 

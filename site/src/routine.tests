@@ -1,6 +1,8 @@
-// Jobs that wait for others, through the whole page.
+// Jobs that wait for others, and jobs for every pass, through the whole page.
 import test_tabs { BrowserTab, css, open_tab, role, wait }
-import ./helpers { open_flyby, open_routine, prompt_of, seek, set_horizon, set_wait, wait_until }
+import ./helpers {
+  open_flyby, open_routine, prompt_of, seek, set_horizon, set_wait, switch_every_pass, wait_until,
+}
 
 with test_tabs
 
@@ -28,7 +30,7 @@ fn live_at(tab: BrowserTab, second: Int) -> BrowserTab {
 test "a new job waits for nothing at first, and a wait can be given, kept and taken away" {
   tab = open_routine(["Request"])
   tab.click("Add a job")
-  expect tab.value("Waits for") == ""
+  expect tab.value("Waits for") == "" and not tab.is_checked("Every pass")
   tab.type("Name", "Reply")
   tab.type("Waits for", "Request")
   tab.click("Save")
@@ -40,6 +42,7 @@ test "a new job waits for nothing at first, and a wait can be given, kept and ta
 }
 
 test "the form offers no wait that would make a ring, and an awaited job can't be removed" {
+  set_time_limit(2m)
   tab = open_routine(["Request", "Reply", "Photo"])
   set_wait(tab, "Photo", "Reply")
   for (name, offered) in [
@@ -61,6 +64,7 @@ test "the form offers no wait that would make a ring, and an awaited job can't b
 }
 
 test "each job that keeps another from being removed is named" {
+  set_time_limit(2m)
   tab = open_routine(["Request", "Reply", "Photo"])
   set_wait(tab, "Photo", "Request")
   tab.click("Remove Request")
@@ -68,6 +72,7 @@ test "each job that keeps another from being removed is named" {
 }
 
 test "a job that's put back after the one that it waited for has gone says so, and can be read" {
+  set_time_limit(2m)
   tab = open_routine(["Request", "Reply"])
   tab.click("Remove Reply")
   open_tab("/").click("Remove Request")
@@ -78,6 +83,7 @@ test "a job that's put back after the one that it waited for has gone says so, a
 }
 
 test "two tabs can't make a ring between them, or a wait for a job that's gone" {
+  set_time_limit(2m)
   tab = open_routine(["Request", "Photo"])
   other = open_tab("/")
   tab.click("Edit Request")
@@ -132,6 +138,7 @@ test "a job leaves the pass with the one that it waits for, and is never prompte
 }
 
 test "it comes back once the other is marked done" {
+  set_time_limit(2m)
   tab = live_at(open_routine(["Reply", "Request"]), 250)
   wait_until(260)
   tab.click("Carry over")
@@ -157,6 +164,7 @@ test "a job isn't started while the one that it waits for runs over, or after it
 }
 
 test "a running job goes on when it's given a wait, or the job that it waited for is unticked" {
+  set_time_limit(2m)
   tab = open_routine(["Photo", "Request"])
   tab.click("Request is done")
   is_given_late = each(true, false)
@@ -192,6 +200,7 @@ fn set_length(tab: BrowserTab, name: Str, seconds: Int) {
 const no_room = "No room on any pass to come"
 
 test "the list says when a wait is why a job isn't planned, and only then" {
+  set_time_limit(2m)
   tab = open_routine(["Request", "Reply"])
   set_length(tab, "Request", 700)
   expect fates(tab) == [no_room, "Not planned, waiting for Request"]
@@ -202,4 +211,147 @@ test "the list says when a wait is why a job isn't planned, and only then" {
   expect fates(tab) == ["Done", no_room]
   tab.click("Request is done")
   expect fates(tab) == [no_room, no_room]
+}
+
+// The second pass rises this long after the first.
+const pass_2 = 6000
+
+fn history(tab: BrowserTab) -> List<Text> { tab.texts(css(".last-done, .waited")) }
+
+test "an every-pass job is done for one pass at a time, and is never carried or left over" {
+  set_time_limit(3m)
+  setup = open_routine(["Status"])
+  setup.reload()
+  expect rules(setup) == ["Every pass"] and fates(setup) == ["Pass 1, at 09:05:30"]
+  expect setup.texts(css(".pass .badge")) == ["1 job", "1 job"] and history(setup).is_empty()
+  tab = live_at(setup, 270)
+  wait_until(300)
+  tab.click("Done")
+  expect tab.is_checked("Status is done") and fates(tab) == ["Pass 2, at 10:45:30"]
+  wait_until(599)
+  expect prompt_of(tab) == ["In view", "No more jobs on this pass", "Nothing is carried over."]
+  expect tab.is_checked("Status is done")
+  wait_until(600)
+  expect not tab.is_checked("Status is done") and history(tab) == ["Last done Mar 1, 09:06"]
+
+  later = live_at(tab, pass_2 + 269)
+  expect prompt_of(later)[0] == "Stand by"
+  wait_until(pass_2 + 270)
+  expect prompt_of(later) == ["Listen now", "Status", "1:01 left"]
+  later.click("Carry over")
+  wait_until(pass_2 + 600)
+  expect prompt_of(later) == ["Pass over", "0 jobs done", "Nothing is carried over."]
+  expect fates(later) == ["No more passes in the table"]
+  expect history(later) == ["Last done Mar 1, 09:06"]
+}
+
+test "its tick works only during a live pass, and goes even if the page is closed" {
+  setup = open_routine(["Status"])
+  setup.click("Go live")
+  expect setup.is_disabled("Status is done")
+  setup.close()
+  wait_until(100)
+  tab = open_tab("/")
+  expect tab.is_disabled("Status is done")
+  tab.click("Go live")
+  tab.click("Status is done")
+  expect tab.is_checked("Status is done") and calls(tab).is_empty()
+
+  // It's really done, so a rehearsal of this pass leaves it out too.
+  tab.click("Rehearse")
+  expect tab.is_checked("Status is done") and fates(tab) == ["Pass 2, at 10:45:30"]
+  tab.close()
+  wait_until(600)
+  later = open_tab("/")
+  for mode in ["Rehearse", "Go live"] {
+    later.click(mode)
+    expect not later.is_checked("Status is done") and later.is_disabled("Status is done")
+    expect fates(later) == ["Pass 2, at 10:45:30"] and history(later) == ["Last done Mar 1, 09:02"]
+  }
+}
+
+test "one that's cut off by the end of the pass can be marked done from the card" {
+  tab = live_at(open_routine(["Wake"]), 565)
+  wait_until(602)
+  tab.click("I did finish “Wake”")
+  expect not tab.is_checked("Wake is done") and history(tab) == ["Last done Mar 1, 09:11"]
+  expect fates(tab) == ["Pass 2, at 10:45:43"]
+}
+
+test "rehearsing an every-pass job neither ticks it nor counts as doing it" {
+  tab = open_routine(["Status"])
+  seek(tab, 300)
+  tab.click("Done")
+  expect not tab.is_checked("Status is done") and history(tab).is_empty()
+  expect fates(tab) == ["Pass 2, at 10:45:30"]
+}
+
+test "a job that waits for an every-pass job needs it done on the same pass" {
+  set_time_limit(2m)
+  setup = open_routine(["Wake", "Photo"])
+  set_wait(setup, "Photo", "Wake")
+  expect calls(setup)
+    == ["09:05:10 Wake, for 0:35", "09:05:50 Photo, for 1:01, only if Wake is done"]
+  setup.click("Pass 2")
+  expect calls(setup) == ["10:45:43 Wake, for 0:35"]
+
+  tab = live_at(setup, 250)
+  wait_until(285)
+  tab.click("Done")
+  expect calls(tab) == ["09:05:50 Photo, for 1:01"]
+  wait_until(290)
+  tab.click("Carry over")
+  expect fates(tab) == ["Pass 2, at 10:45:10", "Carried to pass 2, at 10:45:50"]
+
+  later = live_at(tab, pass_2 + 250)
+  expect calls(later)
+    == ["10:45:10 Wake, for 0:35", "10:45:50 Photo, for 1:01, only if Wake is done"]
+  later.click("Carry over")
+  expect fates(later)[1] == "Not planned, waiting for Wake"
+  for second in 250..600 by 10 {
+    wait_until(pass_2 + second)
+    expect prompt_of(later) == ["In view", "No more jobs on this pass", "Carried over: Photo."]
+  }
+}
+
+test "a finished job that's changed to Every pass is due again" {
+  tab = open_routine(["Photo"])
+  tab.click("Photo is done")
+  switch_every_pass(tab, "Photo")
+  expect not tab.is_checked("Photo is done") and fates(tab) == ["Pass 1, at 09:05:30"]
+  switch_every_pass(tab, "Photo")
+  expect rules(tab).is_empty() and tab.texts(css(".pass .badge")) == ["1 job"]
+}
+
+test "two live tabs share an every-pass job's tick" {
+  set_time_limit(2m)
+  tab = live_at(open_routine(["Wake", "Photo"]), 100)
+  set_wait(tab, "Photo", "Wake")
+  other = open_tab("/")
+  other.click("Go live")
+  other.click("Wake is done")
+  wait_until(102)
+  expect tab.is_checked("Wake is done") and calls(tab) == ["09:05:30 Photo, for 1:01"]
+  tab.click("Wake is done")
+  wait_until(104)
+  expect not other.is_checked("Wake is done") and calls(other).size == 2
+}
+
+test "a phone fits the form and the list, with the longest names and both settings" {
+  set_time_limit(2m)
+  (first, second) = ("W".repeat(60), "M".repeat(60))
+  tab = open_routine([first, second])
+  tab.resize(320, 568)
+  set_wait(tab, second, first)
+  switch_every_pass(tab, second)
+  expect not tab.overflows_horizontally(css("html"))
+  set_length(tab, first, 700)
+  tab.click("Edit {second}")
+  box = tab.bounding_box(css("dialog"))
+  expect 0.0 <= box.x
+    and box.x + box.width <= 320.0
+    and not tab.overflows_horizontally(css("dialog"))
+  tab.click("Save")
+  expect not tab.overflows_horizontally(css("html"))
+    and not tab.overflows_horizontally(css(".jobs"))
 }

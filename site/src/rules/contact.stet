@@ -179,6 +179,11 @@ pub fn Contact.forget(edit self, id: Int) {
 
 pub fn Contact.is_running(self, id: Int) -> Bool { @running?.job.id == id }
 
+// The job has had its turn, or a tick in its place.
+pub fn Contact.has_had(self, id: Int) -> Bool {
+  @turn_of(id) is not none or @done_at(id) is not none
+}
+
 pub fn Contact.turn_of(self, id: Int) -> Turn? {
   @turns.first_where(turn => turn.slot.job.id == id)
 }
@@ -222,7 +227,7 @@ fn Contact.waiting(self, jobs: [Job]) -> List<Job> {
     if @is_waiting(job) { result.has(job) }
   }
 
-  jobs.filter(job => not @has_done(job) and not @is_running(job.id) and @turn_of(job.id) is none)
+  jobs.filter(job => not job.is_done and not @is_running(job.id) and not @has_had(job.id))
 }
 
 // The ids of the jobs that have had their turn, and aren't done.

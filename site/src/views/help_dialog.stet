@@ -16,7 +16,8 @@ pub view HelpDialog(on.close) {
         <li><b>"Sketch your horizon"</b>" along the tops of your trees and roofs."</li>
         <li>
           <b>"List your jobs."</b>
-          " They're fitted into the strongest part of the pass, and one starts only if there's enough clear sky left for it."
+          " They're fitted into the strongest part of the pass, and one starts only if there's enough clear sky left for it. "
+          "A job can wait for another, or be due on every pass."
         </li>
         <li>
           <b>"Rehearse,"</b>

@@ -11,6 +11,7 @@ pub view JobDialog(job: Job?, on.close) {
   var kind = job?.kind else Kind.listen
   var seconds: Int? = job?.seconds else 60
   var waits_for: Int? = job?.waits_for
+  var is_every_pass = job?.is_every_pass else false
   var problem: Text? = none
   live title = if job is none { "Add a job" } else { "Edit the job" }
 
@@ -20,7 +21,7 @@ pub view JobDialog(job: Job?, on.close) {
     if trimmed.is_empty() {
       @problem = "Give the job a name."
     } else if length is some(valid) {
-      form = Form { name: trimmed, kind: @kind, seconds: valid, waits_for: @waits_for, is_every_pass: false }
+      form = Form { name: trimmed, kind: @kind, seconds: valid, waits_for: @waits_for, is_every_pass: @is_every_pass }
       if jobs.save(job?.id, form) { return on.close() }
       @waits_for = none
       @problem = "The list has changed, and this job can no longer wait for that one."
@@ -49,6 +50,7 @@ pub view JobDialog(job: Job?, on.close) {
           }
         </select>
       </label>
+      <label><input type="checkbox" checked={edit @is_every_pass}/>"Every pass"</label>
       if @problem is some(message) { <p class="alert danger" role="alert">{message}</p> }
       <footer>
         <button type="button" on.click={on.close()}>"Cancel"</button>

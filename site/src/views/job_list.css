@@ -11,5 +11,7 @@
 .about b { font-weight: 600; }
 .about small { display: flex; flex-wrap: wrap; gap: 0 0.75rem; color: var(--muted-foreground); }
 .kind { display: inline-flex; align-items: center; gap: 0.3rem; color: var(--kind); }
+.rule { display: inline-flex; gap: 0.3rem; color: var(--foreground); }
+.rule :global(svg) { flex: none; height: 1lh; }
 .fate.later { color: #c7b4ff; }
 .finished b { color: var(--muted-foreground); text-decoration: line-through; }

@@ -2,6 +2,7 @@
 import icons { Icon }
 import extra/sortable { Sortable }
 import ../jobs
+import ../on_air
 import ../rules/agenda
 import ../rules/job { Job, Kind }
 import ../rules/waits
@@ -42,12 +43,17 @@ pub view JobList() {
 }
 
 view JobRow(job: Job, on.edit) {
+  live is_ticked = job.is_done or on_air.ticked.has(job.id)
+
   <div class="job {job.kind.name}" class.finished={job.is_done}>
     <input
       type="checkbox"
       aria-label="{job.name} is done"
-      checked={job.is_done}
-      on.change={jobs.set_done(job.id, checked)}
+      checked={@is_ticked}
+      disabled={job.is_every_pass and not on_air.can_tick}
+      on.change={
+        if job.is_every_pass { on_air.tick(job.id, checked) } else { jobs.set_done(job.id, checked) }
+      }
     />
     <div class="about">
       <b>{job.name}</b>
@@ -55,11 +61,16 @@ view JobRow(job: Job, on.edit) {
         <span class="kind">
           <KindIcon kind={job.kind}/>"{job.kind.verb} {wording.span(job.seconds)}"
         </span>
+        if job.is_every_pass { <span class="rule"><Icon name={icons.repeat}/>"Every pass"</span> }
         if waits.awaited_by(jobs.all, job) is some(awaited) {
-          <span class="rule">"Waits for {awaited.name}"</span>
+          <span class="rule"><Icon name={icons.hourglass}/>"Waits for {awaited.name}"</span>
         }
         <Fate job={job}/>
-        if job.times_carried > 0 and not job.is_done {
+        if job.is_every_pass {
+          if jobs.logbook.last_done(job) is some(at) {
+            <span class="last-done">"Last done {wording.day_and_time(at)}"</span>
+          }
+        } else if job.times_carried > 0 and not job.is_done {
           <span class="waited warning">
             "Left over from {job.times_carried.with_noun("pass", "passes")}"
           </span>
@@ -87,7 +98,7 @@ view Fate(job: Job) {
     match booking.standing {
       :running => <span class="fate">"Now"</span>
       :done => <span class="fate">"Rehearsed on pass {pass + 1}"</span>
-      _ if pass > session.shown => <span class="fate later">
+      _ if pass > session.shown and not job.is_every_pass => <span class="fate later">
         "Carried to pass {pass + 1}, at {at}"
       </span>
       else => <span class="fate">"Pass {pass + 1}, at {at}"</span>
@@ -95,6 +106,8 @@ view Fate(job: Job) {
   } else if waits.awaited_by(jobs.all, job) is some(awaited)
       and session.agendas.any(it => it.held_back.has(job.id)) {
     <span class="fate warning">"Not planned, waiting for {awaited.name}"</span>
+  } else if job.is_every_pass and session.agendas.last()?.contact.has_had(job.id) == true {
+    <span class="fate">"No more passes in the table"</span>
   } else {
     <span class="fate danger">"No room on any pass to come"</span>
   }
