@@ -250,9 +250,12 @@ fn strongest_start(sky: Sky, earliest: Int, latest: Int, seconds: Int) -> Int {
     sky.signal(start, seconds) <= sky.signal(result, seconds)
   }
 
-  var best = earliest
+  var best = earliest, best_signal = sky.signal(earliest, seconds)
   for start in earliest..=latest {
-    if sky.signal(start, seconds) > sky.signal(best, seconds) { best = start }
+    invariant best_signal == sky.signal(best, seconds)
+
+    signal = sky.signal(start, seconds)
+    if signal > best_signal { (best, best_signal) = (start, signal) }
   }
 
   best
