@@ -66,8 +66,8 @@ pub fn switch_every_pass(tab: BrowserTab, name: Str) {
   tab.click("Save")
 }
 
-// The flyby with these jobs. Request and Wake transmit for 35 seconds, and the others listen for 61.
-// Reply waits for Request, and Wake and Status are for every pass.
+// The flyby with these jobs. Request and Wake transmit for 35 seconds, and the others listen
+// for 61. Reply waits for Request, and Wake and Status are for every pass.
 pub fn open_routine(names: [Str]) -> BrowserTab {
   tab = open_flyby()
   for name in names {

@@ -33,7 +33,9 @@ pub live agendas = @rehearsal.outlook(station.skies, jobs.all, @upcoming, ticked
 
 // The shown pass as it's planned, with nothing rehearsed.
 live unplayed = Rehearsal { pass: @shown, second: -lead_in_seconds }
-pub live planned = @unplayed.outlook(station.skies, jobs.all, @upcoming, ticked: on_air.ticked)[@shown]
+
+pub live planned =
+  @unplayed.outlook(station.skies, jobs.all, @upcoming, ticked: on_air.ticked)[@shown]
 
 pub fn choose(index: Size) { go_to(index, -lead_in_seconds) }
 

@@ -50,16 +50,7 @@ pub spec fn Agenda.holds_up(self, job: Job, awaited: Job) -> Bool {
   job.waits_for == awaited.id and not awaited.is_done and not is_planned(@ahead, awaited.id)
 }
 
-// The job that each planned one waits for is done, or running, or planned before it.
-pub spec fn Agenda.keeps_order(self, awaited: Job) -> Bool {
-  every later, slot in @ahead {
-    if slot.job.waits_for == awaited.id {
-      @contact.has_done(awaited)
-        or @contact.is_running(awaited.id)
-        or any earlier in 0..later { @ahead[earlier].job.id == awaited.id }
-    }
-  }
-}
+pub spec fn Agenda.keeps_order(self, awaited: Job) -> Bool { @contact.keeps_order(@ahead, awaited) }
 
 // The contact's job goes on just while its stretch lasts, and no other is started.
 pub spec fn Agenda.goes_on_from(self, contact: Contact, sky: Sky, now: Int) -> Bool {
@@ -164,17 +155,22 @@ pub spec fn are_apart(agendas: [Agenda], jobs: [Job]) -> Bool {
   }
 }
 
-// Each pass from `first` on is offered every job that's left by those before it, unless it waits
-// for one that's left too and isn't planned there. If that one is planned there, it comes first.
+// Each pass from `first` on takes up what's left by those before it.
 pub spec fn carries_on(agendas: [Agenda], skies: [Sky], jobs: [Job], first: Int) -> Bool {
   0 <= first and agendas.size <= skies.size and every index in first..agendas.size {
-    every job in jobs {
-      if is_left_by(agendas[..index], job) {
-        agendas[index].keeps_order(job)
-          and (agendas[index].offers(skies[index], job) or any awaited in jobs {
-            is_left_by(agendas[..index], awaited) and agendas[index].holds_up(job, awaited)
-          })
-      }
+    agendas[index].takes_up(skies[index], agendas[..index], jobs)
+  }
+}
+
+// This pass is offered every job that's left by the earlier ones, unless it waits for one that's
+// left too and isn't planned here. A job that's left comes before any here that waits for it.
+spec fn Agenda.takes_up(self, sky: Sky, earlier: [Agenda], jobs: [Job]) -> Bool {
+  opaque
+  every job in jobs {
+    if is_left_by(earlier, job) {
+      @keeps_order(job)
+        and (@offers(sky, job)
+          or any awaited in jobs { is_left_by(earlier, awaited) and @holds_up(job, awaited) })
     }
   }
 }
@@ -206,6 +202,7 @@ pub fn outlook(skies: [Sky], jobs: [Job], begun: [Agenda]) -> List<Agenda> {
     }
 
     agenda = Agenda.at(skies[index], left, Contact(), 0)
+    prove agenda.takes_up(skies[index], agendas, jobs)
     left = agenda.due_next(left)
     agendas.push(agenda)
   }

@@ -1,7 +1,7 @@
 // What has happened so far on one pass. Times are seconds into that pass.
 import json { Json }
 import ./job { Job }
-import ./planner { Slot, changeover_seconds, longest_spare }
+import ./planner { Slot, changeover_seconds, free_after, is_planned, longest_spare }
 import ./sky { Sky }
 import ./waits
 
@@ -198,11 +198,43 @@ pub fn Contact.just_left_unfinished(self, now: Int) -> Job? {
 pub fn Contact.done_count(self) -> Int { @turns.count(turn => turn.outcome == :done) }
 
 pub fn Contact.next_slot(self, sky: Sky, jobs: [Job], now: Int) -> Slot? {
-  planner.next_slot(sky, @waiting(jobs), @free_at(now), missed: @missed(jobs))
+  claim if @running is none and result is some(slot) { @is_free(slot.job, jobs) }
+  claim if @is_ready_for(sky, jobs, now) { result is not none }
+
+  (waiting, missed) = (@waiting(jobs), @missed(jobs))
+  prove every job in waiting { not @has_done(job) }
+  prove every job in jobs {
+    if @is_free(job, jobs) { planner.still_awaited(job, waiting, missed) is none }
+  }
+
+  planner.next_slot(sky, waiting, @free_at(now), missed: missed)
+}
+
+// If a job in `ahead` waits for this one, then this is done, or running, or planned before it.
+pub spec fn Contact.keeps_order(self, ahead: [Slot], awaited: Job) -> Bool {
+  every later, slot in ahead {
+    if slot.job.waits_for == awaited.id {
+      @has_done(awaited)
+        or @is_running(awaited.id)
+        or any earlier in 0..later { ahead[earlier].job.id == awaited.id }
+    }
+  }
 }
 
 // The jobs that are still to come on this pass, if the running one gets done.
 pub fn Contact.ahead(self, sky: Sky, jobs: [Job], now: Int) -> List<Slot> {
+  claim every awaited in jobs { @keeps_order(result, awaited) }
+  claim if @is_unused() and now == 0 {
+    every job in jobs {
+      job.is_done
+        or is_planned(result, job.id)
+        or not sky.has_room(free_after(result, 0), job.seconds)
+        or any awaited in jobs {
+          job.waits_for == awaited.id and not awaited.is_done and not is_planned(result, awaited.id)
+        }
+    }
+  }
+
   planner.plan(sky, @waiting(jobs), @free_at(now), missed: @missed(jobs))
 }
 
@@ -232,6 +264,14 @@ fn Contact.waiting(self, jobs: [Job]) -> List<Job> {
 
 // The ids of the jobs that have had their turn, and aren't done.
 fn Contact.missed(self, jobs: [Job]) -> List<Int> {
+  claim every job in jobs {
+    @has_done(job) or @is_running(job.id) or @is_waiting(job) or result.has(job.id)
+  }
+
+  claim every id in result {
+    @has_started(id) and any job in jobs { job.id == id and not @has_done(job) }
+  }
+
   jobs.filter(job => @turn_of(job.id) is not none and not @has_done(job)).map(job => job.id)
 }
 

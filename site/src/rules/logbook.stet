@@ -146,6 +146,7 @@ pub fn Logbook.set_done(edit self, id: Int, is_done: Bool, now: Int) {
 // Ticks or unticks an every-pass job, which only works while the pass is under way.
 pub fn Logbook.tick_on(edit self, pass: Pass, id: Int, is_done: Bool, now: Int) {
   claim if not pass.is_under_way(now) { identical(self, old self) }
+  claim if (old self).is_sound() { are_same_jobs(@jobs, old @jobs) }
 
   if not pass.is_under_way(now) or not @jobs.any(job => job.id == id and job.is_every_pass) {
     return
@@ -182,7 +183,10 @@ pub fn Logbook.remove(edit self, id: Int) -> (Size, Job)? {
   position = try @jobs.find_where(job => job.id == id)
   if @visit.contact.is_running(id) { @visit.contact.forget(id) }
   @is_stand_in = false
-  (position, @jobs.remove(position))
+  spec before = @jobs
+  removed = @jobs.remove(position)
+  proof waits.stay_in_chains_without(before, @jobs, removed)
+  (position, removed)
 }
 
 // If the job that it waited for has been removed since, it comes back with no wait.
@@ -205,6 +209,11 @@ pub fn Logbook.move_to(edit self, id: Int, position: Size) {
 pub fn Logbook.end_job(edit self, id: Int, outcome: Outcome, now: Int) {
   // Carrying a job over leaves it on the list, and still to do.
   claim if outcome == :unfinished { @jobs == old @jobs }
+
+  // So does finishing an every-pass job.
+  claim every job in old @jobs {
+    if job.is_every_pass { @jobs.has(job) }
+  }
 
   // However it ends, its turn stays on the record.
   claim every other: Int {

@@ -76,6 +76,19 @@ fn share_out(sky: Sky, jobs: [Job], from: Int, missed: [Int]) -> List<Room> {
   // A job that's too long for the whole pass mustn't come between the links of a chain.
   order = pick_order(jobs).filter(job => sky.stretches.any(it => job.seconds <= it.end - it.start))
   for position, job in order {
+    invariant are_sound(rooms, sky, jobs, from) and starts_free(rooms, jobs, missed)
+    invariant every _, index in room_of { index < rooms.size and rooms[index].first is not none }
+    invariant if position < chain_end {
+      earliest < rooms.size and rooms[earliest].first is not none
+    }
+
+    invariant if rooms.all(room => room.first is none) {
+      every passed in order[..position] {
+        still_awaited(passed, jobs, missed) is not none
+          or every room in rooms { not room.can_take(passed) }
+      }
+    }
+
     if position >= chain_end {
       awaited = still_awaited(job, jobs, missed)
       earliest = if awaited is some(id) { room_of.get(id) else continue } else { 0 }

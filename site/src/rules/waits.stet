@@ -19,6 +19,23 @@ spec fn is_ring(ids: [Int], jobs: [Job]) -> Bool {
   }
 }
 
+// Taking out a job that nothing waits for leaves the other chains as they were.
+pub proof fn stay_in_chains_without(before: [Job], after: [Job], removed: Job) {
+  claim if are_in_chains(before)
+      and before.all(job => job.waits_for != removed.id and (job == removed or after.has(job)))
+      and after.all(job => before.has(job) and job.id != removed.id) {
+    are_in_chains(after)
+  }
+
+  prove every ids: List<Int> {
+    if is_ring(ids, after)
+        and before.all(job => job.waits_for != removed.id and (job == removed or after.has(job)))
+        and after.all(job => before.has(job) and job.id != removed.id) {
+      is_ring(ids.filter(id => id != removed.id), before)
+    }
+  }
+}
+
 pub fn are_sound(jobs: [Job]) -> Bool {
   claim if result { are_in_chains(jobs) }
 
@@ -27,8 +44,25 @@ pub fn are_sound(jobs: [Job]) -> Bool {
 
 // Whether the job's waits lead to a job that waits for nothing.
 fn has_first_link(jobs: [Job], job: Job) -> Bool {
+  claim if result {
+    job.waits_for is none or any it in jobs { job.waits_for == it.id }
+  }
+
+  claim if result and jobs.has(job) {
+    every ids: List<Int> { not (is_ring(ids, jobs) and ids.has(job.id)) }
+  }
+
   var next = job.waits_for
   for _ in jobs {
+    invariant next == job.waits_for or any it in jobs { job.waits_for == it.id }
+
+    // Following the waits never leads out of a ring.
+    invariant every ids: List<Int> {
+      if jobs.has(job) and is_ring(ids, jobs) and ids.has(job.id) {
+        next is some(id) and ids.has(id)
+      }
+    }
+
     id = next else return true
     awaited = jobs.first_where(it => it.id == id) else return false
     next = awaited.waits_for
@@ -58,9 +92,16 @@ pub fn pick_order(jobs: [Job]) -> List<Job> {
 
   var order = List<Job>(), is_ordered = List.filled(jobs.size, false)
   for index in 0..jobs.size {
+    invariant is_ordered.size == jobs.size and every earlier in 0..index { is_ordered[earlier] }
+    invariant every at, job in jobs { not is_ordered[at] or order.has(job) }
+
     place = order.size
     var next: Size? = index
     while next is some(link) and not is_ordered[link] {
+      invariant is_ordered.size == jobs.size and every earlier in 0..index { is_ordered[earlier] }
+      invariant every at, job in jobs { not is_ordered[at] or order.has(job) }
+      invariant is_ordered[index] or next == index
+
       order.insert(place, jobs[link])
       is_ordered[link] = true
       id = jobs[link].waits_for else break

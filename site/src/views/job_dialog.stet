@@ -21,7 +21,14 @@ pub view JobDialog(job: Job?, on.close) {
     if trimmed.is_empty() {
       @problem = "Give the job a name."
     } else if length is some(valid) {
-      form = Form { name: trimmed, kind: @kind, seconds: valid, waits_for: @waits_for, is_every_pass: @is_every_pass }
+      form = Form {
+        name: trimmed,
+        kind: @kind,
+        seconds: valid,
+        waits_for: @waits_for,
+        is_every_pass: @is_every_pass,
+      }
+
       if jobs.save(job?.id, form) { return on.close() }
       @waits_for = none
       @problem = "The list has changed, and this job can no longer wait for that one."

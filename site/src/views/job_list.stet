@@ -52,7 +52,11 @@ view JobRow(job: Job, on.edit) {
       checked={@is_ticked}
       disabled={job.is_every_pass and not on_air.can_tick}
       on.change={
-        if job.is_every_pass { on_air.tick(job.id, checked) } else { jobs.set_done(job.id, checked) }
+        if job.is_every_pass {
+          on_air.tick(job.id, checked)
+        } else {
+          jobs.set_done(job.id, checked)
+        }
       }
     />
     <div class="about">
@@ -61,7 +65,9 @@ view JobRow(job: Job, on.edit) {
         <span class="kind">
           <KindIcon kind={job.kind}/>"{job.kind.verb} {wording.span(job.seconds)}"
         </span>
-        if job.is_every_pass { <span class="rule"><Icon name={icons.repeat}/>"Every pass"</span> }
+        if job.is_every_pass {
+          <span class="rule"><Icon name={icons.repeat}/>"Every pass"</span>
+        }
         if waits.awaited_by(jobs.all, job) is some(awaited) {
           <span class="rule"><Icon name={icons.hourglass}/>"Waits for {awaited.name}"</span>
         }
