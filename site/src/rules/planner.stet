@@ -76,6 +76,7 @@ fn share_out(sky: Sky, jobs: [Job], from: Int, missed: [Int]) -> List<Room> {
   // A job that's too long for the whole pass mustn't come between the links of a chain.
   order = pick_order(jobs).filter(job => sky.stretches.any(it => job.seconds <= it.end - it.start))
   for position, job in order {
+    // A job that waits is only put in or after a room that has a job, so it never comes first.
     invariant are_sound(rooms, sky, jobs, from) and starts_free(rooms, jobs, missed)
     invariant every _, index in room_of { index < rooms.size and rooms[index].first is not none }
     invariant if position < chain_end {

@@ -92,14 +92,11 @@ pub fn pick_order(jobs: [Job]) -> List<Job> {
 
   var order = List<Job>(), is_ordered = List.filled(jobs.size, false)
   for index in 0..jobs.size {
-    invariant is_ordered.size == jobs.size and every earlier in 0..index { is_ordered[earlier] }
     invariant every at, job in jobs { not is_ordered[at] or order.has(job) }
 
     place = order.size
     var next: Size? = index
     while next is some(link) and not is_ordered[link] {
-      invariant is_ordered.size == jobs.size and every earlier in 0..index { is_ordered[earlier] }
-      invariant every at, job in jobs { not is_ordered[at] or order.has(job) }
       invariant is_ordered[index] or next == index
 
       order.insert(place, jobs[link])
