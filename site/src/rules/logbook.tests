@@ -1,3 +1,5 @@
+import random
+import ./agenda { live_outlook }
 import ./flyby { any_sky, sky_hidden_in }
 import ./pass { Pass }
 import ./prompt { prompt_at }
@@ -260,4 +262,94 @@ test "an every-pass job that becomes a one-off is finished just if its tick is s
   expect logbook.jobs[0].is_done == (now == 599)
   expect logbook.contact_on(0).has_done(logbook.jobs[0]) == (now == 599)
   expect status_last_done(logbook) == 300
+}
+
+// What's done, by the ticket's words. A job is in `finished` for good, and in `ticked` for one
+// pass.
+data Model { finished: Set<Int> = Set(), ticked: Set<Int> = Set(), had_turn: Set<Int> = Set() }
+
+fn Model.is_done(self, id: Int) -> Bool { @finished.has(id) or @ticked.has(id) }
+
+fn Model.set_done(edit self, job: Job, is_done: Bool) {
+  edit ids = if job.is_every_pass { @ticked } else { @finished }
+  if is_done { _ = ids.add(job.id) } else { _ = ids.swap_remove(job.id) }
+  if not is_done { _ = @had_turn.swap_remove(job.id) }
+}
+
+fn Model.switch_every_pass(edit self, job: Job) {
+  if not @is_done(job.id) { return }
+  _ = @finished.swap_remove(job.id)
+  _ = @ticked.swap_remove(job.id)
+  if job.is_every_pass {
+    _ = @finished.add(job.id)
+  } else if @had_turn.has(job.id) {
+    _ = @ticked.add(job.id)
+  }
+}
+
+// One thing that the operator might do during a pass.
+fn Model.act(edit self, edit logbook: Logbook, edit rng: random.Rng, pass: Pass, now: Int) {
+  job = copy logbook.jobs[rng.below(logbook.jobs.size)]
+  (name, kind, seconds, waits_for, is_every_pass) =
+    (job.name, job.kind, job.seconds, job.waits_for, job.is_every_pass)
+  form = Form { name, kind, seconds, waits_for, is_every_pass }
+  prompted = logbook.contact_on(pass.start).running?.job.id
+  match rng.below(8) {
+    0 => _ = logbook.save(job.id, Form { ..form, waits_for: 1 + rng.below(6) }, now)
+    1 => {
+      expect logbook.save(job.id, Form { ..form, is_every_pass: not is_every_pass }, now)
+      @switch_every_pass(job)
+    }
+    2 => {
+      is_done = not @is_done(job.id)
+      if is_every_pass {
+        logbook.tick_on(pass, job.id, is_done, now)
+      } else {
+        logbook.set_done(job.id, is_done, now)
+      }
+
+      @set_done(job, is_done)
+    }
+    3 => logbook.move_to(job.id, 0)
+    else => if logbook.jobs.first_where(it => it.id == prompted) is some(it) {
+      (ended, is_done) = (copy it, rng.below(2) == 0)
+      logbook.end_job(ended.id, if is_done { :done } else { :unfinished }, now)
+      if is_done { @set_done(ended, true) }
+    }
+  }
+}
+
+test "over three passes, no job starts too soon, is lost, or is done for the wrong pass" (
+  seed: u32,
+) {
+  set_time_limit(2m)
+  var rng = random.new(seed), logbook = Logbook(), model = Model {}
+  for _ in 0..5 { logbook.add("Job", :listen, 20 + rng.below(40)) }
+  skies = List.filled_by(4, index => pass_at(6000 * index))
+  for index, sky in skies[..3] {
+    (model.ticked, model.had_turn) = (Set(), Set())
+    for second in 300..600 by 20 {
+      now = sky.pass.start + second
+      model.act(edit logbook, edit rng, sky.pass, now)
+      before = logbook.contact_on(sky.pass.start).running
+      logbook.follow(sky, now)
+      contact = logbook.contact_on(sky.pass.start)
+      if contact.running is some(slot) and contact.running != before {
+        expect not model.is_done(slot.job.id) and model.had_turn.add(slot.job.id)
+        if slot.job.waits_for is some(awaited) { expect model.is_done(awaited) }
+      }
+
+      expect Set.of(logbook.ticked_on(sky.pass, now)) == model.ticked
+      expect Set.of(logbook.jobs.filter(job => job.is_done).map(job => job.id)) == model.finished
+    }
+
+    // All five jobs fit on a clear pass, so each that's due has to be planned.
+    agendas = live_outlook(skies, logbook.jobs, index, logbook.contact_on(sky.pass.start), 600)
+    for job in logbook.jobs {
+      passes = agendas.count(it => it.ahead.any(slot => slot.job.id == job.id))
+      expect passes == if job.is_every_pass { 3 - index } else { Int(not model.is_done(job.id)) }
+    }
+
+    expect Logbook.from_text(json.encode(logbook)) == logbook
+  }
 }
