@@ -13,6 +13,15 @@ pub data Turn { slot: Slot, end: Int, outcome: Outcome }
 // An every-pass job that was ticked off without having a turn.
 pub data Tick { id: Int, second: Int }
 
+// Why the operator can't start a job now.
+pub type Refusal =
+  | busy(running: Job)
+  | not_to_do
+  | had_turn(Job)
+  | waiting(awaited: Job)
+  | hidden
+  | too_long(Job)
+
 pub type Contact {
   pub readonly running: Slot?,
   pub readonly turns: List<Turn>,
@@ -26,8 +35,8 @@ pub type Contact {
   claim if @running is some(slot) {
     every turn in @turns { turn.slot.job.id != slot.job.id }
   }
-  // Only `advance` ever starts a job, so its claims cover every start.
-  claim every method except [advance] { @running is none or @running == old @running }
+  // Only `advance` and `start_job` ever start a job, so their claims cover every start.
+  claim every method except [advance, start_job] { @running is none or @running == old @running }
 
 pub Contact is Json
 
@@ -114,6 +123,23 @@ pub fn Contact.advance(edit self, sky: Sky, jobs: [Job], now: Int) {
   @stop_if_broken(sky, now)
   if @running is not none { return }
   if @next_slot(sky, jobs, now) is some(slot) and slot.start == now { @running = slot }
+}
+
+// Starts a job at the operator's word, whatever the plan says, and with no changeover.
+pub fn Contact.start_job(edit self, sky: Sky, jobs: [Job], id: Int, now: Int) -> Refusal? {
+  if @running is some(slot) { return :busy(slot.job) }
+  job = jobs.first_where(it => it.id == id and not @has_done(it)) else return :not_to_do
+  if @has_had(id) { return :had_turn(job) }
+  if jobs.first_where(it => job.waits_for == it.id and not @has_done(it)) is some(awaited) {
+    return :waiting(awaited)
+  }
+
+  if not sky.is_clear(now) { return :hidden }
+
+  // A press comes partway through a second, so the job's whole length has to fit after that one.
+  if sky.clear_until(now) - (now + 1) < job.seconds { return :too_long(job) }
+  @running = Slot { job, start: now }
+  none
 }
 
 // No job is running, and a waiting one is free to start and has room, from `now` on and after any

@@ -1,7 +1,7 @@
 // The list of jobs, in order of importance, and what has become of them on the air. Times here are
 // in seconds since 1970.
 import json { Json }
-import ./contact { Contact, Outcome, is_unbroken }
+import ./contact { Contact, Outcome, Refusal, is_unbroken }
 import ./job { Job, Kind, Length }
 import ./pass { Pass }
 import ./sky { Sky }
@@ -280,17 +280,32 @@ pub fn Logbook.follow(edit self, sky: Sky, now: Int) {
   // The passing of time never loses a job, reorders them, or counts one as done.
   claim are_same_jobs(@jobs, old @jobs)
 
-  second = now - sky.pass.start
+  @catch_up(sky, now)
+  if sky.pass.is_under_way(now) { @visit.contact.advance(sky, @jobs, now - sky.pass.start) }
+}
+
+// Starts a job at the operator's word, or else changes nothing and returns why.
+pub fn Logbook.start_job(edit self, sky: Sky, id: Int, now: Int) -> Refusal? {
+  if not sky.pass.is_under_way(now) { return :hidden }
+
+  // Just after going live, the clock hasn't yet ticked, and the record may be an old one.
+  var changed = copy self
+  changed.catch_up(sky, now)
+  refusal = changed.visit.contact.start_job(sky, changed.jobs, id, now - sky.pass.start)
+  if refusal is none { self = changed }
+  refusal
+}
+
+// Ends whatever is over by now, and opens the visit to a pass that's under way. It starts no job.
+fn Logbook.catch_up(edit self, sky: Sky, now: Int) {
   if @visit.start == sky.pass.start {
     // A new table may have moved the end of the pass.
     @visit.end = sky.pass.end()
-    @visit.contact.stop_if_broken(sky, second)
+    @visit.contact.stop_if_broken(sky, now - sky.pass.start)
   }
 
   if @visit.is_open and now >= @visit.end { @close_visit() }
-  if not sky.pass.is_under_way(now) { return }
-  @open_visit(sky.pass)
-  @visit.contact.advance(sky, @jobs, second)
+  if sky.pass.is_under_way(now) { @open_visit(sky.pass) }
 }
 
 fn Logbook.open_visit(edit self, pass: Pass) {

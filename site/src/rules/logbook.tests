@@ -264,6 +264,69 @@ test "an every-pass job that becomes a one-off is finished just if its tick is s
   expect status_last_done(logbook) == 300
 }
 
+test "a job that's started by hand has had its turn, however it ends" {
+  var logbook = two_jobs()
+  expect logbook.start_job(pass_at(0), 2, 100) is none and running(logbook) == "Command"
+  expect logbook.jobs == two_jobs().jobs
+  logbook.end_job(2, each(Outcome.done, Outcome.unfinished), 120)
+  run(edit logbook, 121, 600)
+  expect logbook.contact_on(0).turns.map(turn => (turn.slot.job.id, turn.slot.start))
+    == [(2, 100), (1, 270)]
+}
+
+// Why the job isn't started. That has to leave the logbook as it was.
+fn refusal(logbook: Logbook, sky: Sky, id: Int, now: Int) -> Refusal? {
+  var pressed = copy logbook
+  found = pressed.start_job(sky, id, now)
+  expect (pressed == logbook) == (found is not none)
+  found
+}
+
+test "a job is started by hand only in view, and if all of it fits after the second of the press" {
+  (logbook, sky) = (two_jobs(), sky_hidden_in([(141, 160)]))
+  for now in [0, 104, 160, 563] { expect refusal(logbook, sky, 2, now) is none }
+  for now in [105, 140, 564, 599] { expect refusal(logbook, sky, 2, now) is some(:too_long(_)) }
+  for now in [-1, 141, 159, 600] { expect refusal(logbook, sky, 2, now) is some(:hidden) }
+}
+
+test "a job isn't started by hand over another, for a second turn, or if it's done or gone" {
+  var logbook = two_jobs()
+  (sky, status) = (pass_at(0), copy logbook.jobs[0])
+  run(edit logbook, 250, 250)
+  for id in [1, 2] { expect refusal(logbook, sky, id, 400) == some(:busy(status)) }
+  logbook.end_job(1, :unfinished, 400)
+  expect refusal(logbook, sky, 1, 400) == some(:had_turn(status))
+  expect refusal(logbook, sky, 2, 400) is none
+  logbook.set_done(2, true, 400)
+  for id in [2, 3] { expect refusal(logbook, sky, id, 400) is some(:not_to_do) }
+}
+
+test "a job that waits for an every-pass one is started by hand only where that's been done" {
+  var logbook = routine()
+  expect refusal(logbook, pass_at(0), 2, 100) == some(:waiting(logbook.jobs[0]))
+  logbook.tick_on(pass_at(0).pass, 1, true, 100)
+  expect refusal(logbook, pass_at(0), 2, 100) is none
+  expect refusal(logbook, pass_at(0), 1, 100) is some(:not_to_do)
+  expect refusal(logbook, pass_at(6000), 2, 6100) is some(:waiting(_))
+  expect refusal(logbook, pass_at(6000), 1, 6100) is none
+}
+
+test "a job that was left running before a tree doesn't hold up a start by hand" {
+  var logbook = two_jobs()
+  run(edit logbook, 250, 250)
+  expect logbook.start_job(sky_hidden_in([(341, 360)]), 2, 400) is none
+  expect running(logbook) == "Command"
+  expect logbook.contact_on(0).turns.map(turn => (turn.end, turn.outcome)) == [(341, :unfinished)]
+}
+
+test "a start by hand closes an earlier pass that was left open" {
+  var logbook = two_jobs()
+  run(edit logbook, 250, 250)
+  expect logbook.start_job(pass_at(6000), 1, 6100) is none
+  expect logbook.contact_on(6000).running?.start == 100
+  expect logbook.jobs.map(job => (job.is_done, job.times_carried)) == [(false, 1), (false, 1)]
+}
+
 // What's done, by the ticket's words. A job is in `finished` for good, and in `ticked` for one
 // pass.
 data Model { finished: Set<Int> = Set(), ticked: Set<Int> = Set(), had_turn: Set<Int> = Set() }
