@@ -119,3 +119,17 @@ test "the prompts follow the device's clock when it leaps, either way"
     expect prompt_of(tab)[0] == order
   }
 }
+
+test "Start now goes by the device's clock, even if that has leapt since the last tick"
+    with Watch = StoppedWatch {} {
+  tab = open_flyby()
+  add_job(tab, "Command", "Transmit", 36)
+  set_horizon(tab, 30, 44, 80)
+  tab.click("Go live")
+  Watch.set(100)
+  wait(1s)
+  Watch.set(350)
+  tab.click(css(".job button", text: "Start now"))
+  expect tab.is_visible("The satellite is behind your horizon.")
+  expect prompt_of(tab)[0] != "Transmit now"
+}

@@ -113,3 +113,23 @@ pub fn wait_until(second: Int) {
   target = Moment.from_ms((flyby_start + second) * 1000 + 500)
   wait(target - Clock.now())
 }
+
+pub fn names(tab: BrowserTab) -> List<Text> { tab.texts(css(".job b")) }
+pub fn fates(tab: BrowserTab) -> List<Text> { tab.texts(css(".fate")) }
+
+// The times and calls of the jobs' lines on the cue sheet.
+pub fn calls(tab: BrowserTab) -> List<Text> {
+  lines = tab.texts(css(".cues .time, .cues .topic, .cues .call")).chunks(3).list()
+  lines.filter(line => line[1] is "Listen" | "Transmit").map(line => "{line[0]} {line[2]}")
+}
+
+// Closes the tab, and goes live in a new one just before this second, so that few ticks have to
+// run.
+pub fn live_at(tab: BrowserTab, second: Int) -> BrowserTab {
+  tab.close()
+  wait_until(second - 1)
+  later = open_tab("/")
+  later.click("Go live")
+  wait_until(second)
+  later
+}

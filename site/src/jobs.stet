@@ -7,6 +7,7 @@ import ./rules/example
 import ./rules/logbook { Form, Logbook }
 import ./rules/origins { Origin }
 import ./rules/pass { Pass }
+import ./rules/script { refusal_words }
 import ./rules/sky { Sky }
 import ./rules/waits
 
@@ -48,6 +49,17 @@ pub fn tick_on(pass: Pass, id: Int, is_done: Bool) {
 }
 
 pub fn move_to(id: Int, position: Size) { @saved.change(it => it.move_to(id, position)) }
+
+pub fn start_job(sky: Sky, id: Int) {
+  // The last tick may be long past if the device has slept, and another tab may have started a job.
+  now = clock.seconds_now()
+  @saved.read_again()
+
+  // A press that's refused saves nothing.
+  var trial = copy @logbook
+  if trial.start_job(sky, id, now) is some(refusal) { return toasts.show(refusal_words(refusal)) }
+  record(it => { _ = it.start_job(sky, id, now) })
+}
 
 pub fn end_job(id: Int, outcome: Outcome) {
   now = clock.now

@@ -23,9 +23,10 @@ pub live agendas =
 
 // The every-pass jobs that are done on the pass that's under way, even if it's no longer followed.
 pub live ticked = jobs.logbook.ticked_on(station.passes[@shown], clock.now)
-pub live can_tick = @is_live and station.passes[@shown].is_under_way(clock.now)
+pub live is_mid_pass = @is_live and station.passes[@shown].is_under_way(clock.now)
 
 pub fn tick(id: Int, is_done: Bool) { jobs.tick_on(station.passes[@shown], id, is_done) }
+pub fn start_job(id: Int) { jobs.start_job(station.skies[@shown], id) }
 
 pub fn go_live() {
   is_under_way = station.passes.any(pass => pass.is_under_way(clock.now))

@@ -1,31 +1,13 @@
 // Jobs that wait for others, and jobs for every pass, through the whole page.
 import test_tabs { BrowserTab, css, open_tab, role, wait }
 import ./helpers {
-  open_flyby, open_routine, prompt_of, seek, set_horizon, set_wait, switch_every_pass, wait_until,
+  calls, fates, live_at, names, open_flyby, open_routine, prompt_of, seek, set_horizon, set_wait,
+  switch_every_pass, wait_until,
 }
 
 with test_tabs
 
-fn names(tab: BrowserTab) -> List<Text> { tab.texts(css(".job b")) }
 fn rules(tab: BrowserTab) -> List<Text> { tab.texts(css(".job .rule")) }
-fn fates(tab: BrowserTab) -> List<Text> { tab.texts(css(".fate")) }
-
-// The times and calls of the jobs' lines on the cue sheet.
-fn calls(tab: BrowserTab) -> List<Text> {
-  lines = tab.texts(css(".cues .time, .cues .topic, .cues .call")).chunks(3).list()
-  lines.filter(line => line[1] is "Listen" | "Transmit").map(line => "{line[0]} {line[2]}")
-}
-
-// Closes the tab, and goes live in a new one just before this second, so that few ticks have to
-// run.
-fn live_at(tab: BrowserTab, second: Int) -> BrowserTab {
-  tab.close()
-  wait_until(second - 1)
-  later = open_tab("/")
-  later.click("Go live")
-  wait_until(second)
-  later
-}
 
 test "a new job waits for nothing at first, and a wait can be given, kept and taken away" {
   tab = open_routine(["Request"])

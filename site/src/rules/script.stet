@@ -1,5 +1,6 @@
 // The words of each prompt.
 import ./agenda { Agenda }
+import ./contact { Refusal }
 import ./job { Job }
 import ./prompt { Prompt }
 import ./sky { Sky }
@@ -64,4 +65,15 @@ fn next_job(agenda: Agenda, now: Int) -> Text {
 fn carried_over(agenda: Agenda, jobs: [Job]) -> Text {
   names = agenda.due_next(jobs).filter(job => not job.is_every_pass).map(job => job.name)
   if names.is_empty() { "Nothing is carried over." } else { "Carried over: {names.join(", ")}." }
+}
+
+pub fn refusal_words(refusal: Refusal) -> Text {
+  match refusal {
+    :busy(running) => "“{running.name}” is still running."
+    :not_to_do => "That job is done, or has been removed."
+    :had_turn(job) => "“{job.name}” has had its turn on this pass."
+    :waiting(awaited) => "“{awaited.name}” has to be done first."
+    :hidden => "The satellite is behind your horizon."
+    :too_long(job) => "There isn't enough clear sky left for “{job.name}”."
+  }
 }

@@ -15,3 +15,6 @@
 .rule :global(svg) { flex: none; height: 1lh; }
 .fate.later { color: #c7b4ff; }
 .finished b { color: var(--muted-foreground); text-decoration: line-through; }
+
+/* It has a line of its own, so that it takes no width from the job's words on a phone. */
+.start { margin-top: 0.35rem; }

@@ -50,7 +50,7 @@ view JobRow(job: Job, on.edit) {
       type="checkbox"
       aria-label="{job.name} is done"
       checked={@is_ticked}
-      disabled={job.is_every_pass and not on_air.can_tick}
+      disabled={job.is_every_pass and not on_air.is_mid_pass}
       on.change={
         if job.is_every_pass {
           on_air.tick(job.id, checked)
@@ -82,6 +82,7 @@ view JobRow(job: Job, on.edit) {
           </span>
         }
       </small>
+      if on_air.is_mid_pass and not @is_ticked { <div class="start"><StartButton job={job}/></div> }
     </div>
     <button class="ghost icon" aria-label="Edit {job.name}" on.click={on.edit()}>
       <Icon name={icons.pencil}/>
@@ -90,6 +91,12 @@ view JobRow(job: Job, on.edit) {
       <Icon name={icons.trash_2}/>
     </button>
   </div>
+}
+
+pub view StartButton(job: Job) {
+  <button aria-label="Start now: {job.name}" on.click={on_air.start_job(job.id)}>
+    "Start now"
+  </button>
 }
 
 pub view KindIcon(kind: Kind) {

@@ -1,0 +1,130 @@
+// Starting a job by hand, through the whole page.
+import test_tabs { BrowserTab, css, open_tab }
+import ./helpers {
+  calls, fates, live_at, names, open_routine, prompt_of, seek, set_horizon, wait_until,
+}
+
+with test_tabs
+
+// Request is planned at second 250, and Photo at 290.
+fn open_at(second: Int) -> BrowserTab { live_at(open_routine(["Request", "Photo"]), second) }
+
+const as_planned: List<Text> = ["Pass 1, at 09:05:10", "Pass 1, at 09:05:50"]
+
+fn start_in_list(tab: BrowserTab, name: Str) {
+  tab.click(css(".job [aria-label='Start now: {name}']"))
+}
+
+fn button_count(tab: BrowserTab) -> Int { tab.count(css("button", text: "Start now")) }
+
+test "a job starts from the list, and the others are planned again after it" {
+  set_time_limit(3m)
+  tab = open_at(100)
+  expect fates(tab) == as_planned
+  start_in_list(tab, "Photo")
+  wait_until(101)
+  expect prompt_of(tab) == ["Listen now", "Photo", "1:00 left"]
+  expect names(tab) == ["Request", "Photo"] and fates(tab) == ["Pass 1, at 09:05:43", "Now"]
+  expect calls(tab) == ["09:02:40 Photo, for 1:01", "09:05:43 Request, for 0:35"]
+  expect tab.texts(css(".bar")) == ["Photo", "Request"]
+  expect tab.texts(css(".bar[data-standing=running]")) == ["Photo"]
+  wait_until(150)
+  tab.click("Done")
+  wait_until(283)
+  expect prompt_of(tab) == ["Transmit now", "Request", "0:35 left"]
+  tab.click("Done")
+  for second in 290..600 by 10 {
+    wait_until(second)
+    expect prompt_of(tab) == ["In view", "No more jobs on this pass", "Nothing is carried over."]
+  }
+}
+
+test "an every-pass job that's started by hand is done for that pass alone" {
+  set_time_limit(2m)
+  tab = live_at(open_routine(["Status"]), 100)
+  start_in_list(tab, "Status")
+  wait_until(130)
+  tab.click("Done")
+  expect tab.is_checked("Status is done") and button_count(tab) == 0
+  expect tab.texts(css(".last-done")) == ["Last done Mar 1, 09:03"]
+  wait_until(270)
+  expect prompt_of(tab)[0] == "In view" and fates(tab) == ["Pass 2, at 10:45:30"]
+}
+
+test "a job that's planned for a later pass starts, and the one that it crowds out is carried" {
+  set_time_limit(2m)
+  setup = open_routine(["Request", "Photo"])
+
+  // That leaves 74 seconds, from second 263.
+  set_horizon(setup, 0, 360, 45)
+  setup.close()
+  wait_until(265)
+  tab = open_tab("/")
+  tab.click("Go live")
+  expect fates(tab) == ["Pass 1, at 09:05:43", "Carried to pass 2, at 10:45:26"]
+  start_in_list(tab, "Photo")
+  expect fates(tab) == ["Carried to pass 2, at 10:45:43", "Now"]
+}
+
+fn expect_refused(tab: BrowserTab, name: Str, why: Str) {
+  before = (prompt_of(tab), fates(tab), tab.stored(:local, "logbook"))
+  start_in_list(tab, name)
+  expect tab.is_visible(why)
+  expect (prompt_of(tab), fates(tab), tab.stored(:local, "logbook")) == before
+}
+
+test "a press that starts nothing changes nothing, and the page says why" {
+  set_time_limit(2m)
+  setup = open_routine(["Request", "Reply", "Photo"])
+
+  // The satellite is behind this mast from second 368 to 375.
+  set_horizon(setup, 30, 31, 80)
+  tab = live_at(setup, 360)
+  expect_refused(tab, "Request", "There isn't enough clear sky left for “Request”.")
+  wait_until(370)
+  expect_refused(tab, "Request", "The satellite is behind your horizon.")
+  wait_until(380)
+  expect_refused(tab, "Photo", "“Request” is still running.")
+  tab.click("Carry over")
+  expect_refused(tab, "Request", "“Request” has had its turn on this pass.")
+  expect_refused(tab, "Reply", "“Request” has to be done first.")
+  tab.click("Request is done")
+  start_in_list(tab, "Reply")
+  expect prompt_of(tab) == ["Listen now", "Reply", "1:01 left"]
+}
+
+test "when two tabs each start a job in the same second, the first runs in both" {
+  set_time_limit(2m)
+  tab = open_at(100)
+  other = open_tab("/")
+  other.click("Go live")
+  start_in_list(tab, "Photo")
+  start_in_list(other, "Request")
+  expect other.is_visible("“Photo” is still running.")
+  wait_until(102)
+  for it in [tab, other] { expect prompt_of(it) == ["Listen now", "Photo", "0:59 left"] }
+}
+
+test "a browser that can't save still starts the job" {
+  set_time_limit(2m)
+  tab = open_at(100)
+  tab.set_storage_full(true)
+  start_in_list(tab, "Photo")
+  wait_until(102)
+  start_in_list(tab, "Request")
+  expect prompt_of(tab) == ["Listen now", "Photo", "0:59 left"]
+}
+
+test "no job can be started before a pass, in a rehearsal, or after the pass" {
+  set_time_limit(2m)
+  tab = open_at(-30)
+  expect button_count(tab) == 0
+
+  during = live_at(tab, 100)
+  expect button_count(during) == 2
+  during.click("Rehearse")
+  seek(during, 100)
+  expect button_count(during) == 0 and prompt_of(during)[0] == "Stand by"
+
+  expect button_count(live_at(during, 600)) == 0
+}
