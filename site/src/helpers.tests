@@ -1,6 +1,7 @@
 // What the page tests share. Their clock starts at 09:00:00 UTC on 2027-03-01.
 import test_tabs { BrowserTab, css, open_tab, wait }
 import ./rules/flyby { flyby_row }
+import ./speaker { Speaker }
 
 // When the flyby's first pass begins, in seconds since 1970.
 pub const flyby_start = 1_803_891_660
@@ -132,4 +133,13 @@ pub fn live_at(tab: BrowserTab, second: Int) -> BrowserTab {
   later.click("Go live")
   wait_until(second)
   later
+}
+
+// A voice that says everything in no time.
+pub data QuickSpeaker {}
+
+pub QuickSpeaker is Speaker {
+  fn say(self, _words: Str) {}
+  fn hush(self) {}
+  fn is_speaking(self) -> Bool { false }
 }

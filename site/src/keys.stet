@@ -5,11 +5,12 @@ import ./player
 import ./session
 import ./voice
 
-pub type Shortcut = done | carry_over | play | skip | voice
+pub type Shortcut = done | carry_over | start | play | skip | voice
 
 pub const commands: List<Command<Shortcut>> = [
   Command { id: :done, label: "The job is done", keys: "d" },
   Command { id: :carry_over, label: "Carry the job over", keys: "c" },
+  Command { id: :start, label: "Start the next job now", keys: "n" },
   Command { id: :play, label: "Play or pause a rehearsal", keys: "p" },
   Command { id: :skip, label: "Skip ahead in a rehearsal", keys: "s" },
   Command { id: :voice, label: "Turn the voice on or off", keys: "v" },
@@ -24,6 +25,7 @@ pub fn press(event: KeyEvent) {
   match shortcut {
     :done => session.end_job(:done)
     :carry_over => session.end_job(:unfinished)
+    :start => session.start_next_job()
     :play => if not on_air.is_live { player.play_or_pause() }
     :skip => if not on_air.is_live { player.skip_ahead() }
     :voice => voice.toggle()

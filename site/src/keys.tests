@@ -31,6 +31,7 @@ test "the help lists the keys" {
   tab = open_with_jobs()
   tab.click("Help")
   expect tab.is_visible("Carry the job over")
+  expect tab.is_visible("Start the next job now") and tab.texts(css("dialog kbd")).has("N")
   tab.click("Close")
   expect not tab.is_visible("Carry the job over")
 }

@@ -166,8 +166,8 @@ test "a double press on Carry over doesn't land on the button that takes its pla
   later = open_tab("/")
   later.click("Go live")
   wait_until(302)
-  later.click("Carry over")
-  expect later.count(css(".prompt button")) == 0
+  later.double_click("Carry over")
+  expect later.texts(css(".prompt button")) == ["Start now"]
   wait_until(304)
   expect later.is_visible("I did finish “Status”")
 }

@@ -1,12 +1,13 @@
 // The moment that's on the screen, which is either live or in a rehearsal, and what's called for
 // then.
+import widgets/toasts
 import ./jobs
 import ./on_air
 import ./player
 import ./rules/agenda { left_by }
 import ./rules/antenna
 import ./rules/contact { Outcome }
-import ./rules/script { script_for }
+import ./rules/script { refusal_words, script_for }
 import ./station
 
 pub live shown = if on_air.is_live { on_air.shown } else { player.shown }
@@ -38,6 +39,18 @@ pub fn set_live(is_live: Bool) {
   if is_live == on_air.is_live { return }
   player.start_afresh()
   if is_live { on_air.go_live() } else { on_air.stop() }
+}
+
+// Starts the job that the "Stand by" card names.
+pub fn start_next_job() {
+  if not on_air.is_live { return }
+  match @prompt {
+    :stand_by(slot) => on_air.start_job(slot.job.id)
+    :work(slot) => toasts.show(refusal_words(:busy(slot.job)))
+    :hidden => toasts.show(refusal_words(:hidden))
+    :idle => toasts.show("No more jobs are planned on this pass.")
+    :not_risen | :over => return
+  }
 }
 
 pub fn end_job(outcome: Outcome) {

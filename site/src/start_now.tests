@@ -1,8 +1,10 @@
 // Starting a job by hand, through the whole page.
-import test_tabs { BrowserTab, css, open_tab }
+import test_tabs { BrowserTab, css, open_tab, wait }
 import ./helpers {
-  calls, fates, live_at, names, open_routine, prompt_of, seek, set_horizon, wait_until,
+  QuickSpeaker, calls, fates, live_at, names, open_routine, prompt_of, seek, set_horizon,
+  wait_until,
 }
+import ./speaker { Speaker }
 
 with test_tabs
 
@@ -118,13 +120,95 @@ test "a browser that can't save still starts the job" {
 test "no job can be started before a pass, in a rehearsal, or after the pass" {
   set_time_limit(2m)
   tab = open_at(-30)
-  expect button_count(tab) == 0
+  expect_no_start(tab)
+  expect fates(tab) == as_planned
 
   during = live_at(tab, 100)
-  expect button_count(during) == 2
+  expect button_count(during) == 3
   during.click("Rehearse")
   seek(during, 100)
-  expect button_count(during) == 0 and prompt_of(during)[0] == "Stand by"
+  expect_no_start(during)
+  expect prompt_of(during)[0] == "Stand by" and fates(during) == as_planned
+  during.click("Go live")
+  wait_until(102)
+  expect fates(during) == as_planned
 
-  expect button_count(live_at(during, 600)) == 0
+  expect_no_start(live_at(during, 600))
+}
+
+fn expect_no_start(tab: BrowserTab) {
+  before = (tab.screen(), tab.stored(:local, "logbook"))
+  tab.press("n")
+  expect button_count(tab) == 0 and (tab.screen(), tab.stored(:local, "logbook")) == before
+}
+
+test "N starts the card's job, which is called aloud, outlasts a reload and can be carried over"
+    with Speaker = QuickSpeaker {} {
+  set_time_limit(2m)
+  tab = open_at(99)
+  tab.click("Voice")
+  wait_until(100)
+  tab.press("n")
+  wait_until(101)
+  expect prompt_of(tab) == ["Transmit now", "Request", "0:34 left"]
+  expect Speaker.say.calls.count(call => call.args.words == "Transmit now. Request.") == 1
+  expect fates(tab) == ["Now", "Pass 1, at 09:05:30"]
+  wait_until(110)
+  tab.reload()
+  expect prompt_of(tab) == ["Transmit now", "Request", "0:25 left"]
+  wait_until(120)
+  tab.click("Carry over")
+  expect fates(tab) == ["Carried to pass 2, at 10:45:43", "Pass 1, at 09:05:30"]
+}
+
+test "the card's button doesn't wait out the five seconds between jobs" {
+  set_time_limit(2m)
+  tab = open_at(250)
+  wait_until(285)
+  tab.click("Done")
+  wait_until(286)
+  tab.click(css(".prompt button", text: "Start now"))
+  wait_until(287)
+  expect prompt_of(tab) == ["Listen now", "Photo", "1:00 left"]
+}
+
+test "neither N nor a button interrupts a running job" {
+  set_time_limit(2m)
+  tab = open_at(250)
+  wait_until(260)
+  if each(true, false) { tab.press("n") } else { start_in_list(tab, "Photo") }
+  wait_until(261)
+  expect tab.is_visible("“Request” is still running.")
+  expect prompt_of(tab) == ["Transmit now", "Request", "0:24 left"]
+  expect fates(tab) == ["Now", "Pass 1, at 09:05:50"]
+}
+
+test "N says why when the card names no job" {
+  set_time_limit(2m)
+  setup = open_routine(["Request"])
+  set_horizon(setup, 30, 31, 80)
+  tab = live_at(setup, 370)
+  tab.press("n")
+  expect tab.is_visible("The satellite is behind your horizon.")
+  tab.click("Request is done")
+  wait_until(380)
+  tab.press("n")
+  expect tab.is_visible("No more jobs are planned on this pass.")
+}
+
+test "the buttons fit a phone, and a double press neither ends a job nor starts the next" {
+  set_time_limit(2m)
+  (width, name) = (each(320, 390, 1280), each("Photo", "W".repeat(60)))
+  tab = live_at(open_routine(["Request", name, "Wake"]), 100)
+  tab.resize(width, 800)
+  for (job, ending) in [("Request", "Carry over"), (name, "Done"), ("Wake", "Done")] {
+    for part in ["html", ".prompt", ".jobs"] { expect not tab.overflows_horizontally(css(part)) }
+    button = tab.bounding_box(css(".headline button"))
+    tab.double_click(css(".headline button"))
+    expect prompt_of(tab)[1] == job and tab.bounding_box(ending).y >= button.y + button.height
+    wait(1s)
+    tab.double_click(ending)
+    expect not fates(tab).has("Now")
+    wait(2s)
+  }
 }

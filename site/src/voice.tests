@@ -1,14 +1,5 @@
 import test_tabs { css, open_tab, wait }
-import ./helpers { open_with_jobs, seek, set_equipment, set_horizon, wait_until }
-
-// A voice that says everything in no time.
-data QuickSpeaker {}
-
-QuickSpeaker is Speaker {
-  fn say(self, _words: Str) {}
-  fn hush(self) {}
-  fn is_speaking(self) -> Bool { false }
-}
+import ./helpers { QuickSpeaker, open_with_jobs, seek, set_equipment, set_horizon, wait_until }
 
 test "a live pass is called aloud, down to the warning before the trees"
     with test_tabs, Speaker = QuickSpeaker {} {

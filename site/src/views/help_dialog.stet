@@ -26,7 +26,7 @@ pub view HelpDialog(on.close) {
         <li>
           <b>"Go live,"</b>
           " turn on the voice and keep this tab in front. A job runs until you press Done or the trees cut it off. "
-          "What's unfinished is carried to the next pass."
+          "What's unfinished is carried to the next pass. If the satellite is already loud, press Start now."
         </li>
       </ol>
       <shortcuts.Sheet commands={keys.commands}/>

@@ -17,4 +17,4 @@
 .finished b { color: var(--muted-foreground); text-decoration: line-through; }
 
 /* It has a line of its own, so that it takes no width from the job's words on a phone. */
-.start { margin-top: 0.35rem; }
+.start { margin-block: 0.35rem 0.2rem; }

@@ -1,6 +1,7 @@
 .prompt {
   position: relative;
   display: grid;
+  grid-template-columns: minmax(0, 1fr);
   grid-template-rows: auto 1fr auto;
   min-height: 10.5rem;
   overflow: hidden;
@@ -44,8 +45,13 @@
 .aside { color: var(--muted-foreground); white-space: nowrap; }
 .aside.closing { color: var(--blocked); font-weight: 700; }
 
+.headline { display: flex; align-items: center; justify-content: space-between; gap: 0.5rem; }
+.headline :global(button) { flex: none; min-height: 2.6rem; }
+
+/* A footer that wraps mustn't lift Carry over to where Start now was. */
+.working .headline { min-height: 4rem; }
+
 h2 {
-  align-self: center;
   margin: 0.3rem 0;
   font-size: clamp(1.5rem, 2.7vw, 2.4rem);
   line-height: 1.1;
@@ -54,7 +60,7 @@ h2 {
 
 footer { display: flex; flex-wrap: wrap; align-items: center; gap: 0.5rem; min-height: 2.75rem; }
 footer button { flex: none; min-height: 2.6rem; }
-.detail { flex: 1 1 12rem; color: #c3cce6; }
+.detail { flex: 1 1 12rem; color: #c3cce6; overflow-wrap: anywhere; }
 
 .working .detail {
   flex-basis: 0;

@@ -10,6 +10,7 @@ import ../on_air
 import ../player
 import ../session
 import ../station
+import ./job_list { StartButton }
 
 pub view PromptCard() {
   <section class="panel prompt {tone(session.prompt)}" aria-label="Prompt" tabindex="-1">
@@ -19,7 +20,11 @@ pub view PromptCard() {
       if session.sky.is_clear(session.now) { <TimeInView/> }
       if session.prompt == :over and on_air.is_live { <NextPass/> }
     </header>
-    <h2>{session.script.title}</h2>
+    <div class="headline">
+      <h2>{session.script.title}</h2>
+      // In the footer it would swap places with Done, and a double press would hit both.
+      if on_air.is_live and session.prompt is :stand_by(slot) { <StartButton job={slot.job}/> }
+    </div>
     <footer>
       <p class="detail">{session.script.detail}</p>
       <Answers/>
