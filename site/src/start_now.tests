@@ -212,3 +212,10 @@ test "the buttons fit a phone, and a double press neither ends a job nor starts 
     wait(2s)
   }
 }
+
+test "two jobs of one name that start and end in the same second are both on the cue sheet" {
+  set_time_limit(2m)
+  tab = live_at(open_routine(["Photo", "Photo"]), 100)
+  for key in ["n", "d", "n", "d"] { tab.press(key) }
+  expect tab.texts(css(".cues .call")).count(call => call == "Photo: done") == 2
+}

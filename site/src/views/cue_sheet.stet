@@ -20,12 +20,17 @@ pub view CueSheet() {
     station.equipment.radio.step,
     session.real_agenda.bookings(),
   )
-  live lines = @all.map(cue => Line {
-    id: "{cue.second} {cue.topic.name} {cue.text}",
-    second: cue.second,
-    time: wording.clock_time(session.sky.pass.start + cue.second),
-    topic: cue.topic,
-    call: cue.call(jobs.all, session.real_agenda.contact),
+
+  // Two cues may be just alike, since jobs that are started by hand can share a second.
+  live lines = List.filled_by(@all.size, index => {
+    cue = @all[index]
+    Line {
+      id: "{index}",
+      second: cue.second,
+      time: wording.clock_time(session.sky.pass.start + cue.second),
+      topic: cue.topic,
+      call: cue.call(jobs.all, session.real_agenda.contact),
+    }
   })
 
   live columns = [
