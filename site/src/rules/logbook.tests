@@ -155,6 +155,7 @@ test "a job goes on when a new table ends the pass later" {
 type Step =
   | wait(u8)
   | add(u8)
+  | start(u8)
   | end(Outcome)
   | tick_off(u8, Bool)
   | remove(u8)
@@ -174,6 +175,10 @@ test "whatever the operator does, jobs start only where they fit, and stop at th
   for step in steps {
     match step {
       :add(length) => logbook.add("Extra", :transmit, 5 + Int(length))
+      :start(id) => if logbook.start_job(sky, id % 4, now) is none {
+        started = logbook.contact_on(0).running else panic("the job has started")
+        for second in now..=started.end() + 1 { expect is_in_view(sky, second) }
+      }
       :end(outcome) => logbook.end_job(logbook.contact_on(0).running?.job.id else 0, outcome, now)
       :tick_off(id, is_done) => logbook.set_done(id % 4, is_done, now)
       :remove(id) => _ = logbook.remove(id % 4)
@@ -382,10 +387,34 @@ fn Model.act(edit self, edit logbook: Logbook, edit rng: random.Rng, pass: Pass,
   }
 }
 
+// Presses some job's Start now, on a pass that's clear for all of its 600 seconds.
+fn Model.press_start(
+  edit self,
+  edit logbook: Logbook,
+  edit rng: random.Rng,
+  sky: Sky,
+  second: Int,
+) {
+  job = copy logbook.jobs[rng.below(logbook.jobs.size)]
+  before = copy logbook
+  should_start = before.contact_on(sky.pass.start).running is none
+    and not @is_done(job.id)
+    and not @had_turn.has(job.id)
+    and (job.waits_for.map(awaited => @is_done(awaited)) else true)
+    and second + job.seconds < 600
+  expect (logbook.start_job(sky, job.id, sky.pass.start + second) is none) == should_start
+  if should_start {
+    expect logbook.contact_on(sky.pass.start).is_running(job.id) and @had_turn.add(job.id)
+  } else {
+    expect logbook == before
+  }
+}
+
 test "over three passes, no job starts too soon, is lost, or is done for the wrong pass" (
   seed: u32,
 ) {
   set_time_limit(2m)
+  starts_by_hand = each(false, true)
   var rng = random.new(seed), logbook = Logbook(), model = Model {}
   for _ in 0..5 { logbook.add("Job", :listen, 20 + rng.below(40)) }
   skies = List.filled_by(4, index => pass_at(6000 * index))
@@ -394,6 +423,7 @@ test "over three passes, no job starts too soon, is lost, or is done for the wro
     for second in 300..600 by 20 {
       now = sky.pass.start + second
       model.act(edit logbook, edit rng, sky.pass, now)
+      if starts_by_hand { model.press_start(edit logbook, edit rng, sky, second) }
       before = logbook.contact_on(sky.pass.start).running
       logbook.follow(sky, now)
       contact = logbook.contact_on(sky.pass.start)
