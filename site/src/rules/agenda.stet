@@ -66,6 +66,11 @@ pub spec fn Agenda.goes_on_from(self, contact: Contact, sky: Sky, now: Int) -> B
 pub fn Agenda.at(sky: Sky, jobs: [Job], take contact: Contact, now: Int) -> Agenda {
   claim result.goes_on_from(old contact, sky, now)
 
+  // A job that has started isn't planned again, unless the clock has been set back.
+  claim if not ((old contact).running is some(running) and now < running.start) {
+    every slot in result.ahead { not (old contact).has_started(slot.job.id) }
+  }
+
   // The jobs to come fit their stretches, and follow the running job and each other.
   claim every slot in result.ahead { slot.start >= now and sky.fits(slot.start, slot.job.seconds) }
   claim every later in 1..result.ahead.size {

@@ -127,6 +127,27 @@ pub fn Contact.advance(edit self, sky: Sky, jobs: [Job], now: Int) {
 
 // Starts a job at the operator's word, whatever the plan says, and with no changeover.
 pub fn Contact.start_job(edit self, sky: Sky, jobs: [Job], id: Int, now: Int) -> Refusal? {
+  claim if result is not none { identical(self, old self) }
+
+  // It interrupts no job, and adds nothing to the record but this start.
+  claim if result is none {
+    old @running is none
+      and @running is some(slot)
+      and slot.job.id == id
+      and slot.start == now
+      and jobs.has(slot.job)
+      and (old self).may_start(sky, jobs, slot.job, now)
+  }
+
+  claim @turns == old @turns and @ticks == old @ticks
+
+  // Nothing else holds a job up, and so neither the plan nor a changeover does.
+  claim if old @running is none
+      and jobs.any(job => job.id == id)
+      and every job in jobs { job.id != id or (old self).may_start(sky, jobs, job, now) } {
+    result is none
+  }
+
   if @running is some(slot) { return :busy(slot.job) }
   job = jobs.first_where(it => it.id == id and not @has_done(it)) else return :not_to_do
   if @has_had(id) { return :had_turn(job) }
@@ -140,6 +161,15 @@ pub fn Contact.start_job(edit self, sky: Sky, jobs: [Job], id: Int, now: Int) ->
   if sky.clear_until(now) - (now + 1) < job.seconds { return :too_long(job) }
   @running = Slot { job, start: now }
   none
+}
+
+// The job is still to do, hasn't had its turn, and isn't waiting for another. The satellite is in
+// view for this second, and for the job's whole length after it.
+pub spec fn Contact.may_start(self, sky: Sky, jobs: [Job], job: Job, now: Int) -> Bool {
+  @is_waiting(job)
+    and @is_free(job, jobs)
+    and 0 <= now < sky.pass.fixes.size
+    and sky.fits(now, 1 + job.seconds)
 }
 
 // No job is running, and a waiting one is free to start and has room, from `now` on and after any
@@ -164,6 +194,8 @@ pub fn Contact.stop_if_broken(edit self, sky: Sky, now: Int) {
     identical(self, old self)
   }
 
+  claim every id: Int { (old self).saw_done(id) or not @saw_done(id) }
+
   slot = @running else return
 
   // If the clock has been set back, a job that was running hasn't started yet.
@@ -174,6 +206,9 @@ pub fn Contact.stop_if_broken(edit self, sky: Sky, now: Int) {
 
 pub fn Contact.end_job(edit self, now: Int, outcome: Outcome) {
   claim @running is none
+  claim if outcome == :unfinished {
+    every id: Int { (old self).saw_done(id) or not @saw_done(id) }
+  }
 
   slot = @running.take() else return
   @turns.push(Turn { slot, end: max(now, slot.start), outcome })

@@ -215,7 +215,9 @@ pub fn Logbook.end_job(edit self, id: Int, outcome: Outcome, now: Int) {
     if job.is_every_pass { @jobs.has(job) }
   }
 
-  // However it ends, its turn stays on the record.
+  // It starts no job. However this one ends, its turn stays on the record.
+  claim @visit.start == old @visit.start
+  claim @visit.contact.running is none or @visit.contact.running == old @visit.contact.running
   claim every other: Int {
     @visit.contact.has_started(other) == (old @visit.contact).has_started(other)
   }
@@ -277,6 +279,10 @@ pub fn Logbook.follow(edit self, sky: Sky, now: Int) {
     if earlier.has_started(id) and not is_set_back { @contact_on(sky.pass.start).has_started(id) }
   }
 
+  claim if @contact_on(sky.pass.start).running is some(slot) and not is_set_back {
+    earlier.running == slot or not earlier.has_started(slot.job.id)
+  }
+
   // The passing of time never loses a job, reorders them, or counts one as done.
   claim are_same_jobs(@jobs, old @jobs)
 
@@ -286,6 +292,48 @@ pub fn Logbook.follow(edit self, sky: Sky, now: Int) {
 
 // Starts a job at the operator's word, or else changes nothing and returns why.
 pub fn Logbook.start_job(edit self, sky: Sky, id: Int, now: Int) -> Refusal? {
+  spec earlier = (old self).contact_on(sky.pass.start)
+  spec second = now - sky.pass.start
+
+  claim if result is not none { identical(self, old self) }
+
+  // The job is running, in its first turn on this pass. It fits the clear stretch that remains, and
+  // the job that it waits for is done, on this very pass if that's an every-pass job.
+  claim if result is none {
+    @contact_on(sky.pass.start).running is some(slot)
+      and slot.job.id == id
+      and slot.start == second
+      and sky.fits(second, 1 + slot.job.seconds)
+      and earlier.turns.all(turn => turn.slot.job.id != id)
+      and every awaited in old @jobs {
+        if slot.job.waits_for == awaited.id {
+          earlier.saw_done(awaited.id) or (awaited.is_done and not awaited.is_every_pass)
+        }
+      }
+  }
+
+  // Every job that has started stays on the record, and none of them is started again.
+  spec is_set_back = earlier.running is some(slot) and second < slot.start
+  claim every other: Int {
+    if earlier.has_started(other) and not is_set_back {
+      @contact_on(sky.pass.start).has_started(other) and (other != id or result is not none)
+    }
+  }
+
+  // A running job is never interrupted, and otherwise a job that may start does.
+  claim if result is none and earlier.running is some(slot) { not is_unbroken(slot, sky, second) }
+  claim if (old self).is_sound() and earlier.running is none and any job in old @jobs {
+    job.id == id and earlier.may_start(sky, old @jobs, job, second)
+  } {
+    result is none
+  }
+
+  // Starting a job never loses another, reorders them, or counts one as done.
+  claim are_same_jobs(@jobs, old @jobs)
+  claim every other: Int {
+    if @contact_on(sky.pass.start).saw_done(other) { earlier.saw_done(other) }
+  }
+
   if not sky.pass.is_under_way(now) { return :hidden }
 
   // Just after going live, the clock hasn't yet ticked, and the record may be an old one.
@@ -298,6 +346,13 @@ pub fn Logbook.start_job(edit self, sky: Sky, id: Int, now: Int) -> Refusal? {
 
 // Ends whatever is over by now, and opens the visit to a pass that's under way. It starts no job.
 fn Logbook.catch_up(edit self, sky: Sky, now: Int) {
+  claim are_same_jobs(@jobs, old @jobs)
+  claim every id: Int {
+    if @contact_on(sky.pass.start).saw_done(id) {
+      (old self).contact_on(sky.pass.start).saw_done(id)
+    }
+  }
+
   if @visit.start == sky.pass.start {
     // A new table may have moved the end of the pass.
     @visit.end = sky.pass.end()

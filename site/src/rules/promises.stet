@@ -1,7 +1,7 @@
 // The rules, followed from the sky to the operator's eyes and ears. Each function here joins up the
 // steps as the page does, and only exists to be proved.
 import ./agenda { Agenda }
-import ./contact { Contact, is_unbroken }
+import ./contact { Contact, Outcome, is_unbroken }
 import ./direction { Direction }
 import ./herald { Herald, Readout, is_true_of }
 import ./job { Job }
@@ -88,4 +88,48 @@ pub fn first_prompt(take logbook: Logbook, sky: Sky, from: Size) -> Prompt? {
   }
 
   none
+}
+
+// What may happen on the air, short of an edit: the clock moves on, or a button is pressed.
+pub type Event = wait(seconds: u16) | start(id: Int) | end(id: Int, outcome: Outcome)
+
+// Starts a job by hand, and returns the pass's agenda after whatever happens next.
+pub fn agenda_after_start(
+  take logbook: Logbook,
+  sky: Sky,
+  id: Int,
+  pressed_at: Int,
+  events: [Event],
+) -> Agenda? {
+  // The job is never planned there again, and is prompted only in the turn that the press began.
+  claim if result is some(agenda) {
+    agenda.ahead.all(slot => slot.job.id != id)
+      and if agenda.contact.running is some(slot) and slot.job.id == id {
+        slot.start == pressed_at - sky.pass.start
+      }
+  }
+
+  if logbook.start_job(sky, id, pressed_at) is not none { return none }
+  var now = pressed_at
+  for event in events {
+    invariant now >= pressed_at and logbook.contact_on(sky.pass.start).has_started(id)
+    invariant if logbook.contact_on(sky.pass.start).running is some(slot) and slot.job.id == id {
+      slot.start == pressed_at - sky.pass.start
+    }
+
+    invariant if logbook.contact_on(sky.pass.start).running is some(slot) {
+      slot.start <= now - sky.pass.start
+    }
+
+    match event {
+      :wait(seconds) => {
+        now += seconds
+        logbook.follow(sky, now)
+      }
+      :start(other) => _ = logbook.start_job(sky, other, now)
+      :end(other, outcome) => logbook.end_job(other, outcome, now)
+    }
+  }
+
+  Agenda.at(sky, logbook.jobs, logbook.contact_on(sky.pass.start), now - sky.pass.start)
 }

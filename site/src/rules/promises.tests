@@ -43,3 +43,12 @@ test "the card and the voice both drop a job at the trees, and don't take it up 
       == "{opening} Antenna 90, up 30. Downlink 437.805. Uplink 145.990."
   }
 }
+
+test "a job that's started by hand and carried over isn't prompted at its old time" {
+  sky = sky_hidden_in([])
+  events: List<Event> = [:wait(20), :end(1, :unfinished), :start(1), :wait(150)]
+  expect first_start(one_job(61), sky) == 270
+  expect agenda_after_start(one_job(61), sky, 1, 100, events[..1])?.prompt(sky, 120)
+    is some(:work(_))
+  expect agenda_after_start(one_job(61), sky, 1, 100, events)?.prompt(sky, 270) is some(:idle)
+}
