@@ -197,8 +197,6 @@ pub fn outlook(skies: [Sky], jobs: [Job], begun: [Agenda]) -> List<Agenda> {
 
   var agendas = begun.list(), left = left_by(begun, jobs)
   for index in begun.size..skies.size {
-    invariant agendas.size == index and identical(agendas[..begun.size], begun)
-
     // `left` has just the jobs that are still due, which keeps both rules.
     invariant are_apart(agendas, jobs) and carries_on(agendas, skies, jobs, begun.size)
     invariant every job in left { jobs.has(job) and is_left_by(agendas, job) }

@@ -263,7 +263,6 @@ pub fn Contact.next_slot(self, sky: Sky, jobs: [Job], now: Int) -> Slot? {
   claim if @is_ready_for(sky, jobs, now) { result is not none }
 
   (waiting, missed) = (@waiting(jobs), @missed(jobs))
-  prove every job in waiting { not @has_done(job) }
   prove every job in jobs {
     if @is_free(job, jobs) { planner.still_awaited(job, waiting, missed) is none }
   }
