@@ -102,3 +102,97 @@ README.md allows these or is silent on them, but each could hurt a user. I saw a
 - **May a job lose its place to those below it?** In 6,000 drawn plans of three to seven jobs that
   happened 13 times, and never to any of the first three jobs.
 - **Should a hidden tab warn her?** README.md says that "Don't transmit" may then be a minute late.
+
+## 2027-01-09, second review, of 14bb7ff
+
+I looked where the review above didn't, and drove the released page in Chromium 156 by real timers,
+with its clock set to the tests' day. I tried the browser's own speech calls, a hidden tab, printing
+to PDF, double presses, the forms, two tabs, more headings, and replacing saved work. This machine
+has no voices, so I saw what the browser did with each call, but heard nothing.
+
+These held up: a two-page cue sheet prints whole, the forms save no half-typed number, and sketching
+over 40 passes takes 0.02 s a move. In 150,000 drawn passes, some with waits, the jobs
+that started second by second were just those planned, at the planned times.
+
+The day, the flyby, Request and Photo are as above. The radio is the example's, and the horizon is
+flat unless I say otherwise. None of the bugs above has been mended, and I don't repeat them.
+
+### Bugs, worst first
+
+**1. After a reload the voice is silent, though its button is still on.** Set the horizon from 0 to
+44 to a height of 80, turn on the voice, and go live. Press N at second 100, reload at 110, and then
+leave the page alone, as she would with her hands on the antenna.
+
+- Right: the calls go on, or the page says that it needs a press before it can speak. The ticket has
+  a started job go on "on the card, the voice … and after a reload", and she relies on the voice to
+  tell her when to stop transmitting.
+- Seen: Chromium refuses every call with the error `not-allowed`, including "Hidden soon. Finish up."
+  and "Hidden. Don't transmit." Nothing on the page says so. No call was refused that way before the
+  reload. A click or a key lets later calls through, but the refused ones aren't said again.
+
+**2. Under some headings the orbit's height is taken for the distance, and no tuning is called.**
+Paste this.
+
+    Time Az El Alt SlantRange Doppler(70cm)
+    09:01:00 172 11 400 2159 10
+    09:06:00 90 53 400 500 0
+    09:11:00 8 11 400 2159 -10
+
+- Right: a refusal that offers the name "Range", as README.md promises for a heading that lacks a
+  name. It does get that without `(70cm)`. With `Range` it gets nine tunings, from 437.5150 down to
+  437.4950, and Request at 09:05:10.
+- Seen: it's accepted, and the preview is just the same as the good table's. The one tuning is
+  437.5050, four steps off at each end. Request is planned at 09:01:38, when the signal is weak.
+  `Doppler (437 MHz)` does the same.
+- So does `Time Az El Orbit height Range Downlink`, with rows such as
+  `09:01:00 172 11 400 2159 437.515 MHz`. That's rightly refused if the rows leave out `MHz`.
+
+**3. An offset or a "PM" in a column of its own is ignored.** Paste this, and go live.
+
+    Time Zone Az El Range
+    09:01:00 +02:00 172 11 2159
+    09:06:00 +02:00 90 53 500
+    09:11:00 +02:00 8 11 2159
+
+- Right: a refusal, as README.md promises for a table that mentions an offset. This is akin to bug 1
+  above, but the offset is on the rows, with no "UTC" beside it.
+- Seen: "Transmit now" at 09:05:10 UTC, nearly two hours after the satellite has set. `+0200` is
+  accepted too. So are rows with `09:01:00 PM` under `Time AMPM Az El Range`, and "Transmit now"
+  then comes twelve hours early.
+
+**4. Saving an unchanged table after midnight moves it a day, and it can't be put back.** At 21:01,
+paste undated rows for two passes, at 22:01 and 00:41. At 00:31, live, the card says "Rises in 9:59".
+Open Paste passes, change nothing, and press Use this table.
+
+- Right: the 00:41 pass stays on March 2, or else Put back is offered. README.md says that a table
+  that you replace can be put back, and that times with no date are today's.
+- Seen: the passes move to March 2 at 22:01 and March 3 at 00:41, and the card says "Rises in
+  21:29:58". The preview does show the new days, but there's no Put back, and the pass that's ten
+  minutes off is gone.
+
+**5. A double click on Sketch your horizon draws a mast, and takes away the notice.** On a first
+visit, in a window 1280 wide, paste the flyby and double-click that button.
+
+- Right: the sketch opens with nothing drawn, and the notice still says that the horizon is the
+  example's. She has drawn none of her trees, and the card's buttons do allow for a double press.
+- Seen: a mast 84° high is saved at 244°, and the notice no longer names the horizon. It's one degree
+  wide, and dark on a dark sky. It also cuts any pass on that side in two. A double tap at phone size
+  drew nothing.
+
+### For the owner to decide
+
+I saw each of these.
+
+- **Should a hidden tab warn her?** This is the question above, now measured, and it's worse than
+  README.md says. With bug 1's horizon, I hid the tab just before the rise, and it ticked once a
+  minute. "Don't transmit" came 42 seconds late, and *neither job was ever prompted*, so both were
+  carried over. A browser that's really speaking may be slowed less.
+- **Should the voice say that it's a rehearsal?** It says "Transmit now. Request." just as it does
+  live, wherever the satellite really is. Only the screen says "Rehearsal".
+- **Should a date in a note have to match the rows under it?** Undated rows under
+  `Pass on 2027-03-02` are put on March 1 if any row in the table begins with a date. So are rows
+  from 23:55 to 00:05 that follow a pass on March 1.
+- **Should `2,400` be refused as a frequency?** It's saved as 2.4 MHz, with next to no Doppler shift,
+  while the step's field on the same form reads `1,000` as a thousand.
+- **Should Save say when the job has gone?** If another tab removes a job while its form is open,
+  Save closes the form as if it had worked, and what she typed is lost.
