@@ -363,3 +363,34 @@ test "taking the names that a refusal offers gets any heading read as it was mea
 
   expect first_fix("Time {names.join(" ")}\n{rows}") == (400, 20, 2400.0)
 }
+
+test "a zone or a unit is refused with a space before its sign, or with any marks around it" {
+  (note, word) = each(
+    ("Time zone: UTC +02:00", "utc +02:00"),
+    ("Time zone: GMT -5", "gmt -5"),
+    ("Time zone: UTC−05:00", "utc−05:00"),
+    ("tz=CET", "cet"),
+    ("Times are 'local'", "local"),
+    ("Units=miles", "miles"),
+  )
+  message = advice("{note}\n{three_rows}")
+  expect message.starts_with("Line 1: This table seems to be in") and quoted(message) == [word]
+}
+
+// The three rows, with this after each time.
+fn rows_marked(mark: Str) -> Text { three_rows.replace(":00 ", ":00{mark} ") }
+
+test "a row is refused if its time is followed by an offset, or by AM or PM" {
+  (name, mark) = each(("Zone", "+02:00"), ("Zone", "+0200"), ("AMPM", "PM"))
+  message = advice("Time {name} Az El Range\n{rows_marked(" {mark}")}")
+  expect message.starts_with("Line 2: ") and quoted(message) == [mark.lower_ascii()]
+}
+
+test "an offset of zero is UTC, and other signed numbers aren't offsets" {
+  text = each(
+    "Time zone: UTC +00:00\n{three_rows}",
+    "LAT:53.80 LON:-1.55\n{three_rows}",
+    "Time Az El Range Doppler\n{three_rows.replace("\n", " +1030\n")} +1030",
+  )
+  expect starts(text) == [32_460]
+}
