@@ -394,3 +394,74 @@ test "an offset of zero is UTC, and other signed numbers aren't offsets" {
   )
   expect starts(text) == [32_460]
 }
+
+const marks = "!\"#$%&'()*+,-./:;<=>?@[\\]^_`\{|}~‘’“”„«»–—…·•→°\u{a0}\u{202f}"
+
+fn any_of<T: Copy>(edit rng: random.Rng, choices: [T]) -> T { choices[rng.below(choices.size)] }
+
+fn any_marks(edit rng: random.Rng) -> Text {
+  List.filled_by(1 + rng.below(2), _ => "{any_of(edit rng, marks.char_list())}").join("")
+}
+
+test "whatever marks are around a zone or a unit, its line is refused and the word is quoted" (
+  seed: u32,
+) {
+  var rng = random.new(seed)
+  for word in "Local BST CET CEST MEZ MESZ EET MSK JST AEST NZDT EST PDT mi Miles nmi UTC+2".words() {
+    var lines = "AO-73\nTime Az El Range\n{three_rows}".lines().map(line => Text(line))
+    index = rng.below(lines.size)
+    lines[index].add(" in{any_marks(edit rng)}{word}{any_marks(edit rng)}here")
+    message = advice(lines.join("\n"))
+    expect message.starts_with("Line {index + 1}: ") and quoted(message) == [word.lower_ascii()]
+  }
+}
+
+test "a zone or a unit that's only part of a word is passed over" {
+  note = each("Miami club", "Station MI0ABC, JO22mi", "miércoles", "¿Dónde está?", "Establishment")
+  expect starts("{note}\n{three_rows}") == [32_460]
+}
+
+// An offset from UTC that a zone could have, in minutes, with one of the ways to write it.
+fn any_offset(edit rng: random.Rng) -> (Int, Text) {
+  (hours, minutes) = (max(rng.below(20) - 5, 0), any_of(edit rng, [0, 0, 30, 45]))
+  sign = any_of(edit rng, ["+", "-", "−"])
+  colon = any_of(edit rng, [":", ""])
+  (60 * hours + minutes, "{sign}{hours.zero_pad(2)}{colon}{minutes.zero_pad(2)}")
+}
+
+test "however an offset is written, in a note or on the rows, only zero is accepted" (seed: u32) {
+  var rng = random.new(seed)
+  for _ in 0..20 {
+    (minutes, offset) = any_offset(edit rng)
+    (sign, hours) = (offset.first_chars(1), F64(minutes) / 60.0)
+    written = any_of(edit rng, [offset, "{sign}{hours}", offset.replace(sign, "{sign} ")])
+    gap = any_of(edit rng, ["", " ", "  ", "\t", "\u{a0}", ": ", " (", "="])
+    zone = "{any_of(edit rng, ["UTC", "gmt"])}{gap}{written}"
+    (text, line) = any_of(edit rng, [
+      ("Times{any_marks(edit rng)}{zone}{any_marks(edit rng)}\n{three_rows}", 1),
+      ("Time Az El Range\n{three_rows} {zone}", 4),
+      ("Time Zone Az El Range\n{rows_marked(" {offset}")}", 2),
+      ("Time Zone Az El Range\n{rows_marked(" UTC ({offset})")}", 2),
+      ("Date,Time,Zone,Az,El,Range\n2027-03-01,{rows_marked(" '{offset}'").replace(" ", ",")}", 2),
+    ])
+    expect refusal(text) == if minutes == 0 { none } else { some((some(line), Fault.local_time)) }
+  }
+}
+
+test "however AM or PM is set after a time, the row is refused and the word is quoted" {
+  word = each("AM", "pm", "P.M")
+  mark = each(word, " {word}", "\u{202f}{word}", ",{word}.", " UTC \"{word}\"", "Z ({word})")
+  message = advice("Time {each("AMPM ", "")}Az El Range\n{rows_marked(mark)}")
+  expect message.starts_with("Line 2: ") and quoted(message) == [word.lower_ascii()]
+  expect message.contains("24-hour clock")
+}
+
+test "a dash or a signed number that follows UTC or a time needn't be an offset" {
+  text = each(
+    "From 09:01 UTC - 09:11 UTC\n{three_rows}",
+    "Passes in UTC - 2027-03-01\n{three_rows}",
+    "Time Doppler Az El Range\n{rows_marked(" +9800")}",
+    "Time El Az Range\n09:01 UTC -2 172 2400\n09:02 UTC +1.5 170 2100",
+  )
+  expect starts(text) == [32_460]
+}
