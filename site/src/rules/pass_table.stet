@@ -2,6 +2,7 @@
 // whole, since a guess would send the antenna the wrong way.
 import ./pass { Pass, Row, fastest_meters_a_second, nearest_km }
 import ./table_line { Columns, Stamp, seconds_a_day }
+import ./table_words
 
 const longest_gap_seconds = 600
 const longest_two_row_seconds = 120
@@ -20,6 +21,7 @@ pub table Fault | advice: Str {
   out_of_order  | "This row should be later than the one before it."
   too_fast      | "The distance changes faster than any satellite flies."
   local_time    | "This table seems to be in local time. Predict it again in UTC."
+  am_or_pm      | "This table seems to use AM and PM. Predict it again in UTC, with a 24-hour clock."
   miles         | "This table seems to be in miles. Predict it again in kilometers."
   other_day     | "No row would fall on this date. Begin each row with its date, as in 2027-03-01 09:14:30."
   lone_row      | "A pass needs at least two rows, no more than ten minutes apart."
@@ -53,7 +55,7 @@ fn read_rows(text: Str, now: Int) -> List<NumberedRow> {
   for index, content in text.lines() {
     line = index + 1
     cells = table_line.cells_of(content)
-    check_words(line, cells)
+    check_words(line, content, cells, heading)
     if not table_line.is_row(cells) {
       if table_line.is_heading(cells) { heading = Heading { line, cells } }
       continue
@@ -84,9 +86,16 @@ fn read_rows(text: Str, now: Int) -> List<NumberedRow> {
 }
 
 // Such a word may mean something else, as "MI" does in an address, but only the operator can tell.
-fn check_words(line: Int, cells: [Text]) {
-  (fault, word) = table_line.other_zone_in(cells).map(it => (Fault.local_time, it))
-    else table_line.miles_in(cells).map(it => (Fault.miles, it))
+fn check_words(line: Int, content: Str, cells: [Text], heading: Heading?) {
+  row = if table_line.is_row(cells) { cells } else { [] }
+
+  // There's no offset in "09:01 UTC -2 172 2400" if -2 is the elevation. The cells leave out "UTC".
+  is_elevation = heading is some(it) and table_line.begins_with_signed_elevation(row, it.cells)
+  said = if is_elevation { cells.join(" ") } else { Text(content) }
+  (fault, word) = table_words.other_zone_in(said).map(it => (Fault.local_time, it))
+    else table_words.offset_after_time(row).map(it => (Fault.local_time, it))
+    else table_words.am_or_pm_after_time(row).map(it => (Fault.am_or_pm, it))
+    else table_words.miles_in(said).map(it => (Fault.miles, it))
     else return
 
   var details: List<Text> = ["The line says “{word}”."]

@@ -147,11 +147,11 @@ test "a mistake is refused with its line" {
   good = "Time Az El Range\n10:00 200 5 2000\n"
   expect refusal("{good}25:00 200 5 2000") == (3, :bad_time)
   expect refusal("{good}24:00:20 200 5 2000") == (3, :bad_time)
-  expect refusal("{good}2027-03-01T10:01:00+02:00 200 5 2000") == (3, :bad_time)
+  expect refusal("{good}2027-03-01T10:01:00+02:00 200 5 2000") == (3, :local_time)
   expect refusal("{good}01/03/2027 10:01 200 5 2000") == (3, :bad_time)
   expect refusal("{good}9999-12-31 23:59 200 5 2000") == (3, :bad_time)
   expect refusal("{good}10:01 200 5") == (3, :few_numbers)
-  expect refusal("{good}10:01 PM 200 5 2000") == (3, :few_numbers)
+  expect refusal("{good}10:01 PM 200 5 2000") == (3, :am_or_pm)
   expect refusal("{good}10:01 361 5 2000") == (3, :bad_azimuth)
   expect refusal("{good}10:01 5 200 2000") == (3, :bad_elevation)
   expect refusal("{good}10:01 200 5 1,900") == (3, :bad_distance)

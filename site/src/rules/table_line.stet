@@ -20,13 +20,6 @@ pub table Measure | usual_name: Str | names: List<Text> {
   distance        | "Range"         | ["range", "rng", "dist", "distance"]
 }
 
-const other_zones: List<Text> = [
-  "local", "bst", "cet", "cest", "mez", "mesz", "eet", "eest", "msk", "jst", "aest", "aedt", "nzst",
-  "nzdt", "est", "edt", "cst", "cdt", "mst", "mdt", "pst", "pdt",
-]
-
-const miles: List<Text> = ["mi", "miles", "nmi"]
-
 const separators = ascii_set(" \t,;|()[]/")
 const punctuation = ascii_set("_.:#\"")
 
@@ -59,26 +52,6 @@ pub fn days_in(line: Str) -> List<Int> {
   days
 }
 
-pub fn other_zone_in(cells: [Text]) -> Text? {
-  first_word(cells, word => other_zones.has(word) or is_off_utc(word))
-}
-
-pub fn miles_in(cells: [Text]) -> Text? { first_word(cells, word => miles.has(word)) }
-
-fn first_word(cells: [Text], is_sought: fn(Str) -> Bool) -> Text? {
-  for cell in cells {
-    if cell.split_in(punctuation).first_where(it => is_sought(it)) is some(word) { return word }
-  }
-
-  none
-}
-
-// Such as "utc+2" or "gmt-03", but not "utc+00".
-fn is_off_utc(word: Str) -> Bool {
-  offset = (word.strip_prefix("utc") else word.strip_prefix("gmt")) else return false
-  offset.to_int() is some(hours) and hours != 0
-}
-
 // A row begins with a date or a time. Any other line is a heading or a note.
 pub fn is_row(cells: [Text]) -> Bool {
   first = cells.first() else return false
@@ -87,7 +60,7 @@ pub fn is_row(cells: [Text]) -> Bool {
 
 // A line that names a column and has no number in it is a heading. So is any that names all three.
 pub fn is_heading(cells: [Text]) -> Bool {
-  has_name = first_word(cells, word => is_known(word)) is not none
+  has_name = cells.any(cell => cell.split_in(punctuation).any(word => is_known(word)))
   has_number = cells.any(cell => cell[0].is_digit())
   (has_name and not has_number) or unnamed_in(cells).is_empty()
 }
@@ -111,6 +84,15 @@ pub fn columns_in(heading: [Text], width: Size) -> Columns? {
   // A name of two words, such as "Orbit height", throws out the count of those after it.
   last = max(columns.azimuth, max(columns.elevation, columns.distance))
   if names.size == width or names[..last].all(name => is_known(name)) { columns } else { none }
+}
+
+// The row begins with a signed number, and its heading shows that to be the elevation.
+pub fn begins_with_signed_elevation(row: [Text], heading: [Text]) -> Bool {
+  (_, used) = read_stamp(row) else return false
+  first = row.get(used) else return false
+  if first[0] is not '+' | '-' { return false }
+  names = names_in(heading)
+  position_of(names, :elevation) == 0 and names.size == row.size - used
 }
 
 // A heading's cells without their punctuation or units, so that "Az." and "az_deg" are both "az".
