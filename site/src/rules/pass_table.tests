@@ -1,5 +1,7 @@
 import random
 import ./flyby { three_rows }
+import ./radio
+import ./wording
 
 // Midnight UTC at the start of 2027-03-01.
 const march_1 = 1_803_859_200
@@ -464,4 +466,41 @@ test "a dash or a signed number that follows UTC or a time needn't be an offset"
     "Time El Az Range\n09:01 UTC -2 172 2400\n09:02 UTC +1.5 170 2100",
   )
   expect starts(text) == [32_460]
+}
+
+fn route(text: Str) -> Text { wording.route(read_passes(text, nine_oclock)[0]) }
+
+test "decimal commas are refused, and commas that part the columns aren't" {
+  rows = "09:01:00;10,7;188,1;2159\n09:06:00;53,1;270,0;500\n09:11:00;10,7;351,9;2159"
+  text = "Time;El;Az;Range\n{rows}".replace(";", each(";", " "))
+  expect advice(text).starts_with("Line 2: ") and advice(text).contains("Use decimal points")
+  expect route(text.replace(",", ".")) == "S to N, up to 53°"
+  expect route("Time,El,Az,Range\n09:01:00,11,172,2159\n09:06:00,53,90,500\n09:11:00,11,8,2159")
+    == "S to N, up to 53°"
+}
+
+const handheld = radio.Radio { downlink: 437_800_000, uplink: 145_990_000, step: 2500 }
+
+// The downlink that's in force at each second of the table's first pass.
+fn downlinks(text: Str) -> List<Int> {
+  pass = read_passes(text, nine_oclock)[0]
+  calls = handheld.tunings(pass)
+  List.filled_by(pass.fixes.size, second => {
+    calls.last_where(it => it.second <= second)?.downlink else panic("there's a call at second 0")
+  })
+}
+
+const rows_with_orbit =
+  "09:01:00 172 11 400 2159 10\n09:06:00 90 53 400 500 0\n09:11:00 8 11 400 2159 -10"
+
+test "a heading with a number in it isn't taken for a note" {
+  text = "Time Az El Alt SlantRange Doppler{each("(70cm)", " (437 MHz)")}\n{rows_with_orbit}"
+  expect refusal(text) == (1, :unknown_name) and quoted(advice(text)) == ["Range"]
+  called = downlinks(text.replace("SlantRange", "Range"))
+  expect (called[0], called[600]) == (437_810_000, 437_790_000)
+}
+
+test "a unit in the rows doesn't make up for a name of two words" {
+  rows = rows_with_orbit.lines().map(row => "{row.cut_last(' ').0} 437.515 MHz").join("\n")
+  expect refusal("Time Az El Orbit height Range Downlink\n{rows}") == (1, :bad_heading)
 }
