@@ -504,3 +504,95 @@ test "a unit in the rows doesn't make up for a name of two words" {
   rows = rows_with_orbit.lines().map(row => "{row.cut_last(' ').0} 437.515 MHz").join("\n")
   expect refusal("Time Az El Orbit height Range Downlink\n{rows}") == (1, :bad_heading)
 }
+
+test "in any order of columns, decimal points are read, and decimal commas are refused" (
+  seed: u32,
+) {
+  var rng = random.new(seed)
+  for _ in 0..50 {
+    var columns = Column.all[..3 + rng.below(4)].list()
+    rng.shuffle(edit columns)
+    (gap, point) = any_of(edit rng, [
+      (";", ","), (" ", ","), ("\t", ","), (" | ", ","), (";", "."), (" ", "."), (",", "."),
+    ])
+
+    // Each number may have a fraction, be padded, or have its unit.
+    var row = "", fractions = List<Column>()
+    for column in columns {
+      row.add("{gap}{any_of(edit rng, ["", " "])}{column.value}")
+      if rng.below(3) == 0 {
+        row.add("{point}5")
+        fractions.push(column)
+      }
+
+      if rng.below(4) == 0 {
+        row.add(if column.value > 360 { " km" } else { "°" })
+      }
+    }
+
+    date = any_of(edit rng, ["", "2027-03-01 ", "2027-03-01{gap}"])
+    names = columns.map(column => column.known).join(gap)
+    text = "Time{gap}{names}\n{date}10:00{row}\n{date}10:01{row}"
+    if refusal(text) is none {
+      (azimuth, elevation) = (Int(fractions.has(:azimuth)), Int(fractions.has(:elevation)))
+      km = if fractions.has(:distance) { 2400.5 } else { 2400.0 }
+      expect first_fix(text) == (400 + 5 * azimuth, 20 + 5 * elevation, km)
+    } else {
+      expect point == "," and not fractions.is_empty()
+      expect advice(text).starts_with("Line 2: ") and advice(text).contains("Use decimal points")
+    }
+  }
+}
+
+// Columns that the page has no use for, each with its name and its value.
+const extras: List<(Text, Text)> = [
+  ("Alt", "550"),
+  ("Orbit height", "550"),
+  ("Mean anomaly", "77"),
+  ("Doppler(70cm)", "310"),
+  ("Doppler (437 MHz)", "310"),
+  ("70cm", "310"),
+  ("Downlink", "437.515 MHz"),
+  ("Downlink (MHz)", "437.515"),
+  ("Shift", "310 Hz"),
+  ("Loss", "153 dB"),
+  ("Sunlit", "yes"),
+]
+
+test "whatever other columns it has, a table is read as it was meant or else refused" (seed: u32) {
+  var rng = random.new(seed)
+  for _ in 0..50 {
+    // One of the three may go by a name that the page doesn't know.
+    odd = rng.below(6)
+    var columns = Column.all[..3].map(column => {
+      (Text(if Int(column) == odd { "Col" } else { column.known }), "{column.value}")
+    })
+
+    for _ in 0..rng.below(4) { columns.push(any_of(edit rng, extras)) }
+    is_shuffled = rng.below(3) > 0
+    if is_shuffled { rng.shuffle(edit columns) }
+
+    // "Alt" and "height" are names for the elevation too, if it has no other.
+    if odd == 1 and columns.any(it => it.1 == "550") { continue }
+    values = columns.map(it => it.1).join(" ")
+    text = "Time {columns.map(it => it.0).join(" ")}\n10:00 {values}\n10:01 {values}"
+    if refusal(text) is none {
+      expect first_fix(text) == (400, 20, 2400.0)
+    } else {
+      expect odd < 3 or is_shuffled
+    }
+  }
+}
+
+test "commas, units and notes that can't throw the columns out are let be" {
+  (heading, row) = each(
+    ("Time Az El Range Downlink", " 40 2 2400 437,515"),
+    ("Time Az El Range", " 40,2,2400"),
+    ("Time,Az,El,Range,Note", ",40,2,2400,orbit 12 of 14"),
+    ("Time Az El Phase Range Sunlit", " 40 2 77 2400 yes"),
+    ("Time Az El Phase Range Downlink (MHz)", " 40 2 77 2400 437.515 MHz"),
+    ("Time El Az Range\nHighest elevation 53° at azimuth 90°", " 2 40 2400"),
+    ("Time El Az Range\nPeaks at 53° elevation, 500 km distance", " 2 40 2400"),
+  )
+  expect first_fix("{heading}\n10:00{row}\n10:01{row}") == (400, 20, 2400.0)
+}
