@@ -15,6 +15,7 @@ pub table Fault | advice: Str {
   bad_heading   | "The heading should give each column a name of one word, as in Time Az El Range."
   unknown_name  | "The heading lacks a name that this page knows."
   few_numbers   | "The time should be followed by an azimuth, an elevation and a distance."
+  decimal_comma | "A number has a comma in it. Use decimal points, as in 10.7."
   bad_azimuth   | "The azimuth should be from 0 to 360 degrees."
   bad_elevation | "The elevation should be from -90 to 90 degrees."
   bad_distance  | "The distance should be from 100 to 100000 km, with no commas in it."
@@ -64,7 +65,8 @@ fn read_rows(text: Str, now: Int) -> List<NumberedRow> {
     (stamp, used) = table_line.read_stamp(cells) else fail Problem { line, fault: :bad_time }
     has_dates = has_dates or stamp.day is not none
     time = time_of(stamp, rows.last()?.row.time, now)
-    columns = columns_under(heading, cells.size - used)
+    columns = columns_under(heading)
+    check_columns(line, content, cells, used, heading, columns)
     row = read_row(time, cells[used..], columns) catch fault { fail Problem { line, fault } }
     if rows.last() is some(previous) {
       if row == previous.row { continue }
@@ -116,15 +118,38 @@ fn check_days(text: Str, rows: [NumberedRow]) {
   }
 }
 
-fn columns_under(heading: Heading?, width: Size) -> Columns {
+fn columns_under(heading: Heading?) -> Columns {
   found = heading else return Columns {}
-  if table_line.columns_in(found.cells, width) is some(columns) { return columns }
+  if table_line.columns_in(found.cells) is some(columns) { return columns }
   details = table_line.unnamed_in(found.cells).map(it => {
     "No column is named for the {it.name}, so try “{it.usual_name}”."
   })
 
-  fault: Fault = if details.is_empty() { :bad_heading } else { :unknown_name }
-  fail Problem { line: found.line, fault, details }
+  fail Problem { line: found.line, fault: :unknown_name, details }
+}
+
+// The row's numbers have to be where the columns say. Its date and time take up `used` cells.
+fn check_columns(
+  line: Int,
+  content: Str,
+  cells: [Text],
+  used: Size,
+  heading: Heading?,
+  columns: Columns,
+) {
+  // The cells after the three columns only matter if they have to be counted.
+  is_in_doubt = heading is some(it) and table_line.is_in_doubt(it.cells, columns)
+  last = if is_in_doubt { cells.size } else { used + columns.last() }
+  if table_line.cut_by_comma(content, last) is some(at) {
+    // A distance such as 1,900 would be no better with a decimal point.
+    is_thousands =
+      at == used + columns.distance and cells[at].size < 3 and cells.get(at + 1)?.size == 3
+    fail Problem { line, fault: if is_thousands { :bad_distance } else { :decimal_comma } }
+  }
+
+  if is_in_doubt and heading is some(it) and not table_line.names_each(it.cells, cells[used..]) {
+    fail Problem { line: it.line, fault: :bad_heading }
+  }
 }
 
 // Without a date, a time that falls back by over an hour has gone past midnight. The first row is

@@ -505,6 +505,11 @@ test "a unit in the rows doesn't make up for a name of two words" {
   expect refusal("Time Az El Orbit height Range Downlink\n{rows}") == (1, :bad_heading)
 }
 
+test "a decimal comma after the three columns doesn't make up for a name of two words" {
+  rows = "10:00 40 2 550 2400 437,515\n10:01 50 5 550 2100 437,515"
+  expect refusal("Time Az El Orbit height Range Downlink\n{rows}") == (2, :decimal_comma)
+}
+
 test "in any order of columns, decimal points are read, and decimal commas are refused" (
   seed: u32,
 ) {
@@ -554,6 +559,7 @@ const extras: List<(Text, Text)> = [
   ("70cm", "310"),
   ("Downlink", "437.515 MHz"),
   ("Downlink (MHz)", "437.515"),
+  ("Uplink", "145,925"),
   ("Shift", "310 Hz"),
   ("Loss", "153 dB"),
   ("Sunlit", "yes"),

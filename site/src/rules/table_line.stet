@@ -6,6 +6,8 @@ pub const seconds_a_day = 86_400
 // Where each value is among the cells that follow the time.
 pub data Columns { azimuth: Size = 0, elevation: Size = 1, distance: Size = 2 }
 
+pub fn Columns.last(self) -> Size { max(@azimuth, max(@elevation, @distance)) }
+
 // `day` counts from 1970, and `second` from midnight.
 pub data Stamp { day: Int?, second: Int }
 
@@ -13,6 +15,9 @@ pub data Stamp { day: Int?, second: Int }
 const filler: List<Text> = [
   "date", "time", "datetime", "timestamp", "utc", "gmt", "deg", "degrees", "km", "slant",
 ]
+
+// Words that may follow a number in a row, and aren't columns of their own.
+const units: List<Text> = ["hz", "khz", "mhz", "ghz", "db", "dbm", "dbi", "dbw", "ms", "sec", "m", "%"]
 
 pub table Measure | usual_name: Str | names: List<Text> {
   azimuth         | "Az"            | ["az", "azi", "azim", "azimuth", "direction", "bearing"]
@@ -58,11 +63,44 @@ pub fn is_row(cells: [Text]) -> Bool {
   first[0].is_digit()
 }
 
-// A line that names a column and has no number in it is a heading. So is any that names all three.
+fn is_number(cell: Str) -> Bool { cell.to_float() is not none }
+
+// The position of the first cell, up to `last`, that's cut short by a comma, as 10 is in "10,7".
+// There's none if commas part the columns, and so no two numbers are parted by anything else.
+pub fn cut_by_comma(line: Str, last: Size) -> Size? {
+  parts = line.split(',').list()
+  if parts.size == 1 { return none }
+  var seen = 0, found: Size? = none, has_other_separator = false
+  for index, part in parts {
+    if seen > last { break }
+    cells = cells_of(part)
+    if cells[..min(cells.size, last + 1 - seen)].count(is_number) >= 2 { has_other_separator = true }
+    seen += cells.size
+    is_cut = part.bytes.last() is some('0'..='9')
+      and parts.get(index + 1)?.get(0) is some('0'..='9')
+    if is_cut and found is none and seen - 1 <= last { found = seen - 1 }
+  }
+
+  if has_other_separator { found } else { none }
+}
+
+// A line that names a column and has no number in it is a heading. So is any that names all three,
+// or that names two with no number beside them, since a note would be giving their values.
 pub fn is_heading(cells: [Text]) -> Bool {
   has_name = cells.any(cell => cell.split_in(punctuation).any(word => is_known(word)))
   has_number = cells.any(cell => cell[0].is_digit())
-  (has_name and not has_number) or unnamed_in(cells).is_empty()
+  (has_name and not has_number)
+    or unnamed_in(cells).is_empty()
+    or unnamed_in(away_from_numbers(cells)).size == 1
+}
+
+fn away_from_numbers(cells: [Text]) -> List<Text> {
+  var kept = List<Text>()
+  for at, cell in cells {
+    if not cells[max(at - 1, 0)..min(at + 2, cells.size)].any(is_number) { kept.push(cell) }
+  }
+
+  kept
 }
 
 // The measures that a heading has no known name for.
@@ -71,19 +109,32 @@ pub fn unnamed_in(heading: [Text]) -> List<Measure> {
   Measure.all.filter(measure => position_of(names, measure) is none)
 }
 
-// Where a heading puts the columns, in a row that has `width` cells after its time. Returns none if
-// that would be a guess.
-pub fn columns_in(heading: [Text], width: Size) -> Columns? {
+// Where a heading puts the columns, if each of its words is one.
+pub fn columns_in(heading: [Text]) -> Columns? {
   names = names_in(heading)
-  columns = Columns {
+  Columns {
     azimuth: try position_of(names, :azimuth),
     elevation: try position_of(names, :elevation),
     distance: try position_of(names, :distance),
   }
+}
 
-  // A name of two words, such as "Orbit height", throws out the count of those after it.
-  last = max(columns.azimuth, max(columns.elevation, columns.distance))
-  if names.size == width or names[..last].all(name => is_known(name)) { columns } else { none }
+// A name of two words, such as "Orbit height", throws out the count of those after it. So any
+// unknown word before the last of the columns leaves them in doubt.
+pub fn is_in_doubt(heading: [Text], columns: Columns) -> Bool {
+  not names_in(heading)[..columns.last()].all(name => is_known(name))
+}
+
+// The heading has just one word for each of a row's cells after the time. A unit in the row isn't
+// allowed to make up the number.
+pub fn names_each(heading: [Text], values: [Text]) -> Bool {
+  names = names_in(heading)
+  if names.size != values.size { return false }
+  for at, value in values {
+    if units.has(value) and not units.has(names[at]) { return false }
+  }
+
+  true
 }
 
 // The row begins with a signed number, and its heading shows that to be the elevation.
