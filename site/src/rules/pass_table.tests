@@ -1,5 +1,5 @@
 import random
-import ./flyby { three_rows }
+import ./flyby { flyby_row, three_rows }
 import ./radio
 import ./wording
 
@@ -601,4 +601,31 @@ test "commas, units and notes that can't throw the columns out are let be" {
     ("Time El Az Range\nPeaks at 53° elevation, 500 km distance", " 2 40 2400"),
   )
   expect first_fix("{heading}\n10:00{row}\n10:01{row}") == (400, 20, 2400.0)
+}
+
+// The flyby's rows for these seconds, as a tracking program would round them.
+fn flyby_rows(seconds: [Int]) -> Text { table_of(seconds.map(second => flyby_row(second))) }
+
+fn table_of(rows: [Row]) -> Text {
+  lines = rows.map(row => {
+    time = wording.clock_time(nine_oclock + 60 + row.time)
+    "{time} {row.azimuth.to_fixed(1)} {row.elevation.to_fixed(1)} {row.km.to_fixed(0)}"
+  })
+
+  lines.join("\n")
+}
+
+test "unevenly spaced rows are called to within a step, and the downlink never rises" {
+  (seconds, at, truth): (List<Int>, Int, Int) = each(
+    ([0, 300, 420], 300, 437_800_000),
+    ([180, 300, 600], 320, 437_797_200),
+    ([0, 120, 480, 600], 200, 437_808_300),
+  )
+  called = downlinks(flyby_rows(seconds))
+  expect (called[at - seconds[0]] - truth).abs() <= 2500
+  expect called == called.sorted().reversed()
+}
+
+test "a table with the rise, the peak and the set has no shift at the peak" {
+  expect downlinks(each(three_rows, flyby_rows([0, 300, 420, 600])))[300] == 437_800_000
 }
