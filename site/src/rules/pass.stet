@@ -72,9 +72,22 @@ pub fn Pass.through(rows: [Row]) -> Pass {
   Pass { start: rows[0].time, fixes }
 }
 
+// One gap between rows is over three quarters of the pass. The other rows are then too close
+// together to show how the path bends in that gap.
+pub fn is_mostly_one_gap(rows: [Row]) -> Bool {
+  seconds = rows[rows.size - 1].time - rows[0].time
+  gaps = List.filled_by(rows.size - 1, index => rows[index + 1].time - rows[index].time)
+  gaps.any(gap => 4 * gap > 3 * seconds)
+}
+
 // The rows that shape the curve from `rows[index]` to the next: those two, and one more on each
 // side. A row that's very close would magnify its rounding, so it's passed over.
 fn rows_around(rows: [Row], index: Size) -> List<Row> {
+  // Two rows alone give a straight line, with no peak. No gap gets one unless it's most of the
+  // pass.
+  spec gap = rows[index + 1].time - rows[index].time
+  claim result.size >= 3 or 4 * gap > 3 * (rows[rows.size - 1].time - rows[0].time)
+
   (from, to) = (rows[index], rows[index + 1])
   spacing = (to.time - from.time).ceil_div(2)
   var near: List<Row> = [from, to]
@@ -83,6 +96,12 @@ fn rows_around(rows: [Row], index: Size) -> List<Row> {
   }
 
   if rows[index..].first_where(row => row.time >= to.time + spacing) is some(row) { near.push(row) }
+  if near.size > 2 { return near }
+
+  // Closer rows are better than none, down to a sixth of the gap.
+  (first, last) = (rows[0], rows[rows.size - 1])
+  if 6 * (from.time - first.time) >= to.time - from.time { near.push(first) }
+  if 6 * (last.time - to.time) >= to.time - from.time { near.push(last) }
   near
 }
 

@@ -1,11 +1,11 @@
 // Reads a pasted prediction, and splits it into passes. A table that doesn't make sense is refused
 // whole, since a guess would send the antenna the wrong way.
-import ./pass { Pass, Row, fastest_meters_a_second, nearest_km }
+import ./pass { Pass, Row, fastest_meters_a_second, is_mostly_one_gap, nearest_km }
 import ./table_line { Columns, Stamp, seconds_a_day }
 import ./table_words
 
 const longest_gap_seconds = 600
-const longest_two_row_seconds = 120
+const longest_straight_seconds = 120
 const longest_pass_seconds = 3600
 const most_passes = 40
 const farthest_km = 100_000.0
@@ -27,6 +27,7 @@ pub table Fault | advice: Str {
   other_day     | "No row would fall on this date. Begin each row with its date, as in 2027-03-01 09:14:30."
   lone_row      | "A pass needs at least two rows, no more than ten minutes apart."
   no_peak       | "The pass that starts here has only two rows. Add a row at its peak."
+  uneven_rows   | "The pass that starts here has too long a gap between two rows. Add more rows in that gap."
   long_pass     | "The pass that starts here lasts over an hour, which is too long to prompt."
   many_passes   | "There are over 40 passes. Paste just the next few days."
   no_pass       | "No row has a time, then an azimuth, an elevation above 0 and a distance."
@@ -199,17 +200,18 @@ fn checked_pass(group: [NumberedRow]) -> Pass {
   seconds = last.row.time - first.row.time
   if seconds > longest_pass_seconds { fail Problem { line: first.line, fault: :long_pass } }
 
-  // Two rows can't show how the satellite's path bends, and so hide its peak and its Doppler shift.
-  if group.size == 2 and seconds > longest_two_row_seconds {
-    fail Problem { line: first.line, fault: :no_peak }
+  // A straight line would hide the satellite's peak and its Doppler shift.
+  rows = group.map(it => it.row)
+  if seconds > longest_straight_seconds and is_mostly_one_gap(rows) {
+    fail Problem { line: first.line, fault: if rows.size == 2 { :no_peak } else { :uneven_rows } }
   }
 
   for index in 1..group.size {
-    (from, to) = (group[index - 1].row, group[index].row)
+    (from, to) = (rows[index - 1], rows[index])
     if 1000.0 * (to.km - from.km).abs() > F64(fastest_meters_a_second * (to.time - from.time)) {
       fail Problem { line: group[index].line, fault: :too_fast }
     }
   }
 
-  Pass.through(group.map(it => it.row))
+  Pass.through(rows)
 }

@@ -122,7 +122,7 @@ test "under any heading, a table is read as it was meant or else refused" (seed:
 fn rows_at(times: [Str]) -> Text { times.map(time => "{time} 9 5 900").join("\n") }
 
 test "a long gap, or a dip below the ground, starts a new pass" {
-  expect starts(rows_at(["10:00", "10:10", "10:11", "10:22", "10:23"])) == [36_000, 37_320]
+  expect starts(rows_at(["10:00", "10:10", "10:14", "10:25", "10:26"])) == [36_000, 37_500]
 
   elevations = [-9, -2, 5, -1, -8, -3, 4, 0, -5]
   text = List.filled_by(9, minute => "10:0{minute} 90 {elevations[minute]} 2000").join("\n")
@@ -218,8 +218,11 @@ test "any rows that are accepted are on the pass" (rows: List<(u8, u8, u8, u8)>)
   }
 
   passes = read_passes(text, nine_oclock) catch problem {
-    is_bare = rows.size == 2 and points[1].0 - points[0].0 > 120
-    expect rows.size < 2 or problem.fault == if is_bare { :no_peak } else { :long_pass }
+    if rows.size < 2 { return }
+    gaps = rows[1..].map(row => Int(row.0) + 20)
+    is_bare = gaps.sum() > 120 and gaps.any(gap => gap > 3 * (gaps.sum() - gap))
+    expect problem.fault
+      == if not is_bare { :long_pass } else if rows.size == 2 { :no_peak } else { :uneven_rows }
     return
   }
 
@@ -628,6 +631,15 @@ test "unevenly spaced rows are called to within a step, and the downlink never r
 
 test "a table with the rise, the peak and the set has no shift at the peak" {
   expect downlinks(each(three_rows, flyby_rows([0, 300, 420, 600])))[300] == 437_800_000
+}
+
+test "a pass of over two minutes is refused if one gap is over three quarters of it" {
+  expect advice("Orbit 7\n{flyby_rows([0, 451, 600])}")
+    == "Line 2: The pass that starts here has too long a gap between two rows. "
+      + "Add more rows in that gap."
+  expect refusal(flyby_rows([0, 1, 599, 600])) == (1, :uneven_rows)
+  expect refusal(flyby_rows([0, 120, 121])) == (1, :uneven_rows)
+  expect refusal(flyby_rows(each([0, 450, 600], [0, 119, 120]))) is none
 }
 
 // A circular orbit over a still Earth, whose ground track is `miss` radians from the station.
