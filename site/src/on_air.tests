@@ -223,3 +223,44 @@ test "a call in the last seconds of a pass doesn't stay lit after it" {
   wait_until(20)
   expect tab.count(css(".called")) == 0
 }
+
+// Photo runs from second 270 to 331. At 271, a tree is drawn that hides the satellite from 299.
+fn open_with_tree_ahead() -> BrowserTab {
+  tab = helpers.live_at(helpers.open_routine(["Photo"]), 269)
+  wait_until(271)
+  set_horizon(tab, 88, 90, 85)
+  tab
+}
+
+// How many seconds the only job takes up in the sky, and how much of the timeline.
+fn drawn_length(tab: BrowserTab) -> (Int, F64?) {
+  track = tab.attribute(css(".job-track"), "d") else ""
+  (track.count("L"), width_of(tab, css(".bar")))
+}
+
+fn width_of(tab: BrowserTab, target: Str) -> F64? {
+  style = try tab.attribute(target, "style")
+  (try style.cut_text("width: ").1).cut('%').0.to_float()
+}
+
+test "the card, the sky and the timeline end a running job at a tree that's drawn ahead of it" {
+  set_time_limit(2m)
+  tab = open_with_tree_ahead()
+  wait_until(272)
+  expect prompt_of(tab) == ["Listen now", "Photo", "0:27 left"]
+  expect drawn_length(tab) == (29, 4.83)
+  wait_until(290)
+  expect prompt_of(tab)[2] == "0:09 left" and width_of(tab, css(".progress")) == 69.0
+  wait_until(299)
+  expect prompt_of(tab)[0] == "Don't transmit" and drawn_length(tab) == (29, 4.83)
+  expect tab.texts(css(".fate"))[0].starts_with("Carried to pass 2")
+}
+
+test "a running job gets its length back if the tree goes in time" {
+  set_time_limit(2m)
+  tab = open_with_tree_ahead()
+  wait_until(280)
+  tab.click("Sketch your horizon")
+  tab.click("Undo")
+  expect prompt_of(tab)[2] == "0:51 left" and drawn_length(tab) == (61, 10.17)
+}
