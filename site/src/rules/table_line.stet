@@ -17,7 +17,9 @@ const filler: List<Text> = [
 ]
 
 // Words that may follow a number in a row, and aren't columns of their own.
-const units: List<Text> = ["hz", "khz", "mhz", "ghz", "db", "dbm", "dbi", "dbw", "ms", "sec", "m", "%"]
+const units: List<Text> = [
+  "hz", "khz", "mhz", "ghz", "db", "dbm", "dbi", "dbw", "ms", "sec", "m", "%",
+]
 
 pub table Measure | usual_name: Str | names: List<Text> {
   azimuth         | "Az"            | ["az", "azi", "azim", "azimuth", "direction", "bearing"]
@@ -74,10 +76,13 @@ pub fn cut_by_comma(line: Str, last: Size) -> Size? {
   for index, part in parts {
     if seen > last { break }
     cells = cells_of(part)
-    if cells[..min(cells.size, last + 1 - seen)].count(is_number) >= 2 { has_other_separator = true }
+    if cells[..min(cells.size, last + 1 - seen)].count(is_number) >= 2 {
+      has_other_separator = true
+    }
+
     seen += cells.size
-    is_cut = part.bytes.last() is some('0'..='9')
-      and parts.get(index + 1)?.get(0) is some('0'..='9')
+    is_cut =
+      part.bytes.last() is some('0'..='9') and parts.get(index + 1)?.get(0) is some('0'..='9')
     if is_cut and found is none and seen - 1 <= last { found = seen - 1 }
   }
 
