@@ -18,7 +18,7 @@ pub live agendas = if on_air.is_live { on_air.agendas } else { player.agendas }
 
 pub live sky = station.skies[@shown]
 pub live agenda = @agendas[@shown]
-pub live bookings = @agenda.bookings(now: @now)
+pub live bookings = @agenda.bookings().map(booking => booking.drawn_at(@sky, @now))
 
 // The cue sheet is taken outdoors, so it shows nothing that has only been rehearsed.
 pub live real_agenda = if on_air.is_live { @agenda } else { player.planned }

@@ -109,8 +109,8 @@ pub type Standing = planned | running | done | unfinished
 // The seconds of a pass that a job took, or is expected to.
 pub data Booking { job: Job, start: Int, end: Int, standing: Standing }
 
-// In order of time. A job that's running over reaches to `now`.
-pub fn Agenda.bookings(self, now: Int = 0) -> List<Booking> {
+// In order of time.
+pub fn Agenda.bookings(self) -> List<Booking> {
   claim every later, it in result {
     every earlier in 0..later { result[earlier].job.id != it.job.id }
   }
@@ -119,8 +119,23 @@ pub fn Agenda.bookings(self, now: Int = 0) -> List<Booking> {
     booking(turn.slot, turn.end, if turn.outcome == :done { :done } else { :unfinished })
   })
 
-  if @contact.running is some(slot) { all.push(booking(slot, max(slot.end(), now), :running)) }
+  if @contact.running is some(slot) { all.push(booking(slot, slot.end(), :running)) }
   all + @ahead.map(slot => booking(slot, slot.end(), :planned))
+}
+
+// The booking as it's drawn at `now`. A job that's running over reaches to then.
+pub fn Booking.drawn_at(self, sky: Sky, now: Int) -> Booking {
+  claim result == Booking { ..self, end: if @standing == :running { result.end } else { @end } }
+
+  // A running job is never drawn through a tree, and only a tree cuts it short.
+  claim if @standing == :running {
+    sky.fits(@start, result.end - @start)
+      and result.end <= max(@end, now)
+      and (result.end == max(@end, now) or not sky.is_clear(result.end))
+  }
+
+  if @standing != :running { return self }
+  Booking { ..self, end: max(@end, now) }
 }
 
 fn booking(slot: Slot, end: Int, standing: Standing) -> Booking {

@@ -15,6 +15,15 @@ pub fn script_for(prompt: Prompt, sky: Sky, agenda: Agenda, jobs: [Job], now: In
   // Only a transmitting job's own prompt ever gives the order to transmit.
   claim (result.order == "Transmit now") == (prompt is :work(slot) and slot.job.kind == :transmit)
 
+  // A running job is given the rest of its length, but never more than the clear sky has left.
+  claim if prompt is :work(slot) and now <= slot.end() {
+    any left in 0..=slot.end() - now {
+      result.detail == "{span(left)} left"
+        and sky.fits(now, left)
+        and (now + left == slot.end() or not sky.is_clear(now + left))
+    }
+  }
+
   match prompt {
     :not_risen => Script {
       order: "Get ready",
