@@ -2,6 +2,7 @@
 import ./agenda { Agenda }
 import ./contact { Refusal }
 import ./job { Job }
+import ./planner { Slot }
 import ./prompt { Prompt }
 import ./sky { Sky }
 import ./wording { span }
@@ -16,7 +17,7 @@ pub fn script_for(prompt: Prompt, sky: Sky, agenda: Agenda, jobs: [Job], now: In
   claim (result.order == "Transmit now") == (prompt is :work(slot) and slot.job.kind == :transmit)
 
   // A running job is given the rest of its length, but never more than the clear sky has left.
-  claim if prompt is :work(slot) and now <= slot.end() {
+  claim if prompt is :work(slot) and 0 <= now <= slot.end() {
     any left in 0..=slot.end() - now {
       result.detail == "{span(left)} left"
         and sky.fits(now, left)
@@ -48,7 +49,7 @@ pub fn script_for(prompt: Prompt, sky: Sky, agenda: Agenda, jobs: [Job], now: In
       order: if slot.job.kind == :transmit { "Transmit now" } else { "Listen now" },
       title: slot.job.name,
       detail: if now <= slot.end() {
-        "{span(slot.end() - now)} left"
+        "{span(seconds_left(slot, sky, now))} left"
       } else {
         "{span(now - slot.end())} over"
       },
@@ -64,6 +65,11 @@ pub fn script_for(prompt: Prompt, sky: Sky, agenda: Agenda, jobs: [Job], now: In
       detail: carried_over(agenda, jobs),
     }
   }
+}
+
+// A tree may have been drawn in the way of a job since it started.
+pub fn seconds_left(slot: Slot, sky: Sky, now: Int) -> Int {
+  min(slot.end(), sky.clear_until(now)) - now
 }
 
 fn next_job(agenda: Agenda, now: Int) -> Text {

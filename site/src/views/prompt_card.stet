@@ -2,7 +2,7 @@
 import icons { Icon }
 import ../rules/planner { Slot }
 import ../rules/prompt { Prompt }
-import ../rules/script { warning_seconds }
+import ../rules/script { seconds_left, warning_seconds }
 import ../rules/wording
 import ../clock
 import ../jobs
@@ -81,7 +81,8 @@ view NextPass() {
 }
 
 view Progress(slot: Slot) {
-  share = F64(session.now - slot.start) / F64(slot.job.seconds)
+  gone = session.now - slot.start
+  share = F64(gone) / F64(gone + seconds_left(slot, session.sky, session.now))
 
   <span class="progress" style.width="{(100.0 * share.clamp(0.0, 1.0)).round_to(1)}%"></span>
 }
