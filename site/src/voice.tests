@@ -146,3 +146,13 @@ test "the browser's own voice can be turned on and off" with test_tabs {
   tab.click("Voice")
   expect tab.attribute("Voice", "aria-pressed") == "false"
 }
+
+test "the browser's own voice isn't silent after a reload without the page saying so"
+    with test_tabs {
+  tab = open_tab("/")
+  tab.click("Voice")
+  tab.click("Go live")
+  tab.reload()
+  wait(2s)
+  expect tab.has_text(css(".prompter"), "The voice needs a press.")
+}
