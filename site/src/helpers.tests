@@ -142,4 +142,5 @@ pub QuickSpeaker is Speaker {
   fn say(self, _words: Str) {}
   fn hush(self) {}
   fn is_speaking(self) -> Bool { false }
+  fn next_report(self) -> Speaker.next_report { :timed_out }
 }

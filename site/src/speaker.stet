@@ -1,37 +1,91 @@
 // The browser's voice, behind a port so that tests can listen to it.
 import browser
 
+// A browser refuses to speak on a page that hasn't been pressed since it was loaded.
+pub type Trouble = needs_press | not_working
+
 pub port Speaker {
   // This cuts off whatever is being said.
   say(words: Str)
   hush()
   is_speaking() -> Bool
+
+  // Waits for news of the latest words. There's none of those that `say` or `hush` has cut off.
+  next_report() within forever -> spoken | lost(Trouble)
 }
+
+// Some browsers drop words without an error, so any that haven't begun by then are taken for lost.
+const longest_delay = 5s
+
+var latest: SpeechSynthesisUtterance? = none
+var has_news_of_latest = false
+var report: Speaker.next_report? = none
 
 pub data BrowserSpeaker {}
 
 pub BrowserSpeaker is Speaker {
-  fn say(self, words: Str) {
-    // A browser would otherwise queue these words, and go on with the old ones.
-    claim before queue_speech(_) { cancel_speech called }
-
-    if not can_speak() { return }
-    utterance = SpeechSynthesisUtterance(words)
-    utterance.lang = "en"
-    utterance.rate = 1.15
-    cancel_speech()
-    queue_speech(utterance)
-  }
-
-  fn hush(self) {
-    if can_speak() { cancel_speech() }
-  }
-
+  fn say(self, words: Str) { set_words(words) }
+  fn hush(self) { drop_words() }
   fn is_speaking(self) -> Bool { can_speak() and window.speech_synthesis.speaking }
+  fn next_report(self) -> Speaker.next_report { await take_report() }
+}
+
+fn set_words(words: Str) {
+  if not can_speak() {
+    @report = :lost(:not_working)
+    return
+  }
+
+  utterance = SpeechSynthesisUtterance(words)
+  utterance.lang = "en"
+  utterance.rate = 1.15
+  (@latest, @has_news_of_latest) = (utterance, false)
+}
+
+fn drop_words() {
+  (@latest, @report) = (none, none)
+  if can_speak() { cancel_speech() }
+}
+
+// Only a task can add listeners, and they have to be there first, since a refusal comes at once.
+task speak {
+  run while @latest is not none
+  restart on @latest
+
+  utterance = @latest else return
+  utterance.on_start(_ => note(utterance, :spoken))
+  utterance.on_end(_ => note(utterance, :spoken))
+  utterance.on_error(event => {
+    note(utterance, :lost(if event.error == :not_allowed { :needs_press } else { :not_working }))
+  })
+
+  cut_in(utterance)
+  await sleep(longest_delay)
+  if not @has_news_of_latest { note(utterance, :lost(:not_working)) }
+}
+
+fn cut_in(utterance: SpeechSynthesisUtterance) {
+  // A browser would otherwise queue these words, and go on with the old ones.
+  claim before queue_speech(_) { cancel_speech called }
+
+  cancel_speech()
+  queue_speech(utterance)
+}
+
+fn note(utterance: SpeechSynthesisUtterance, news: Speaker.next_report) {
+  if @latest == utterance { (@report, @has_news_of_latest) = (news, true) }
+}
+
+fn take_report() -> Speaker.next_report {
+  await until @report is not none
+  @report.take() else panic("there's a report")
 }
 
 fn can_speak() -> Bool { window.supports("speechSynthesis") }
 
 // A claim can't name the browser's own methods, so it names these.
 fn cancel_speech() { window.speech_synthesis.cancel() }
-fn queue_speech(utterance: SpeechSynthesisUtterance) { window.speech_synthesis.speak(utterance) }
+
+fn queue_speech(utterance: SpeechSynthesisUtterance) {
+  window.speech_synthesis.speak(utterance) catch _ { note(utterance, :lost(:not_working)) }
+}

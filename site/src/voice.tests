@@ -32,6 +32,7 @@ SlowSpeaker is Speaker {
   fn say(self, _words: Str) {}
   fn hush(self) {}
   fn is_speaking(self) -> Bool { true }
+  fn next_report(self) -> Speaker.next_report { :timed_out }
 }
 
 test "only a new prompt cuts in on the voice, and pausing silences it"
@@ -60,6 +61,7 @@ PatientSpeaker is Speaker {
   fn say(edit self, _words: Str) { @is_busy = true }
   fn hush(edit self) { @is_busy = false }
   fn is_speaking(self) -> Bool { @is_busy }
+  fn next_report(self) -> Speaker.next_report { :timed_out }
 }
 
 test "a call that had to wait is said as soon as the voice is free"
