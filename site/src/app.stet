@@ -13,6 +13,7 @@ import ./views/prompt_card { PromptCard }
 import ./views/sky_view { SkyView }
 import ./views/timeline { Timeline }
 import ./views/top_bar { TopBar }
+import ./views/voice_trouble { VoiceTrouble }
 import ./voice
 
 // No handler or task puts words of its own in the voice's mouth.
@@ -26,7 +27,7 @@ view Page() {
     <main>
       <PassPicker/>
       <Notice/>
-      <div class="prompter"><PromptCard/><AntennaCard/><RadioCard/></div>
+      <div class="prompter"><PromptCard/><VoiceTrouble/><AntennaCard/><RadioCard/></div>
       <SkyView sky={session.sky}/>
       <Timeline sky={session.sky}/>
       <div class="desk"><JobList/><CueSheet/></div>

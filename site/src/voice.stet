@@ -1,11 +1,12 @@
 // Speaks the calls, for an operator whose eyes are on the antenna.
+import browser
 import storage
 import ./clock
 import ./on_air
 import ./player
 import ./rules/herald { Herald, Readout }
 import ./session
-import ./speaker { Speaker }
+import ./speaker { Speaker, Trouble }
 import ./station
 
 live saved = storage.slot("has-voice", false)
@@ -13,6 +14,9 @@ pub live is_on = @saved.value
 
 // The latest words, which screen readers are given whether or not the voice is on.
 pub var words = ""
+
+// Why the latest call was lost, if it was and the voice is still on.
+pub var trouble: Trouble? = none
 
 var herald = Herald()
 
@@ -50,7 +54,15 @@ fn read_out(current: Readout) {
       and said == next
   }
 
-  next = @herald.next_words(current, @is_on and Speaker.is_speaking()) else return
+  is_speaking = @is_on and Speaker.is_speaking()
+
+  // Once a call has been lost, the next one leaves nothing out.
+  var trial = copy @herald
+  if @trouble is not none and trial.next_words(current, is_speaking) is not none {
+    @herald = Herald()
+  }
+
+  next = @herald.next_words(current, is_speaking) else return
   @words = next
   if @is_on { Speaker.say(next) }
 }
@@ -60,4 +72,46 @@ task fall_silent {
 
   (@herald, @words) = (Herald(), "")
   if @is_on { Speaker.hush() }
+}
+
+task heed_reports {
+  run while @is_on
+
+  loop {
+    match await Speaker.next_report() {
+      :spoken => @trouble = none
+      :lost(why) => @trouble = why
+      else => @trouble = :not_working
+    }
+  }
+}
+
+task forget_trouble {
+  run while not @is_on
+
+  @trouble = none
+}
+
+// These capture their events, since a key never bubbles out of a dialog.
+task await_press {
+  run while @trouble == :needs_press
+
+  window.on_click(_ => try_again(), capture: true)
+  window.on_keydown(_ => try_again(), capture: true)
+  window.on_pointerup(_ => try_again_shortly(), capture: true)
+}
+
+// A drag, or a press on something that's disabled, makes no click. Any other press is given time to
+// make one, since the page moves under the finger when the message goes.
+action try_again_shortly() {
+  restart if running
+
+  await sleep(200ms)
+  try_again()
+}
+
+fn try_again() {
+  if @trouble != :needs_press { return }
+  (@trouble, @herald) = (none, Herald())
+  if @readout is some(current) { read_out(current) }
 }
