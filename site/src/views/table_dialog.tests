@@ -111,6 +111,11 @@ test "a table that's refused leaves the present one as it was" {
     ("Date: 2027-03-05\n{three_rows}", "Begin each row with its date"),
     ("Observer: Home, Ann Arbor MI\n{three_rows}", "The line says “mi”."),
     ("Time Az El km\n{three_rows}", "No column is named for the distance, so try “Range”."),
+    ("Time zone: UTC +02:00\n{three_rows}", "The line says “utc +02:00”."),
+    ("09:01:00 PM 172 11 2159", "24-hour clock. The line says “pm”."),
+    ("09:01:00;188,1;10,7;2159", "Use decimal points"),
+    ("Time Az El Alt SlantRange Doppler(70cm)\n{three_rows}", "so try “Range”."),
+    ("09:01 172 11 2159\n09:02 170 13 1750\n09:11 8 11 2159", "Add more rows"),
   ]
   for (text, advice) in refusals {
     tab.type("Predictions", "")
@@ -123,4 +128,14 @@ test "a table that's refused leaves the present one as it was" {
 
   tab.click("Cancel")
   expect tab.texts(css(".pass b")) == ["Pass 1 · Mar 1, 09:01", "Pass 2 · Mar 1, 10:41"]
+}
+
+test "a saved table that's refused today gives way to the example, and is kept to be mended" {
+  text = "Time zone: UTC +02:00\n{three_rows}"
+  tab = open_tab("/")
+  tab.store(:local, "prediction", "\{\"pasted\":[\"{text.replace("\n", "\\n")}\",1803891600]}")
+  tab.reload()
+  expect tab.has_text(css(".notice"), "Your saved table couldn't be read")
+  tab.click("Paste passes")
+  expect tab.value("Predictions") == text and tab.has_text(role(:alert), "“utc +02:00”")
 }
