@@ -148,7 +148,9 @@ fn check_columns(
     fail Problem { line, fault: if is_thousands { :bad_distance } else { :decimal_comma } }
   }
 
-  if is_in_doubt and heading is some(it) and not table_line.names_each(it.cells, cells[used..]) {
+  if is_in_doubt
+      and heading is some(it)
+      and not table_line.names_each(it.cells, cells[used..], columns) {
     fail Problem { line: it.line, fault: :bad_heading }
   }
 }

@@ -506,6 +506,9 @@ test "a heading with a number in it isn't taken for a note" {
 test "a unit in the rows doesn't make up for a name of two words" {
   rows = rows_with_orbit.lines().map(row => "{row.cut_last(' ').0} 437.515 MHz").join("\n")
   expect refusal("Time Az El Orbit height Range Downlink\n{rows}") == (1, :bad_heading)
+
+  // The advice is to give each column a name of one word.
+  expect first_fix("Time Az El Orbit Range Downlink\n{rows}") == (1720, 110, 2159.0)
 }
 
 test "a decimal comma after the three columns doesn't make up for a name of two words" {

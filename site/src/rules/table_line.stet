@@ -130,16 +130,20 @@ pub fn is_in_doubt(heading: [Text], columns: Columns) -> Bool {
   not names_in(heading)[..columns.last()].all(name => is_known(name))
 }
 
-// The heading has just one word for each of a row's cells after the time. A unit in the row isn't
-// allowed to make up the number.
-pub fn names_each(heading: [Text], values: [Text]) -> Bool {
+// The heading has just one word for each of a row's cells after the time. A unit that only the row
+// has isn't counted, so it can't make up the number, but it mustn't move any of the columns.
+pub fn names_each(heading: [Text], values: [Text], columns: Columns) -> Bool {
   names = names_in(heading)
-  if names.size != values.size { return false }
+  var counted = 0
   for at, value in values {
-    if units.has(value) and not units.has(names[at]) { return false }
+    if not units.has(value) or (names.get(counted) is some(name) and units.has(name)) {
+      counted += 1
+    } else if at < columns.last() {
+      return false
+    }
   }
 
-  true
+  counted == names.size
 }
 
 // The row begins with a signed number, and its heading shows that to be the elevation.
