@@ -1,5 +1,8 @@
 # Reviews
 
+Bugs 1 to 3 of each review have since been mended. README.md gives the other bugs and the questions
+as limits.
+
 ## 2027-01-09, of d7d3610
 
 I drove the page in Chromium and the simulated browser, from tests that aren't committed. I tried
