@@ -52,6 +52,9 @@ task speak {
   run while @latest is not none
   restart on @latest
 
+  // A browser would otherwise queue these words, and go on with the old ones.
+  claim before queue_speech(_) { cancel_speech called }
+
   utterance = @latest else return
   utterance.on_start(_ => note(utterance, :spoken))
   utterance.on_end(_ => note(utterance, :spoken))
@@ -59,17 +62,10 @@ task speak {
     note(utterance, :lost(if event.error == :not_allowed { :needs_press } else { :not_working }))
   })
 
-  cut_in(utterance)
-  await sleep(longest_delay)
-  if not @has_news_of_latest { note(utterance, :lost(:not_working)) }
-}
-
-fn cut_in(utterance: SpeechSynthesisUtterance) {
-  // A browser would otherwise queue these words, and go on with the old ones.
-  claim before queue_speech(_) { cancel_speech called }
-
   cancel_speech()
   queue_speech(utterance)
+  await sleep(longest_delay)
+  if not @has_news_of_latest { note(utterance, :lost(:not_working)) }
 }
 
 fn note(utterance: SpeechSynthesisUtterance, news: Speaker.next_report) {
