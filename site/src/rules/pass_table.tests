@@ -717,3 +717,52 @@ test "the rise, peak and set are tuned well, and so is a row every one to three 
 
   expect is_tuned_well(orbit, seconds)
 }
+
+test "each heading rules the rows under it" {
+  later_rows = "10:41:00 11 188 2159\n10:46:00 53 270 500\n10:51:00 11 352 2159"
+  passes =
+    read_passes("Time Az El Range\n{three_rows}\nTime El Az Range\n{later_rows}", nine_oclock)
+  expect passes.map(pass => wording.route(pass)) == ["S to N, up to 53°", "S to N, up to 53°"]
+}
+
+test "a heading that lacks a name is refused only if a row comes under it" {
+  heading = "Elevation is above the ground"
+  expect starts("{three_rows}\n{heading}") == [32_460]
+  expect refusal("{heading}\n{three_rows}") == (1, :unknown_name)
+}
+
+test "a row with several faults is refused for the first of them, in a fixed order" {
+  (lacking, doubtful) = ("Time Az El km", "Time Az El Orbit height Range")
+  for (heading, row, line, fault) in [
+    (lacking, "25:01:00 CET 372 11 2159", 2, Fault.local_time),
+    (lacking, "09:01:00 CET 172 11 2159", 2, Fault.local_time),
+    (lacking, "25:01:00 172 11 2159", 2, Fault.bad_time),
+    (lacking, "09:01:00 372 11 2159", 1, Fault.unknown_name),
+    (lacking, "09:01:00 372,5 11 2159", 1, Fault.unknown_name),
+    (doubtful, "09:01:00 372,5 11 400 2159 7", 2, Fault.decimal_comma),
+    (doubtful, "09:01:00 372 11 400 2159", 1, Fault.bad_heading),
+  ] {
+    expect refusal("{heading}\n{row}\n{three_rows.cut('\n').1 else ""}") == (line, fault)
+  }
+
+  expect quoted(advice("{lacking}\n{three_rows.replace("172", "372")}")) == ["Range"]
+}
+
+test "a signed number after UTC is the elevation only if the heading has it first, and fits the row" {
+  (heading, rows) = ("Time El Az Range", "09:01 UTC -2 172 2400\n09:02 UTC +1.5 170 2100")
+  expect starts("{heading}\n{rows}") == [32_460]
+  for (text, line) in [(rows, 1), ("{heading}\n{rows.replace("\n", " 7\n")} 7", 2)] {
+    expect refusal(text) == (line, :local_time) and quoted(advice(text)) == ["utc -2"]
+  }
+}
+
+test "a row that begins with its signed elevation is still refused for a zone that it gives" {
+  (cells, word) = each(("CET 7", "cet"), ("UTC+2 7", "utc+2"), ("UTC: +2", "utc: +2"))
+  message = advice("Time El Az Range Zone Extra\n09:01 UTC -2 172 2400 {cells}")
+  expect message.starts_with("Line 2: ") and quoted(message) == [word]
+}
+
+test "a date between commas isn't taken for numbers that something else parts" {
+  row = "40,2,77,2400,2027/03/01"
+  expect first_fix("Time,Az,El,Phase,Range,Y/M/D\n10:00,{row}\n10:01,{row}") == (400, 20, 2400.0)
+}
