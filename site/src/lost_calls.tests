@@ -101,6 +101,21 @@ test "a voice that fails is said not to work until it speaks, and it then leaves
   expect message(tab) == ""
 }
 
+test "a call that's lost in a paused rehearsal is made up for on going live" {
+  set_time_limit(2m)
+  setup = open_routine([])
+  set_equipment(setup, 2500)
+  tab = live_at(setup, 100)
+  tab.click("Rehearse")
+  Speaker.set_trouble(:not_working)
+  tab.click("Voice")
+  expect message(tab) == failing
+  Speaker.set_trouble(none)
+  tab.click("Go live")
+  expect said() == ["Voice on.", all_calls.replace("Transmit now. Request.", "In view. Stand by.")]
+  expect message(tab) == ""
+}
+
 type Step = wait | click | key | switch_voice | end_job | reload | refuse | break_down | recover
 
 test "whatever happens, there's a message just while the voice is on and its latest call was lost" {

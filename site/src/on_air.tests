@@ -264,3 +264,32 @@ test "a running job gets its length back if the tree goes in time" {
   tab.click("Undo")
   expect prompt_of(tab)[2] == "0:51 left" and drawn_length(tab) == (61, 10.17)
 }
+
+test "a job that runs over is drawn up to now, and keeps its length on the cue sheet, until a tree" {
+  set_time_limit(2m)
+  tab = helpers.live_at(helpers.open_routine(["Photo"]), 270)
+  wait_until(335)
+  set_horizon(tab, 0, 44, 80)
+  wait_until(340)
+  expect prompt_of(tab) == ["Listen now", "Photo", "0:09 over"]
+  expect drawn_length(tab) == (70, 11.67) and helpers.calls(tab) == ["09:05:30 Photo, for 1:01"]
+  wait_until(342)
+  expect prompt_of(tab)[0] == "Don't transmit" and drawn_length(tab) == (72, 12.0)
+  expect helpers.calls(tab).is_empty() and tab.texts(css(".cues .call")).has("Photo: unfinished")
+}
+
+test "a running job that's renamed and shortened finishes its turn as it began" {
+  set_time_limit(2m)
+  tab = helpers.live_at(helpers.open_routine(["Photo"]), 270)
+  wait_until(280)
+  tab.click("Edit Photo")
+  tab.type("Name", "Picture")
+  tab.type("Expected seconds", "30")
+  tab.click("Save")
+  wait_until(290)
+  expect prompt_of(tab) == ["Listen now", "Photo", "0:41 left"]
+  expect helpers.calls(tab) == ["09:05:30 Photo, for 1:01"]
+  expect helpers.names(tab) == ["Picture"] and helpers.fates(tab) == ["Now"]
+  tab.click("Done")
+  expect helpers.names(tab) == ["Picture"] and helpers.fates(tab) == ["Done"]
+}

@@ -95,6 +95,15 @@ test "a press that starts nothing changes nothing, and the page says why" {
   expect prompt_of(tab) == ["Listen now", "Reply", "1:01 left"]
 }
 
+test "while the satellite is hidden, a job that waits is refused for its wait" {
+  set_time_limit(2m)
+  setup = open_routine(["Request", "Reply"])
+  set_horizon(setup, 80, 99, 90)
+  tab = live_at(setup, 295)
+  expect_refused(tab, "Reply", "“Request” has to be done first.")
+  expect_refused(tab, "Request", "The satellite is behind your horizon.")
+}
+
 test "when two tabs each start a job in the same second, the first runs in both" {
   set_time_limit(2m)
   tab = open_at(100)

@@ -131,6 +131,22 @@ test "saved waits are read back, unless they form a ring or name a missing job" 
     is none
 }
 
+// Status has been ticked without a turn, and Command has had its turn.
+const saved_mid_pass =
+  `{"jobs":[{"id":1,"name":"Status","kind":"listen","seconds":60,"is_done":false,`
+    + `"times_carried":0,"is_every_pass":true},{"id":2,"name":"Command","kind":"transmit",`
+    + `"seconds":36,"is_done":true,"times_carried":0,"waits_for":1,"is_every_pass":false}],`
+    + `"next_id":3,"visit":{"start":0,"end":600,"is_open":true,"contact":{"turns":[{"slot":{"job":`
+    + `{"id":2,"name":"Command","kind":"transmit","seconds":36,"is_done":false,"times_carried":0,`
+    + `"waits_for":1,"is_every_pass":false},"start":282},"end":300,"outcome":"done"}],`
+    + `"ticks":[{"id":1,"second":100}]}},"is_stand_in":false}`
+
+test "a logbook that was saved in the middle of a pass opens, and is saved in the same words" {
+  logbook = Logbook.from_text(saved_mid_pass) else panic("it can be read")
+  expect logbook.jobs.map(job => logbook.last_done(job)) == [100, 300]
+  expect json.encode(logbook) == saved_mid_pass
+}
+
 // The flyby's sky, from a table that stops at this second.
 fn sky_ending_at(second: Size) -> Sky {
   whole = sky_hidden_in([])

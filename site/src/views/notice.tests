@@ -1,6 +1,10 @@
+import json
 import random
 import test_tabs { BrowserTab, css, open_tab, role, wait }
-import ../helpers { add_job, open_flyby, paste_table, prompt_of, set_horizon }
+import ../helpers {
+  add_job, fates, live_at, names, open_flyby, paste_table, prompt_of, set_horizon, wait_until,
+}
+import ../rules/example
 import ../rules/flyby { three_rows }
 
 with test_tabs
@@ -247,6 +251,50 @@ test "any edit makes a stand-in's jobs the operator's own, but ticking one off d
 
   tab.reload()
   expect tab.count(css(".notice")) == 0
+}
+
+test "a stand-in's job can be done by hand, and the notice stays until a job's form is saved" {
+  set_time_limit(2m)
+  setup = open_flyby()
+  save_radio_unchanged(setup)
+  setup.store(:local, "logbook", "\{")
+  tab = live_at(setup, 100)
+  tab.press("n")
+  wait_until(110)
+  tab.click("Done")
+  tab.reload()
+  announced = [lost("list of jobs", "Edit the list.")]
+  expect fates(tab).count(fate => fate == "Done") == 1 and notice_of(tab) == announced
+  tab.click("Edit Read the battery log")
+  tab.click("Cancel")
+  expect notice_of(tab) == announced
+  tab.click("Edit Read the battery log")
+  tab.click("Save")
+  expect notice_of(tab).is_empty()
+  tab.reload()
+  expect notice_of(tab).is_empty()
+}
+
+test "an edit that was begun on another list makes a stand-in her own only if it takes effect" {
+  (id, press, is_made) = each(
+    (9, "Save", false),
+    (9, "Remove Photo", false),
+    (1, "Put back", false),
+    (9, "Put back", true),
+  )
+  tab = open_tab("/")
+  job = "\{\"id\":{id},\"name\":\"Photo\",\"kind\":\"listen\",\"seconds\":61}"
+  tab.store(:local, "logbook", "\{\"jobs\":[{job}],\"next_id\":10}")
+  if press == "Save" { tab.click("Edit Photo") }
+  if press == "Put back" { tab.click("Remove Photo") }
+
+  // Another tab has found the list unreadable, and has saved a stand-in, whose ids are 1 to 6.
+  stand_in = json.encode(example.jobs()).replace(`"is_stand_in":false`, `"is_stand_in":true`)
+  tab.store(:local, "logbook", stand_in, is_heard: false)
+  tab.click(press)
+  expect tab.count(role(:dialog)) == 0
+  tab.reload()
+  expect names(tab).has("Photo") == is_made and notice_of(tab).is_empty() == is_made
 }
 
 test "the longest notice and the prompt are both in sight, on a phone or a laptop" {
