@@ -1,7 +1,8 @@
 // Reads a pasted prediction, and splits it into passes. A table that doesn't make sense is refused
 // whole, since a guess would send the antenna the wrong way.
 import ./pass { Pass, Row, fastest_meters_a_second, is_mostly_one_gap, nearest_km }
-import ./table_line { Columns, Stamp, seconds_a_day }
+import ./table_heading { Columns, Heading }
+import ./table_line { Stamp, seconds_a_day }
 import ./table_words
 
 const longest_gap_seconds = 600
@@ -42,7 +43,6 @@ pub fn Problem.message(self) -> Text {
 }
 
 data NumberedRow { line: Int, row: Row }
-data Heading { line: Int, cells: List<Text> }
 
 // `now` is in seconds since 1970. It decides the day of a table that has no dates.
 pub fn read_passes(text: Str, now: Int) -> List<Pass> {
@@ -53,13 +53,13 @@ pub fn read_passes(text: Str, now: Int) -> List<Pass> {
 }
 
 fn read_rows(text: Str, now: Int) -> List<NumberedRow> {
-  var rows = List<NumberedRow>(), heading: Heading? = none, has_dates = false
+  var rows = List<NumberedRow>(), heading = Heading.usual(), has_dates = false
   for index, content in text.lines() {
     line = index + 1
     cells = table_line.cells_of(content)
     check_words(line, content, cells, heading)
     if not table_line.is_row(cells) {
-      if table_line.is_heading(cells) { heading = Heading { line, cells } }
+      if Heading.of(line, cells) is some(found) { heading = found }
       continue
     }
 
@@ -89,11 +89,12 @@ fn read_rows(text: Str, now: Int) -> List<NumberedRow> {
 }
 
 // Such a word may mean something else, as "MI" does in an address, but only the operator can tell.
-fn check_words(line: Int, content: Str, cells: [Text], heading: Heading?) {
+fn check_words(line: Int, content: Str, cells: [Text], heading: Heading) {
   row = if table_line.is_row(cells) { cells } else { [] }
 
   // There's no offset in "09:01 UTC -2 172 2400" if -2 is the elevation. The cells leave out "UTC".
-  is_elevation = heading is some(it) and table_line.begins_with_signed_elevation(row, it.cells)
+  is_elevation = table_line.read_stamp(row) is some((_, used))
+    and heading.has_signed_elevation_first(row[used..])
   said = if is_elevation { cells.join(" ") } else { Text(content) }
   (fault, word) = table_words.other_zone_in(said).map(it => (Fault.local_time, it))
     else table_words.offset_after_time(row).map(it => (Fault.local_time, it))
@@ -102,7 +103,7 @@ fn check_words(line: Int, content: Str, cells: [Text], heading: Heading?) {
     else return
 
   var details: List<Text> = ["The line says “{word}”."]
-  if not table_line.is_row(cells) and not table_line.is_heading(cells) {
+  if not table_line.is_row(cells) and Heading.of(line, cells) is none {
     details.push("You can delete it if it's only a note.")
   }
 
@@ -119,14 +120,13 @@ fn check_days(text: Str, rows: [NumberedRow]) {
   }
 }
 
-fn columns_under(heading: Heading?) -> Columns {
-  found = heading else return Columns {}
-  if table_line.columns_in(found.cells) is some(columns) { return columns }
-  details = table_line.unnamed_in(found.cells).map(it => {
+fn columns_under(heading: Heading) -> Columns {
+  if heading.columns is some(columns) { return columns }
+  details = heading.unnamed().map(it => {
     "No column is named for the {it.name}, so try “{it.usual_name}”."
   })
 
-  fail Problem { line: found.line, fault: :unknown_name, details }
+  fail Problem { line: heading.line, fault: :unknown_name, details }
 }
 
 // The row's numbers have to be where the columns say. Its date and time take up `used` cells.
@@ -135,12 +135,11 @@ fn check_columns(
   content: Str,
   cells: [Text],
   used: Size,
-  heading: Heading?,
+  heading: Heading,
   columns: Columns,
 ) {
   // The cells after the three columns only matter if they have to be counted.
-  is_in_doubt = heading is some(it) and table_line.is_in_doubt(it.cells, columns)
-  last = if is_in_doubt { cells.size } else { used + columns.last() }
+  last = if heading.is_in_doubt { cells.size } else { used + columns.last() }
   if table_line.cut_by_comma(content, last) is some(at) {
     // A distance such as 1,900 would be no better with a decimal point.
     is_thousands =
@@ -148,10 +147,8 @@ fn check_columns(
     fail Problem { line, fault: if is_thousands { :bad_distance } else { :decimal_comma } }
   }
 
-  if is_in_doubt
-      and heading is some(it)
-      and not table_line.names_each(it.cells, cells[used..], columns) {
-    fail Problem { line: it.line, fault: :bad_heading }
+  if heading.is_in_doubt and not heading.names_each(cells[used..]) {
+    fail Problem { line: heading.line, fault: :bad_heading }
   }
 }
 
