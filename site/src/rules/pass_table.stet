@@ -1,8 +1,11 @@
 // Reads a pasted prediction, and splits it into passes. A table that doesn't make sense is refused
 // whole, since a guess would send the antenna the wrong way.
+//
+// Only the first fault is given. Lines are checked from the top, each by `check_words` and then, if
+// it's a row, by `read_row` and against the row before. Then come the days, and then the passes.
 import ./pass { Pass, Row, fastest_meters_a_second, is_mostly_one_gap, nearest_km }
 import ./table_heading { Columns, Heading }
-import ./table_line { Stamp, seconds_a_day }
+import ./table_line { Line, Stamp, seconds_a_day }
 import ./table_words
 
 const longest_gap_seconds = 600
@@ -54,27 +57,19 @@ pub fn read_passes(text: Str, now: Int) -> List<Pass> {
 
 fn read_rows(text: Str, now: Int) -> List<NumberedRow> {
   var rows = List<NumberedRow>(), heading = Heading.usual(), has_dates = false
-  for index, content in text.lines() {
-    line = index + 1
-    cells = table_line.cells_of(content)
-    check_words(line, content, cells, heading)
-    if not table_line.is_row(cells) {
-      if Heading.of(line, cells) is some(found) { heading = found }
-      continue
-    }
-
-    (stamp, used) = table_line.read_stamp(cells) else fail Problem { line, fault: :bad_time }
-    has_dates = has_dates or stamp.day is not none
-    time = time_of(stamp, rows.last()?.row.time, now)
-    columns = columns_under(heading)
-    check_columns(line, content, cells, used, heading, columns)
-    row = read_row(time, cells[used..], columns) catch fault { fail Problem { line, fault } }
+  for index, written in text.lines() {
+    line = Line.of(index + 1, written)
+    check_words(line, heading)
+    if line.kind is :heading(found) { heading = found }
+    :row(stamp) = line.kind else continue
+    has_dates = has_dates or stamp?.day is not none
+    row = read_row(line, heading, rows.last()?.row.time, now)
     if rows.last() is some(previous) {
       if row == previous.row { continue }
-      if time <= previous.row.time { fail Problem { line, fault: :out_of_order } }
+      if row.time <= previous.row.time { fail problem_at(line, :out_of_order) }
     }
 
-    rows.push(NumberedRow { line, row })
+    rows.push(NumberedRow { line: line.number, row })
   }
 
   if has_dates or rows.is_empty() { return rows }
@@ -88,68 +83,62 @@ fn read_rows(text: Str, now: Int) -> List<NumberedRow> {
   rows
 }
 
-// Such a word may mean something else, as "MI" does in an address, but only the operator can tell.
-fn check_words(line: Int, content: Str, cells: [Text], heading: Heading) {
-  row = if table_line.is_row(cells) { cells } else { [] }
+fn problem_at(line: Line, fault: Fault) -> Problem { Problem { line: line.number, fault } }
 
-  // There's no offset in "09:01 UTC -2 172 2400" if -2 is the elevation. The cells leave out "UTC".
-  is_elevation = table_line.read_stamp(row) is some((_, used))
-    and heading.has_signed_elevation_first(row[used..])
-  said = if is_elevation { cells.join(" ") } else { Text(content) }
-  (fault, word) = table_words.other_zone_in(said).map(it => (Fault.local_time, it))
-    else table_words.offset_after_time(row).map(it => (Fault.local_time, it))
-    else table_words.am_or_pm_after_time(row).map(it => (Fault.am_or_pm, it))
-    else table_words.miles_in(said).map(it => (Fault.miles, it))
+// Such a word may mean something else, as "MI" does in an address, but only the operator can tell.
+fn check_words(line: Line, heading: Heading) {
+  words = line.words(heading)
+  (fault, word) = table_words.other_zone_in(words).map(it => (Fault.local_time, it))
+    else table_words.offset_after_time(line).map(it => (Fault.local_time, it))
+    else table_words.am_or_pm_after_time(line).map(it => (Fault.am_or_pm, it))
+    else table_words.miles_in(words).map(it => (Fault.miles, it))
     else return
 
   var details: List<Text> = ["The line says “{word}”."]
-  if not table_line.is_row(cells) and Heading.of(line, cells) is none {
-    details.push("You can delete it if it's only a note.")
-  }
-
-  fail Problem { line, fault, details }
+  if line.kind is :note { details.push("You can delete it if it's only a note.") }
+  fail Problem { line: line.number, fault, details }
 }
 
-// The days that were chosen for the rows are a guess, which any date in the table has to bear out.
-fn check_days(text: Str, rows: [NumberedRow]) {
-  chosen = Set.of(rows.map(it => it.row.time.floor_div(seconds_a_day)))
-  for index, content in text.lines() {
-    if table_line.days_in(content).any(day => not chosen.has(day)) {
-      fail Problem { line: index + 1, fault: :other_day }
-    }
+// A row's faults are looked for in this order. A heading's own come up only under a row, since a
+// note at the end of a table may look like one. `previous` is the time of the row before.
+fn read_row(line: Line, heading: Heading, previous: Int?, now: Int) -> Row {
+  :row(some(stamp)) = line.kind else fail problem_at(line, :bad_time)
+  columns = heading.columns else fail unknown_name(heading)
+  if comma_fault(line, columns, heading.is_in_doubt) is some(fault) { fail problem_at(line, fault) }
+  if heading.is_in_doubt and not heading.names_each(line.values()) {
+    fail Problem { line: heading.line, fault: :bad_heading }
   }
+
+  azimuth = number_in(line, columns.azimuth)
+  elevation = number_in(line, columns.elevation)
+  km = number_in(line, columns.distance)
+  if not (0.0 <= azimuth <= 360.0) { fail problem_at(line, :bad_azimuth) }
+  if not (-90.0 <= elevation <= 90.0) { fail problem_at(line, :bad_elevation) }
+  if not (F64(nearest_km) <= km <= farthest_km) { fail problem_at(line, :bad_distance) }
+  Row { time: time_of(stamp, previous, now), azimuth, elevation, km }
 }
 
-fn columns_under(heading: Heading) -> Columns {
-  if heading.columns is some(columns) { return columns }
+fn unknown_name(heading: Heading) -> Problem {
   details = heading.unnamed().map(it => {
     "No column is named for the {it.name}, so try “{it.usual_name}”."
   })
 
-  fail Problem { line: heading.line, fault: :unknown_name, details }
+  Problem { line: heading.line, fault: :unknown_name, details }
 }
 
-// The row's numbers have to be where the columns say. Its date and time take up `used` cells.
-fn check_columns(
-  line: Int,
-  content: Str,
-  cells: [Text],
-  used: Size,
-  heading: Heading,
-  columns: Columns,
-) {
-  // The cells after the three columns only matter if they have to be counted.
-  last = if heading.is_in_doubt { cells.size } else { used + columns.last() }
-  if table_line.cut_by_comma(content, last) is some(at) {
-    // A distance such as 1,900 would be no better with a decimal point.
-    is_thousands =
-      at == used + columns.distance and cells[at].size < 3 and cells.get(at + 1)?.size == 3
-    fail Problem { line, fault: if is_thousands { :bad_distance } else { :decimal_comma } }
-  }
+// A comma after the three columns only matters if they're in doubt, and the values must be counted.
+fn comma_fault(line: Line, columns: Columns, is_in_doubt: Bool) -> Fault? {
+  (cells, first_value) = (line.cells[..], line.cells.size - line.values().size)
+  at = try line.cut_by_comma(if is_in_doubt { cells.size } else { first_value + columns.last() })
 
-  if heading.is_in_doubt and not heading.names_each(cells[used..]) {
-    fail Problem { line: heading.line, fault: :bad_heading }
-  }
+  // A distance such as 1,900 would be no better with a decimal point.
+  is_thousands =
+    at == first_value + columns.distance and cells[at].size < 3 and cells.get(at + 1)?.size == 3
+  if is_thousands { :bad_distance } else { :decimal_comma }
+}
+
+fn number_in(line: Line, column: Size) -> F64 {
+  line.values().get(column)?.to_float() else fail problem_at(line, :few_numbers)
 }
 
 // Without a date, a time that falls back by over an hour has gone past midnight. The first row is
@@ -162,19 +151,14 @@ fn time_of(stamp: Stamp, previous: Int?, now: Int) -> Int {
   min(soonest, now - now.floor_mod(seconds_a_day) + stamp.second)
 }
 
-fn read_row(time: Int, cells: [Text], columns: Columns) -> Row {
-  azimuth = number_in(cells, columns.azimuth)
-  elevation = number_in(cells, columns.elevation)
-  km = number_in(cells, columns.distance)
-  if not (0.0 <= azimuth <= 360.0) { fail Fault.bad_azimuth }
-  if not (-90.0 <= elevation <= 90.0) { fail Fault.bad_elevation }
-  if not (F64(nearest_km) <= km <= farthest_km) { fail Fault.bad_distance }
-  Row { time, azimuth, elevation, km }
-}
-
-fn number_in(cells: [Text], position: Size) -> F64 {
-  cell = cells.get(position) else fail Fault.few_numbers
-  cell.to_float() else fail Fault.few_numbers
+// The days that were chosen for the rows are a guess, which any date in the table has to bear out.
+fn check_days(text: Str, rows: [NumberedRow]) {
+  chosen = Set.of(rows.map(it => it.row.time.floor_div(seconds_a_day)))
+  for index, content in text.lines() {
+    if table_line.days_in(content).any(day => not chosen.has(day)) {
+      fail Problem { line: index + 1, fault: :other_day }
+    }
+  }
 }
 
 // A pass is a run of rows above the ground, with the row on each side where it rises and sets.

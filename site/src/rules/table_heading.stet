@@ -1,5 +1,5 @@
 // What a heading says about the rows under it. That's worked out once, as the heading is read.
-import ./table_line { is_number, is_telling }
+import ./table_cells { is_number, is_telling }
 
 pub table Measure | usual_name: Str | names: List<Text> {
   azimuth         | "Az"            | ["az", "azi", "azim", "azimuth", "direction", "bearing"]

@@ -1,33 +1,57 @@
-// Reads one line of a pasted table. Every tracking program lays these out a little differently.
+// What a line of a pasted table is: a row, a heading or a note.
 import time
+import ./table_cells { Word, cells_of, comma_groups, is_number, words_in }
+import ./table_heading { Heading }
 
 pub const seconds_a_day = 86_400
 
 // `day` counts from 1970, and `second` from midnight.
 pub data Stamp { day: Int?, second: Int }
 
-// Words in a heading that don't name one of the columns after the time.
-const filler: List<Text> = [
-  "date", "time", "datetime", "timestamp", "utc", "gmt", "deg", "degrees", "km", "slant",
-]
+// A row has no stamp if its date or its time can't be read.
+pub type Kind = row(Stamp?) | heading(Heading) | note
 
-const separators = ascii_set(" \t,;|()[]/")
+// `number` counts from 1, and `text` is in lower case.
+pub data Line { number: Int, text: Text, cells: List<Text>, kind: Kind }
 
-// The cells of a line, in lower case and without their units.
-pub fn cells_of(line: Str) -> List<Text> {
-  plain = line.lower_ascii().replace("°", " ").replace("\u{a0}", " ").replace("km/s", " ")
-  words = with_dashed_date(plain).split_in(separators).map(word => Text(word.trim_suffix("km")))
-  words.filter(word => is_telling(word))
+// A line that begins with a digit is a row. Any other is a note, unless it names the columns.
+pub fn Line.of(number: Int, written: Str) -> Line {
+  text = written.lower_ascii()
+  cells = cells_of(text)
+  kind: Kind = if cells.first() is some(first) and first[0].is_digit() {
+    :row(read_stamp(cells))
+  } else if Heading.of(number, cells) is some(heading) {
+    :heading(heading)
+  } else {
+    :note
+  }
+
+  Line { number, text, cells, kind }
 }
 
-pub fn is_telling(word: Str) -> Bool { not word.is_empty() and not filler.has(word) }
+// The cells that follow a row's date and time. No other line has any.
+pub fn Line.values(self) -> [Text] {
+  :row(some(stamp)) = @kind else return []
+  @cells[if stamp.day is none { 1 } else { 2 }..]
+}
 
-// Turns 2027/03/01 into 2027-03-01, and parts the date from the time in 2027-03-01t09:00.
-fn with_dashed_date(line: Str) -> Text {
-  trimmed = line.trim()
-  date = trimmed.first_bytes(10).replace("/", "-")
-  if time.Date.parse(date) is none { return trimmed }
-  "{date} {trimmed[10..].trim_prefix("t")}"
+// The words to search for a zone or a unit. There's no offset in "09:01 UTC -2 172 2400" if the
+// heading makes -2 the elevation, so such a row has only its cells' words, which leave out "UTC".
+pub fn Line.words(self, heading: Heading) -> List<Word> {
+  if heading.has_signed_elevation_first(@values()) {
+    words_in(@cells.map(cell => cell[..]))
+  } else {
+    words_in([@text[..]])
+  }
+}
+
+// The position of the first cell, up to `last`, that's cut short by a comma, as 10 is in "10,7".
+// There's none if commas part the columns, and so no two numbers are parted by anything else.
+pub fn Line.cut_by_comma(self, last: Size) -> Size? {
+  if not @text.has(',') { return none }
+  groups = comma_groups(@text, last)
+  if groups.all(group => group.cells.count(is_number) < 2) { return none }
+  groups.filter_map(group => group.cut_at).first()
 }
 
 // The day of each date such as 2027-03-01 or 2027/03/01, unless it's part of a longer number.
@@ -42,45 +66,10 @@ pub fn days_in(line: Str) -> List<Int> {
   days
 }
 
-// A row begins with a date or a time. Any other line is a heading or a note.
-pub fn is_row(cells: [Text]) -> Bool {
-  first = cells.first() else return false
-  first[0].is_digit()
-}
-
-pub fn is_number(cell: Str) -> Bool { cell.to_float() is not none }
-
-// The position of the first cell, up to `last`, that's cut short by a comma, as 10 is in "10,7".
-// There's none if commas part the columns, and so no two numbers are parted by anything else.
-pub fn cut_by_comma(line: Str, last: Size) -> Size? {
-  parts = line.split(',').list()
-  if parts.size == 1 { return none }
-  var seen = 0, found: Size? = none, has_other_separator = false
-  for index, part in parts {
-    if seen > last { break }
-    cells = cells_of(part)
-    if cells[..min(cells.size, last + 1 - seen)].count(is_number) >= 2 {
-      has_other_separator = true
-    }
-
-    seen += cells.size
-    is_cut =
-      part.bytes.last() is some('0'..='9') and parts.get(index + 1)?.get(0) is some('0'..='9')
-    if is_cut and found is none and seen - 1 <= last { found = seen - 1 }
-  }
-
-  if has_other_separator { found } else { none }
-}
-
-// Returns a row's date and time, and how many cells they take up.
-pub fn read_stamp(cells: [Text]) -> (Stamp, Size)? {
-  first = try cells.first()
-  if time.Date.parse(first) is some(date) {
-    if not (1970 <= date.year < 3000) { return none }
-    return (Stamp { day: date.day_number(), second: try read_clock(try cells.get(1)) }, 2)
-  }
-
-  (Stamp { day: none, second: try read_clock(first) }, 1)
+fn read_stamp(cells: [Text]) -> Stamp? {
+  date = time.Date.parse(cells[0]) else return Stamp { day: none, second: try read_clock(cells[0]) }
+  if not (1970 <= date.year < 3000) { return none }
+  Stamp { day: date.day_number(), second: try read_clock(try cells.get(1)) }
 }
 
 fn read_clock(cell: Str) -> Int? {
