@@ -73,7 +73,7 @@ pub fn Pass.through(rows: [Row]) -> Pass {
 }
 
 // One gap between rows is over three quarters of the pass. The other rows are then too close
-// together to show how the path bends in that gap.
+// together to show how the path bends in that gap. `rows_around` depends on this share.
 pub fn is_mostly_one_gap(rows: [Row]) -> Bool {
   seconds = rows[rows.size - 1].time - rows[0].time
   gaps = List.filled_by(rows.size - 1, index => rows[index + 1].time - rows[index].time)
@@ -98,7 +98,9 @@ fn rows_around(rows: [Row], index: Size) -> List<Row> {
   if rows[index..].first_where(row => row.time >= to.time + spacing) is some(row) { near.push(row) }
   if near.size > 2 { return near }
 
-  // Closer rows are better than none, down to a sixth of the gap.
+  // Closer rows are better than none, down to a sixth of the gap. That goes with the three quarters
+  // in `is_mostly_one_gap`. Beside such a gap, the rest of the pass is at least a third as long. It
+  // lies on the gap's two sides, so one of them has a sixth, and gives the third row.
   (first, last) = (rows[0], rows[rows.size - 1])
   if 6 * (from.time - first.time) >= to.time - from.time { near.push(first) }
   if 6 * (last.time - to.time) >= to.time - from.time { near.push(last) }
