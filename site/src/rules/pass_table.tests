@@ -1,20 +1,10 @@
 import random
 import ./flyby { flyby_row, three_rows }
-import ./radio
+import ./tables {
+  Column, advice, any_of, downlinks, first_fix, handheld, march_1, nine_oclock, quoted, refusal,
+  starts, three_rows_start,
+}
 import ./wording
-
-// Midnight UTC at the start of 2027-03-01.
-const march_1 = 1_803_859_200
-const nine_oclock = march_1 + 9 * 3600
-
-fn starts(text: Str, now: Int = nine_oclock) -> List<Int> {
-  read_passes(text, now).map(pass => pass.start - march_1)
-}
-
-fn refusal(text: Str, now: Int = nine_oclock) -> (Int?, Fault)? {
-  _ = read_passes(text, now) catch problem { return (problem.line, problem.fault) }
-  none
-}
 
 test "the usual layouts all give the same pass" {
   text = each(
@@ -38,12 +28,6 @@ test "the usual layouts all give the same pass" {
   (first, last) = (pass.fixes[0], pass.fixes[60])
   expect (first.direction.azimuth, first.direction.elevation, first.km) == (2000, 55, 2000.0)
   expect (last.direction.azimuth, last.direction.elevation, last.km) == (2100, 120, 1700.0)
-}
-
-// The first row's azimuth and elevation, in tenths of a degree, and its distance.
-fn first_fix(text: Str) -> (Int, Int, F64) {
-  fix = read_passes(text, nine_oclock)[0].fixes[0]
-  (fix.direction.azimuth, fix.direction.elevation, fix.km)
 }
 
 test "a heading's names may be shortened, or have their units joined on" {
@@ -71,16 +55,6 @@ test "a note isn't taken for a heading, and a name of two words may follow the t
     "Time Az El Alt Range Range Rate\n10:00 40 2 550 2400 -5\n10:01 50 5 550 2100 -5",
   )
   expect first_fix(text) == (400, 20, 2400.0)
-}
-
-// Every value would do as some other column's, so no check of its range can give a mix-up away.
-table Column | value: Int | known: Str  | odd: Str {
-  azimuth    | 40         | "Azim"      | "True brg"
-  elevation  | 2          | "Elev"      | "Look angle"
-  distance   | 2400       | "Range"     | "Slant"
-  orbit      | 550        | "Alt"       | "Orbit height"
-  footprint  | 4800       | "Footprint" | "Footprint width"
-  phase      | 77         | "Phase"     | "Mean anomaly"
 }
 
 type Spelling = plain | shortened | joined | quoted | odd
@@ -149,7 +123,6 @@ test "a mistake is refused with its line" {
   good = "Time Az El Range\n10:00 200 5 2000\n"
   expect refusal("{good}25:00 200 5 2000") == (3, :bad_time)
   expect refusal("{good}24:00:20 200 5 2000") == (3, :bad_time)
-  expect refusal("{good}2027-03-01T10:01:00+02:00 200 5 2000") == (3, :local_time)
   expect refusal("{good}01/03/2027 10:01 200 5 2000") == (3, :bad_time)
   expect refusal("{good}9999-12-31 23:59 200 5 2000") == (3, :bad_time)
   expect refusal("{good}10:01 200 5") == (3, :few_numbers)
@@ -160,40 +133,9 @@ test "a mistake is refused with its line" {
   expect refusal("{good}09:59 200 5 2000") == (3, :out_of_order)
   expect refusal("{good}10:00 201 5 2000") == (3, :out_of_order)
   expect refusal("{good}10:01 200 5 20000") == (3, :too_fast)
-  expect refusal("AOS: 2027/03/01 10:00:00 Local\n{good}") == (1, :local_time)
-  expect refusal("Time Az El Range (mi)\n{good}") == (1, :miles)
   expect refusal(good) == (2, :lone_row)
   expect refusal("") == (none, :no_pass)
   expect refusal("10:00 200 -5 2000\n10:01 200 0 2000") == (none, :no_pass)
-}
-
-test "a table that says it's in another time zone, or in miles, is refused" {
-  rows = "10:00 200 5 1500\n10:01 210 9 1300"
-  expect refusal("Time zone: UTC+2\nTime Az El Range\n{rows}") == (1, :local_time)
-  expect refusal("Time (CET) Az El Range\n10:00 CET 200 5 1500\n10:01 CET 210 9 1300")
-    == (1, :local_time)
-  expect refusal("10:00 200 5 1500 mi\n10:01 210 9 1300 mi") == (1, :miles)
-}
-
-test "a zone or a unit is heeded wherever it stands, and however it's set off" {
-  (label, fault): (Str, Fault?) = each(
-    ("Local", :local_time),
-    ("CEST", :local_time),
-    ("pst", :local_time),
-    ("UTC+2", :local_time),
-    ("GMT-03:30", :local_time),
-    ("mi", :miles),
-    ("Miles", :miles),
-    ("nmi", :miles),
-    ("UTC", none),
-    ("UTC+00:00", none),
-    ("km", none),
-  )
-  said = each(label, "({label})", "{label}.", "\"{label}\"", "in_{label}", "{label}:")
-  var lines: List<Text> = ["AO-73", "Time Az El Range", "10:00 200 5 1500", "10:01 210 9 1300"]
-  index = each(0..4)
-  lines[index].add(" {said}")
-  expect refusal(lines.join("\n")) == fault.map(it => (some(index + 1), it))
 }
 
 test "a table that's too large to prompt is refused" {
@@ -232,11 +174,6 @@ test "any rows that are accepted are on the pass" (rows: List<(u8, u8, u8, u8)>)
   }
 }
 
-fn advice(text: Str) -> Text {
-  _ = read_passes(text, nine_oclock) catch problem { return problem.message() }
-  "accepted"
-}
-
 test "a pass of just its rise and set is refused, unless they're within two minutes" {
   (rise, set) = ("09:10:00 10 0.1 2500", "09:20:00 190 0.1 2500")
   refused = "Line 1: The pass that starts here has only two rows. Add a row at its peak."
@@ -273,14 +210,14 @@ test "rows without dates are refused under a note that gives another day" {
     + "Begin each row with its date, as in 2027-03-01 09:14:30."
   expect advice("Date: 2027-03-05\n{three_rows}") == refused
   expect advice("AOS: 2027/03/05 09:01:00 UTC\n{three_rows}") == refused
-  expect starts("Date: 2027-03-01\n{three_rows}") == [32_460]
+  expect starts("Date: 2027-03-01\n{three_rows}") == [three_rows_start]
 
   dated = three_rows.lines().map(row => "2027-03-05 {row}").join("\n")
-  expect starts("Elements of 2027-02-27\n{dated}") == [4 * 86_400 + 32_460]
+  expect starts("Elements of 2027-02-27\n{dated}") == [4 * 86_400 + three_rows_start]
 }
 
 test "a number that only resembles a date is passed over, and a date with no rows asks for rows" {
-  expect starts("Serial 12027-03-05, 2027-03-055, 2027-13-05\n{three_rows}") == [32_460]
+  expect starts("Serial 12027-03-05, 2027-03-055, 2027-13-05\n{three_rows}") == [three_rows_start]
   expect refusal("Date: 2027-03-05") == (none, :no_pass)
 }
 
@@ -310,17 +247,6 @@ test "rows without dates are accepted just if they fall on every date that the t
   expect refusal(lines.join("\n"), now: now).map(it => it.0) == first_stray.map(line => some(line))
 }
 
-test "a refusal for a zone or a unit quotes the word, and offers to delete only a note" {
-  in_miles = "Line 1: This table seems to be in miles. Predict it again in kilometers."
-  local = "Line 1: This table seems to be in local time. Predict it again in UTC."
-  delete = "You can delete it if it's only a note."
-  expect advice("Observer: Home, Ann Arbor MI\n{three_rows}")
-    == "{in_miles} The line says “mi”. {delete}"
-  expect advice("Local radio club\n{three_rows}") == "{local} The line says “local”. {delete}"
-  expect advice("Est. loss\n{three_rows}") == "{local} The line says “est”. {delete}"
-  expect advice("{three_rows.replace("\n", " mi\n")} mi") == "{in_miles} The line says “mi”."
-}
-
 test "a heading that lacks a name is told which, and given one" {
   lacking = "Line 1: The heading lacks a name that this page knows."
   expect advice("Time Az El km\n{three_rows}")
@@ -328,25 +254,6 @@ test "a heading that lacks a name is told which, and given one" {
   expect advice("Time Brg Angle Range\n{three_rows}")
     == "{lacking} No column is named for the azimuth, so try “Az”. "
       + "No column is named for the elevation, so try “El”."
-}
-
-// What stands between each pair of quotation marks.
-fn quoted(message: Str) -> List<Text> {
-  message.split_text("“")[1..].map(part => Text(part.cut_text("”").0))
-}
-
-test "doing as a refusal says, about a zone or a unit, gets a good table accepted" {
-  label = each("Local", "CEST", "Est", "UTC+2", "GMT-03", "MI", "Miles", "nmi")
-  said = each(label, "({label})", "{label}.", "in_{label}")
-  var lines: List<Text> = ["Miami club", "Time Az El Range", "10:00 200 5 1500", "10:01 210 9 1300"]
-  index = each(0..4)
-  lines[index].add(" {said}")
-  message = advice(lines.join("\n"))
-  expect message.starts_with("Line {index + 1}:") and quoted(message) == [label.lower_ascii()]
-
-  // Deleting a heading would have its columns guessed, and deleting a row would lose it.
-  expect message.contains("delete") == (index == 0)
-  if index == 0 { expect advice(lines[1..].join("\n")) == "accepted" }
 }
 
 test "taking the names that a refusal offers gets any heading read as it was meant" (seed: u32) {
@@ -369,108 +276,6 @@ test "taking the names that a refusal offers gets any heading read as it was mea
   expect first_fix("Time {names.join(" ")}\n{rows}") == (400, 20, 2400.0)
 }
 
-test "a zone or a unit is refused with a space before its sign, or with any marks around it" {
-  (note, word) = each(
-    ("Time zone: UTC +02:00", "utc +02:00"),
-    ("Time zone: GMT -5", "gmt -5"),
-    ("Time zone: UTC−05:00", "utc−05:00"),
-    ("tz=CET", "cet"),
-    ("Times are 'local'", "local"),
-    ("Units=miles", "miles"),
-  )
-  message = advice("{note}\n{three_rows}")
-  expect message.starts_with("Line 1: This table seems to be in") and quoted(message) == [word]
-}
-
-// The three rows, with this after each time.
-fn rows_marked(mark: Str) -> Text { three_rows.replace(":00 ", ":00{mark} ") }
-
-test "a row is refused if its time is followed by an offset, or by AM or PM" {
-  (name, mark) = each(("Zone", "+02:00"), ("Zone", "+0200"), ("AMPM", "PM"))
-  message = advice("Time {name} Az El Range\n{rows_marked(" {mark}")}")
-  expect message.starts_with("Line 2: ") and quoted(message) == [mark.lower_ascii()]
-}
-
-test "an offset of zero is UTC, and other signed numbers aren't offsets" {
-  text = each(
-    "Time zone: UTC +00:00\n{three_rows}",
-    "LAT:53.80 LON:-1.55\n{three_rows}",
-    "Time Az El Range Doppler\n{three_rows.replace("\n", " +1030\n")} +1030",
-  )
-  expect starts(text) == [32_460]
-}
-
-const marks = "!\"#$%&'()*+,-./:;<=>?@[\\]^_`\{|}~‘’“”„«»–—…·•→°\u{a0}\u{202f}"
-
-fn any_of<T: Copy>(edit rng: random.Rng, choices: [T]) -> T { choices[rng.below(choices.size)] }
-
-fn any_marks(edit rng: random.Rng) -> Text {
-  List.filled_by(1 + rng.below(2), _ => "{any_of(edit rng, marks.char_list())}").join("")
-}
-
-test "whatever marks are around a zone or a unit, its line is refused and the word is quoted" (
-  seed: u32,
-) {
-  var rng = random.new(seed)
-  for word in "Local BST CET CEST MEZ MESZ EET MSK JST AEST NZDT EST PDT mi Miles nmi UTC+2".words() {
-    var lines = "AO-73\nTime Az El Range\n{three_rows}".lines().map(line => Text(line))
-    index = rng.below(lines.size)
-    lines[index].add(" in{any_marks(edit rng)}{word}{any_marks(edit rng)}here")
-    message = advice(lines.join("\n"))
-    expect message.starts_with("Line {index + 1}: ") and quoted(message) == [word.lower_ascii()]
-  }
-}
-
-test "a zone or a unit that's only part of a word is passed over" {
-  note = each("Miami club", "Station MI0ABC, JO22mi", "miércoles", "¿Dónde está?", "Establishment")
-  expect starts("{note}\n{three_rows}") == [32_460]
-}
-
-// An offset from UTC that a zone could have, in minutes, with one of the ways to write it.
-fn any_offset(edit rng: random.Rng) -> (Int, Text) {
-  (hours, minutes) = (max(rng.below(20) - 5, 0), any_of(edit rng, [0, 0, 30, 45]))
-  sign = any_of(edit rng, ["+", "-", "−"])
-  colon = any_of(edit rng, [":", ""])
-  (60 * hours + minutes, "{sign}{hours.zero_pad(2)}{colon}{minutes.zero_pad(2)}")
-}
-
-test "however an offset is written, in a note or on the rows, only zero is accepted" (seed: u32) {
-  var rng = random.new(seed)
-  for _ in 0..20 {
-    (minutes, offset) = any_offset(edit rng)
-    (sign, hours) = (offset.first_chars(1), F64(minutes) / 60.0)
-    written = any_of(edit rng, [offset, "{sign}{hours}", offset.replace(sign, "{sign} ")])
-    gap = any_of(edit rng, ["", " ", "  ", "\t", "\u{a0}", ": ", " (", "="])
-    zone = "{any_of(edit rng, ["UTC", "gmt"])}{gap}{written}"
-    (text, line) = any_of(edit rng, [
-      ("Times{any_marks(edit rng)}{zone}{any_marks(edit rng)}\n{three_rows}", 1),
-      ("Time Az El Range\n{three_rows} {zone}", 4),
-      ("Time Zone Az El Range\n{rows_marked(" {offset}")}", 2),
-      ("Time Zone Az El Range\n{rows_marked(" UTC ({offset})")}", 2),
-      ("Date,Time,Zone,Az,El,Range\n2027-03-01,{rows_marked(" '{offset}'").replace(" ", ",")}", 2),
-    ])
-    expect refusal(text) == if minutes == 0 { none } else { some((some(line), Fault.local_time)) }
-  }
-}
-
-test "however AM or PM is set after a time, the row is refused and the word is quoted" {
-  word = each("AM", "pm", "P.M")
-  mark = each(word, " {word}", "\u{202f}{word}", ",{word}.", " UTC \"{word}\"", "Z ({word})")
-  message = advice("Time {each("AMPM ", "")}Az El Range\n{rows_marked(mark)}")
-  expect message.starts_with("Line 2: ") and quoted(message) == [word.lower_ascii()]
-  expect message.contains("24-hour clock")
-}
-
-test "a dash or a signed number that follows UTC or a time needn't be an offset" {
-  text = each(
-    "From 09:01 UTC - 09:11 UTC\n{three_rows}",
-    "Passes in UTC - 2027-03-01\n{three_rows}",
-    "Time Doppler Az El Range\n{rows_marked(" +9800")}",
-    "Time El Az Range\n09:01 UTC -2 172 2400\n09:02 UTC +1.5 170 2100",
-  )
-  expect starts(text) == [32_460]
-}
-
 fn route(text: Str) -> Text { wording.route(read_passes(text, nine_oclock)[0]) }
 
 test "decimal commas are refused, and commas that part the columns aren't" {
@@ -480,17 +285,6 @@ test "decimal commas are refused, and commas that part the columns aren't" {
   expect route(text.replace(",", ".")) == "S to N, up to 53°"
   expect route("Time,El,Az,Range\n09:01:00,11,172,2159\n09:06:00,53,90,500\n09:11:00,11,8,2159")
     == "S to N, up to 53°"
-}
-
-const handheld = radio.Radio { downlink: 437_800_000, uplink: 145_990_000, step: 2500 }
-
-// The downlink that's in force at each second of the table's first pass.
-fn downlinks(text: Str) -> List<Int> {
-  pass = read_passes(text, nine_oclock)[0]
-  calls = handheld.tunings(pass)
-  List.filled_by(pass.fixes.size, second => {
-    calls.last_where(it => it.second <= second)?.downlink else panic("there's a call at second 0")
-  })
 }
 
 const rows_with_orbit =
@@ -727,7 +521,7 @@ test "each heading rules the rows under it" {
 
 test "a heading that lacks a name is refused only if a row comes under it" {
   heading = "Elevation is above the ground"
-  expect starts("{three_rows}\n{heading}") == [32_460]
+  expect starts("{three_rows}\n{heading}") == [three_rows_start]
   expect refusal("{heading}\n{three_rows}") == (1, :unknown_name)
 }
 
@@ -746,20 +540,6 @@ test "a row with several faults is refused for the first of them, in a fixed ord
   }
 
   expect quoted(advice("{lacking}\n{three_rows.replace("172", "372")}")) == ["Range"]
-}
-
-test "a signed number after UTC is the elevation only if the heading has it first, and fits the row" {
-  (heading, rows) = ("Time El Az Range", "09:01 UTC -2 172 2400\n09:02 UTC +1.5 170 2100")
-  expect starts("{heading}\n{rows}") == [32_460]
-  for (text, line) in [(rows, 1), ("{heading}\n{rows.replace("\n", " 7\n")} 7", 2)] {
-    expect refusal(text) == (line, :local_time) and quoted(advice(text)) == ["utc -2"]
-  }
-}
-
-test "a row that begins with its signed elevation is still refused for a zone that it gives" {
-  (cells, word) = each(("CET 7", "cet"), ("UTC+2 7", "utc+2"), ("UTC: +2", "utc: +2"))
-  message = advice("Time El Az Range Zone Extra\n09:01 UTC -2 172 2400 {cells}")
-  expect message.starts_with("Line 2: ") and quoted(message) == [word]
 }
 
 test "a date between commas isn't taken for numbers that something else parts" {

@@ -67,7 +67,10 @@ pub fn words_in(texts: [Str]) -> List<Word> {
     var start = 0, at = 0
     for character in text.chars {
       if not is_in_word(character) {
-        if start < at { words.push(word_at(text, start, at, replace(edit marks, ""))) }
+        if start < at {
+          words.push(word_at(text, start, at, replace(edit marks, "")))
+        }
+
         marks.push_char(character)
         start = at + character.utf8_size()
       }
@@ -75,7 +78,10 @@ pub fn words_in(texts: [Str]) -> List<Word> {
       at += character.utf8_size()
     }
 
-    if start < at { words.push(word_at(text, start, at, replace(edit marks, ""))) }
+    if start < at {
+      words.push(word_at(text, start, at, replace(edit marks, "")))
+    }
+
     marks.push(' ')
   }
 

@@ -66,7 +66,10 @@ fn after_time(line: Line) -> List<Str> {
 fn offset_from_utc(words: [Word]) -> Text? {
   first = words[0]
   if not (first.text.starts_with("utc") or first.text.starts_with("gmt")) { return none }
-  if first.text.size > 3 { return "{first.text[..3]}{try leading_number(first.onward[3..])}" }
+  if first.text.size > 3 {
+    return "{first.text[..3]}{try leading_number(first.onward[3..])}"
+  }
+
   next = try words.get(1)
   number = try leading_number(next.onward)
 
@@ -90,4 +93,3 @@ fn could_be_offset(number: Str) -> Bool {
   (hours, rest) = if whole.size == 4 { (whole[..2], whole[2..]) } else { (whole, part else "") }
   hours.to_int() is some(0..=14) and rest is "" | "00" | "30" | "45" | "0" | "5" | "75"
 }
-
