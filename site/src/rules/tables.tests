@@ -1,8 +1,10 @@
 // What the tests of pasted tables share. They're read at 09:00 UTC on 2027-03-01.
 import random
-import ./pass { Pass }
+import ./flyby { flyby_row }
+import ./pass { Pass, Row }
 import ./pass_table { Fault, read_passes }
 import ./radio { Radio }
+import ./wording
 
 // Midnight UTC at the start of 2027-03-01.
 pub const march_1 = 1_803_859_200
@@ -63,3 +65,15 @@ pub table Column | value: Int | known: Str  | odd: Str {
 }
 
 pub fn any_of<T: Copy>(edit rng: random.Rng, choices: [T]) -> T { choices[rng.below(choices.size)] }
+
+// The flyby's rows for these seconds, as a tracking program would round them.
+pub fn flyby_rows(seconds: [Int]) -> Text { table_of(seconds.map(second => flyby_row(second))) }
+
+pub fn table_of(rows: [Row]) -> Text {
+  lines = rows.map(row => {
+    time = wording.clock_time(nine_oclock + 60 + row.time)
+    "{time} {row.azimuth.to_fixed(1)} {row.elevation.to_fixed(1)} {row.km.to_fixed(0)}"
+  })
+
+  lines.join("\n")
+}
