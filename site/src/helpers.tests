@@ -1,6 +1,7 @@
 // What the page tests share. Their clock starts at 09:00:00 UTC on 2027-03-01.
 import test_tabs { BrowserTab, css, open_tab, wait }
 import ./rules/flyby { flyby_row }
+import ./rules/job { Kind }
 import ./speaker { Speaker }
 
 // When the flyby's first pass begins, in seconds since 1970.
@@ -67,30 +68,40 @@ pub fn switch_every_pass(tab: BrowserTab, name: Str) {
   tab.click("Save")
 }
 
-// The flyby with these jobs. Request and Wake transmit for 35 seconds, and the others listen
-// for 61. Reply waits for Request, and Wake and Status are for every pass.
-pub fn open_routine(names: [Str]) -> BrowserTab {
-  tab = open_flyby()
-  for name in names {
-    if name is "Request" | "Wake" {
-      add_job(tab, name, "Transmit", 35)
-    } else {
-      add_job(tab, name, "Listen", 61)
-    }
-
-    if name is "Wake" | "Status" { switch_every_pass(tab, name) }
-  }
-
-  if names.has("Reply") { set_wait(tab, "Reply", "Request") }
-  tab
+// What's filled in on a job's form. `waits_for` is another job's name.
+pub data JobForm {
+  name: Text,
+  kind: Kind,
+  seconds: Int,
+  waits_for: Text? = none,
+  is_every_pass: Bool = false,
 }
 
-// The flyby with two jobs. They're centered on the peak at 09:06:00, so "Status" runs from second
-// 250 to 310, and "Command" from 315 to 351.
-pub fn open_with_jobs() -> BrowserTab {
+// Together, these two are centered on the flyby's peak at 09:06:00. So Status runs from second 250
+// to 310, and Command from 315 to 351.
+pub const status = JobForm { name: "Status", kind: :listen, seconds: 60 }
+pub const command = JobForm { name: "Command", kind: :transmit, seconds: 36 }
+
+// Request and then Photo run from seconds 250 and 290. By itself, Photo runs from second 270.
+pub const request = JobForm { name: "Request", kind: :transmit, seconds: 35 }
+pub const photo = JobForm { name: "Photo", kind: :listen, seconds: 61 }
+
+pub const reply = JobForm { name: "Reply", kind: :listen, seconds: 61, waits_for: "Request" }
+pub const wake = JobForm { name: "Wake", kind: :transmit, seconds: 35, is_every_pass: true }
+pub const beacon = JobForm { name: "Beacon", kind: :listen, seconds: 61, is_every_pass: true }
+
+// The flyby with these jobs, in this order. The waits come last, since one may name a later job.
+pub fn open_with(jobs: [JobForm]) -> BrowserTab {
   tab = open_flyby()
-  add_job(tab, "Status", "Listen", 60)
-  add_job(tab, "Command", "Transmit", 36)
+  for job in jobs {
+    add_job(tab, job.name, job.kind.verb, job.seconds)
+    if job.is_every_pass { switch_every_pass(tab, job.name) }
+  }
+
+  for job in jobs {
+    if job.waits_for is some(awaited) { set_wait(tab, job.name, awaited) }
+  }
+
   tab
 }
 

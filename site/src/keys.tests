@@ -1,10 +1,10 @@
 import test_tabs { css }
-import ./helpers { open_with_jobs, prompt_of, seek }
+import ./helpers { command, open_with, prompt_of, seek, status }
 
 with test_tabs
 
 test "keys end jobs and move a rehearsal, but not while a name is being typed" {
-  tab = open_with_jobs()
+  tab = open_with([status, command])
   seek(tab, 260)
   tab.click("Add a job")
   tab.press_in("Name", "d")
@@ -19,7 +19,7 @@ test "keys end jobs and move a rehearsal, but not while a name is being typed" {
 }
 
 test "holding D finishes only one job" {
-  tab = open_with_jobs()
+  tab = open_with([status, command])
   seek(tab, 300)
   tab.key_down("d")
   seek(tab, 306)
@@ -28,7 +28,7 @@ test "holding D finishes only one job" {
 }
 
 test "the help lists the keys" {
-  tab = open_with_jobs()
+  tab = open_with([status, command])
   tab.click("Help")
   expect tab.is_visible("Carry the job over")
   expect tab.is_visible("Start the next job now") and tab.texts(css("dialog kbd")).has("N")

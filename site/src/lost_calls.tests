@@ -1,7 +1,7 @@
 // What the page does about calls that the browser won't speak.
 import random
 import test_tabs { BrowserTab, css, wait }
-import ./helpers { live_at, open_routine, set_equipment, wait_until }
+import ./helpers { live_at, open_flyby, open_with, request, set_equipment, wait_until }
 import ./speaker { Speaker, Trouble }
 
 with test_tabs, Speaker = FickleSpeaker {}
@@ -36,7 +36,7 @@ fn said() -> List<Text> { Speaker.say.calls.map(call => call.args.words) }
 
 // Request is started at second 100, with the voice on.
 fn open_in_request() -> BrowserTab {
-  setup = open_routine(["Request"])
+  setup = open_with([request])
   set_equipment(setup, 2500)
   setup.click("Voice")
   tab = live_at(setup, 100)
@@ -103,7 +103,7 @@ test "a voice that fails is said not to work until it speaks, and it then leaves
 
 test "a call that's lost in a paused rehearsal is made up for on going live" {
   set_time_limit(2m)
-  setup = open_routine([])
+  setup = open_flyby()
   set_equipment(setup, 2500)
   tab = live_at(setup, 100)
   tab.click("Rehearse")

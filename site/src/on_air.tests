@@ -1,18 +1,20 @@
 import test_tabs { BrowserTab, css, open_tab, wait }
-import ./helpers { open_with_jobs, prompt_of, set_horizon, wait_until }
+import ./helpers {
+  calls, command, fates, live_at, names, open_with, paste_table, photo, prompt_of, set_equipment,
+  set_horizon, status, wait_until,
+}
 
 with test_tabs
 
 fn open_live() -> BrowserTab {
-  tab = open_with_jobs()
+  tab = open_with([status, command])
   tab.click("Go live")
   tab
 }
 
 // Goes live late, with only the transmitting job, so that it starts at this second.
 fn open_command_at(second: Int) -> BrowserTab {
-  setup = open_with_jobs()
-  setup.click("Remove Status")
+  setup = open_with([command])
   setup.close()
   wait_until(second - 1)
   tab = open_tab("/")
@@ -108,7 +110,7 @@ test "a running job that's changed to listening no longer says to transmit" {
 
 test "going live late starts only the job that still fits" {
   set_time_limit(2m)
-  tab = open_with_jobs()
+  tab = open_with([status, command])
   wait_until(540)
   tab.click("Go live")
   wait_until(541)
@@ -154,13 +156,13 @@ test "the example rises soon after going live, and isn't restarted while it's up
 
 test "a table that has run out says so" {
   tab = open_tab("/")
-  helpers.paste_table(tab, "2027-02-01 10:00 90 5 900\n10:02 95 5 900")
+  paste_table(tab, "2027-02-01 10:00 90 5 900\n10:02 95 5 900")
   tab.click("Go live")
   expect tab.texts(css(".aside")) == ["The table has no more passes"]
 }
 
 test "a double press on Carry over doesn't land on the button that takes its place" {
-  tab = open_with_jobs()
+  tab = open_with([status, command])
   tab.close()
   wait_until(300)
   later = open_tab("/")
@@ -182,7 +184,7 @@ test "a pass goes on while the tab is hidden" {
 }
 
 test "a browser that can't save still prompts the jobs" {
-  open_with_jobs().close()
+  open_with([status, command]).close()
   wait_until(300)
   tab = open_tab("/")
   tab.set_storage_full(true)
@@ -196,8 +198,7 @@ test "a browser that can't save still prompts the jobs" {
 
 test "a job whose stretch ended while the page wasn't live is never prompted again" {
   set_time_limit(2m)
-  tab = open_with_jobs()
-  tab.click("Remove Status")
+  tab = open_with([command])
   set_horizon(tab, 30, 44, 80)
   tab.close()
   wait_until(290)
@@ -215,8 +216,8 @@ test "a job whose stretch ended while the page wasn't live is never prompted aga
 
 test "a call in the last seconds of a pass doesn't stay lit after it" {
   tab = open_tab("/")
-  helpers.paste_table(tab, "09:01:00 90 50 500\n09:01:12 90 50 560")
-  helpers.set_equipment(tab, 10)
+  paste_table(tab, "09:01:00 90 50 500\n09:01:12 90 50 560")
+  set_equipment(tab, 10)
   tab.click("Go live")
   wait_until(11)
   expect tab.is_visible("Tune the radio")
@@ -226,7 +227,7 @@ test "a call in the last seconds of a pass doesn't stay lit after it" {
 
 // Photo runs from second 270 to 331. At 271, a tree is drawn that hides the satellite from 299.
 fn open_with_tree_ahead() -> BrowserTab {
-  tab = helpers.live_at(helpers.open_routine(["Photo"]), 269)
+  tab = live_at(open_with([photo]), 269)
   wait_until(271)
   set_horizon(tab, 88, 90, 85)
   tab
@@ -267,20 +268,20 @@ test "a running job gets its length back if the tree goes in time" {
 
 test "a job that runs over is drawn up to now, and keeps its length on the cue sheet, until a tree" {
   set_time_limit(2m)
-  tab = helpers.live_at(helpers.open_routine(["Photo"]), 270)
+  tab = live_at(open_with([photo]), 270)
   wait_until(335)
   set_horizon(tab, 0, 44, 80)
   wait_until(340)
   expect prompt_of(tab) == ["Listen now", "Photo", "0:09 over"]
-  expect drawn_length(tab) == (70, 11.67) and helpers.calls(tab) == ["09:05:30 Photo, for 1:01"]
+  expect drawn_length(tab) == (70, 11.67) and calls(tab) == ["09:05:30 Photo, for 1:01"]
   wait_until(342)
   expect prompt_of(tab)[0] == "Don't transmit" and drawn_length(tab) == (72, 12.0)
-  expect helpers.calls(tab).is_empty() and tab.texts(css(".cues .call")).has("Photo: unfinished")
+  expect calls(tab).is_empty() and tab.texts(css(".cues .call")).has("Photo: unfinished")
 }
 
 test "a running job that's renamed and shortened finishes its turn as it began" {
   set_time_limit(2m)
-  tab = helpers.live_at(helpers.open_routine(["Photo"]), 270)
+  tab = live_at(open_with([photo]), 270)
   wait_until(280)
   tab.click("Edit Photo")
   tab.type("Name", "Picture")
@@ -288,8 +289,8 @@ test "a running job that's renamed and shortened finishes its turn as it began" 
   tab.click("Save")
   wait_until(290)
   expect prompt_of(tab) == ["Listen now", "Photo", "0:41 left"]
-  expect helpers.calls(tab) == ["09:05:30 Photo, for 1:01"]
-  expect helpers.names(tab) == ["Picture"] and helpers.fates(tab) == ["Now"]
+  expect calls(tab) == ["09:05:30 Photo, for 1:01"]
+  expect names(tab) == ["Picture"] and fates(tab) == ["Now"]
   tab.click("Done")
-  expect helpers.names(tab) == ["Picture"] and helpers.fates(tab) == ["Done"]
+  expect names(tab) == ["Picture"] and fates(tab) == ["Done"]
 }

@@ -1,8 +1,8 @@
 // Jobs that wait for others, and jobs for every pass, through the whole page.
 import test_tabs { BrowserTab, css, open_tab, role, wait }
 import ./helpers {
-  calls, fates, live_at, names, open_flyby, open_routine, prompt_of, seek, set_horizon, set_wait,
-  switch_every_pass, wait_until,
+  JobForm, beacon, calls, fates, live_at, names, open_flyby, open_with, photo, prompt_of, reply,
+  request, seek, set_horizon, set_wait, switch_every_pass, wait_until, wake,
 }
 
 with test_tabs
@@ -10,7 +10,7 @@ with test_tabs
 fn rules(tab: BrowserTab) -> List<Text> { tab.texts(css(".job .rule")) }
 
 test "a new job waits for nothing at first, and a wait can be given, kept and taken away" {
-  tab = open_routine(["Request"])
+  tab = open_with([request])
   tab.click("Add a job")
   expect tab.value("Waits for") == "" and not tab.is_checked("Every pass")
   tab.type("Name", "Reply")
@@ -25,7 +25,7 @@ test "a new job waits for nothing at first, and a wait can be given, kept and ta
 
 test "the form offers no wait that would make a ring, and an awaited job can't be removed" {
   set_time_limit(2m)
-  tab = open_routine(["Request", "Reply", "Photo"])
+  tab = open_with([request, reply, photo])
   set_wait(tab, "Photo", "Reply")
   for (name, offered) in [
     ("Request", "Nothing"),
@@ -47,7 +47,7 @@ test "the form offers no wait that would make a ring, and an awaited job can't b
 
 test "each job that keeps another from being removed is named" {
   set_time_limit(2m)
-  tab = open_routine(["Request", "Reply", "Photo"])
+  tab = open_with([request, reply, photo])
   set_wait(tab, "Photo", "Request")
   tab.click("Remove Request")
   expect tab.is_visible("“Request” can't be removed while “Reply” and “Photo” wait for it.")
@@ -55,7 +55,7 @@ test "each job that keeps another from being removed is named" {
 
 test "a job that's put back after the one that it waited for has gone says so, and can be read" {
   set_time_limit(2m)
-  tab = open_routine(["Request", "Reply"])
+  tab = open_with([request, reply])
   tab.click("Remove Reply")
   open_tab("/").click("Remove Request")
   tab.click("Put back")
@@ -66,7 +66,7 @@ test "a job that's put back after the one that it waited for has gone says so, a
 
 test "two tabs can't make a ring between them, or a wait for a job that's gone" {
   set_time_limit(2m)
-  tab = open_routine(["Request", "Photo"])
+  tab = open_with([request, photo])
   other = open_tab("/")
   tab.click("Edit Request")
   tab.type("Name", "Ask")
@@ -82,11 +82,11 @@ test "two tabs can't make a ring between them, or a wait for a job that's gone" 
 
 test "a saved list whose waits form a ring, or name a missing job, can't be read" {
   (awaited, is_readable) = each(("null", true), ("2", false), ("1", false), ("3", false))
-  request =
+  first =
     "\{\"id\":1,\"name\":\"Request\",\"kind\":\"transmit\",\"seconds\":35,\"waits_for\":{awaited}}"
-  reply = `{"id":2,"name":"Reply","kind":"listen","seconds":61,"waits_for":1}`
+  second = `{"id":2,"name":"Reply","kind":"listen","seconds":61,"waits_for":1}`
   tab = open_flyby()
-  tab.store(:local, "logbook", "\{\"jobs\":[{request},{reply}],\"next_id\":3}")
+  tab.store(:local, "logbook", "\{\"jobs\":[{first},{second}],\"next_id\":3}")
   tab.reload()
   notice = "Your saved list of jobs couldn't be read, so the example stands in. Edit the list."
   expect tab.texts(css(".notice li")).has(notice) == not is_readable
@@ -94,7 +94,7 @@ test "a saved list whose waits form a ring, or name a missing job, can't be read
 }
 
 test "a job is planned after the one that it waits for, and the list keeps its order" {
-  tab = open_routine(["Reply", "Request"])
+  tab = open_with([reply, request])
   for _ in 0..2 {
     expect names(tab) == ["Reply", "Request"] and rules(tab) == ["Waits for Request"]
     expect fates(tab) == ["Pass 1, at 09:05:50", "Pass 1, at 09:05:10"]
@@ -107,7 +107,7 @@ test "a job is planned after the one that it waits for, and the list keeps its o
 
 test "a job leaves the pass with the one that it waits for, and is never prompted there" {
   set_time_limit(2m)
-  tab = live_at(open_routine(["Reply", "Request"]), 250)
+  tab = live_at(open_with([reply, request]), 250)
   wait_until(260)
   tab.click("Carry over")
   expect fates(tab) == ["Carried to pass 2, at 10:45:50", "Carried to pass 2, at 10:45:10"]
@@ -121,7 +121,7 @@ test "a job leaves the pass with the one that it waits for, and is never prompte
 
 test "it comes back once the other is marked done" {
   set_time_limit(2m)
-  tab = live_at(open_routine(["Reply", "Request"]), 250)
+  tab = live_at(open_with([reply, request]), 250)
   wait_until(260)
   tab.click("Carry over")
   wait_until(265)
@@ -133,7 +133,7 @@ test "it comes back once the other is marked done" {
 
 test "a job isn't started while the one that it waits for runs over, or after it's cut off" {
   set_time_limit(2m)
-  tab = open_routine(["Reply", "Request"])
+  tab = open_with([reply, request])
 
   // The satellite is behind this mast from second 368 to 375.
   set_horizon(tab, 30, 31, 80)
@@ -147,7 +147,7 @@ test "a job isn't started while the one that it waits for runs over, or after it
 
 test "a running job goes on when it's given a wait, or the job that it waited for is unticked" {
   set_time_limit(2m)
-  tab = open_routine(["Photo", "Request"])
+  tab = open_with([photo, request])
   tab.click("Request is done")
   is_given_late = each(true, false)
   if not is_given_late { set_wait(tab, "Photo", "Request") }
@@ -160,7 +160,7 @@ test "a running job goes on when it's given a wait, or the job that it waited fo
 }
 
 test "a job that's done in a rehearsal counts only there" {
-  tab = open_routine(["Reply", "Request"])
+  tab = open_with([reply, request])
   seek(tab, 260)
   tab.click("Done")
   seek(tab, 270)
@@ -183,7 +183,7 @@ const no_room = "No room on any pass to come"
 
 test "the list says when a wait is why a job isn't planned, and only then" {
   set_time_limit(2m)
-  tab = open_routine(["Request", "Reply"])
+  tab = open_with([request, reply])
   set_length(tab, "Request", 700)
   expect fates(tab) == [no_room, "Not planned, waiting for Request"]
   tab.click("Request is done")
@@ -202,24 +202,24 @@ fn history(tab: BrowserTab) -> List<Text> { tab.texts(css(".last-done, .waited")
 
 test "an every-pass job is done for one pass at a time, and is never carried or left over" {
   set_time_limit(3m)
-  setup = open_routine(["Status"])
+  setup = open_with([beacon])
   setup.reload()
   expect rules(setup) == ["Every pass"] and fates(setup) == ["Pass 1, at 09:05:30"]
   expect setup.texts(css(".pass .badge")) == ["1 job", "1 job"] and history(setup).is_empty()
   tab = live_at(setup, 270)
   wait_until(300)
   tab.click("Done")
-  expect tab.is_checked("Status is done") and fates(tab) == ["Pass 2, at 10:45:30"]
+  expect tab.is_checked("Beacon is done") and fates(tab) == ["Pass 2, at 10:45:30"]
   wait_until(599)
   expect prompt_of(tab) == ["In view", "No more jobs on this pass", "Nothing is carried over."]
-  expect tab.is_checked("Status is done")
+  expect tab.is_checked("Beacon is done")
   wait_until(600)
-  expect not tab.is_checked("Status is done") and history(tab) == ["Last done Mar 1, 09:06"]
+  expect not tab.is_checked("Beacon is done") and history(tab) == ["Last done Mar 1, 09:06"]
 
   later = live_at(tab, pass_2 + 269)
   expect prompt_of(later)[0] == "Stand by"
   wait_until(pass_2 + 270)
-  expect prompt_of(later) == ["Listen now", "Status", "1:01 left"]
+  expect prompt_of(later) == ["Listen now", "Beacon", "1:01 left"]
   later.click("Carry over")
   wait_until(pass_2 + 600)
   expect prompt_of(later) == ["Pass over", "0 jobs done", "Nothing is carried over."]
@@ -228,32 +228,32 @@ test "an every-pass job is done for one pass at a time, and is never carried or 
 }
 
 test "its tick works only during a live pass, and goes even if the page is closed" {
-  setup = open_routine(["Status"])
+  setup = open_with([beacon])
   setup.click("Go live")
-  expect setup.is_disabled("Status is done")
+  expect setup.is_disabled("Beacon is done")
   setup.close()
   wait_until(100)
   tab = open_tab("/")
-  expect tab.is_disabled("Status is done")
+  expect tab.is_disabled("Beacon is done")
   tab.click("Go live")
-  tab.click("Status is done")
-  expect tab.is_checked("Status is done") and calls(tab).is_empty()
+  tab.click("Beacon is done")
+  expect tab.is_checked("Beacon is done") and calls(tab).is_empty()
 
   // It's really done, so a rehearsal of this pass leaves it out too.
   tab.click("Rehearse")
-  expect tab.is_checked("Status is done") and fates(tab) == ["Pass 2, at 10:45:30"]
+  expect tab.is_checked("Beacon is done") and fates(tab) == ["Pass 2, at 10:45:30"]
   tab.close()
   wait_until(600)
   later = open_tab("/")
   for mode in ["Rehearse", "Go live"] {
     later.click(mode)
-    expect not later.is_checked("Status is done") and later.is_disabled("Status is done")
+    expect not later.is_checked("Beacon is done") and later.is_disabled("Beacon is done")
     expect fates(later) == ["Pass 2, at 10:45:30"] and history(later) == ["Last done Mar 1, 09:02"]
   }
 }
 
 test "one that's cut off by the end of the pass can be marked done from the card" {
-  tab = live_at(open_routine(["Wake"]), 565)
+  tab = live_at(open_with([wake]), 565)
   wait_until(602)
   tab.click("I did finish “Wake”")
   expect not tab.is_checked("Wake is done") and history(tab) == ["Last done Mar 1, 09:11"]
@@ -261,16 +261,16 @@ test "one that's cut off by the end of the pass can be marked done from the card
 }
 
 test "rehearsing an every-pass job neither ticks it nor counts as doing it" {
-  tab = open_routine(["Status"])
+  tab = open_with([beacon])
   seek(tab, 300)
   tab.click("Done")
-  expect not tab.is_checked("Status is done") and history(tab).is_empty()
+  expect not tab.is_checked("Beacon is done") and history(tab).is_empty()
   expect fates(tab) == ["Pass 2, at 10:45:30"]
 }
 
 test "a job that waits for an every-pass job needs it done on the same pass" {
   set_time_limit(2m)
-  setup = open_routine(["Wake", "Photo"])
+  setup = open_with([wake, photo])
   set_wait(setup, "Photo", "Wake")
   expect calls(setup)
     == ["09:05:10 Wake, for 0:35", "09:05:50 Photo, for 1:01, only if Wake is done"]
@@ -297,7 +297,7 @@ test "a job that waits for an every-pass job needs it done on the same pass" {
 }
 
 test "a finished job that's changed to Every pass is due again" {
-  tab = open_routine(["Photo"])
+  tab = open_with([photo])
   tab.click("Photo is done")
   switch_every_pass(tab, "Photo")
   expect not tab.is_checked("Photo is done") and fates(tab) == ["Pass 1, at 09:05:30"]
@@ -307,7 +307,7 @@ test "a finished job that's changed to Every pass is due again" {
 
 test "two live tabs share an every-pass job's tick" {
   set_time_limit(2m)
-  tab = live_at(open_routine(["Wake", "Photo"]), 100)
+  tab = live_at(open_with([wake, photo]), 100)
   set_wait(tab, "Photo", "Wake")
   other = open_tab("/")
   other.click("Go live")
@@ -322,7 +322,7 @@ test "two live tabs share an every-pass job's tick" {
 test "a phone fits the form and the list, with the longest names and both settings" {
   set_time_limit(2m)
   (first, second) = ("W".repeat(60), "M".repeat(60))
-  tab = open_routine([first, second])
+  tab = open_with([JobForm { ..photo, name: first }, JobForm { ..photo, name: second }])
   tab.resize(320, 568)
   set_wait(tab, second, first)
   switch_every_pass(tab, second)

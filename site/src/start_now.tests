@@ -1,15 +1,15 @@
 // Starting a job by hand, through the whole page.
 import test_tabs { BrowserTab, css, open_tab, wait }
 import ./helpers {
-  QuickSpeaker, calls, fates, live_at, names, open_routine, prompt_of, seek, set_horizon,
-  wait_until,
+  JobForm, QuickSpeaker, beacon, calls, fates, live_at, names, open_with, photo, prompt_of, reply,
+  request, seek, set_horizon, wait_until, wake,
 }
 import ./speaker { Speaker }
 
 with test_tabs
 
 // Request is planned at second 250, and Photo at 290.
-fn open_at(second: Int) -> BrowserTab { live_at(open_routine(["Request", "Photo"]), second) }
+fn open_at(second: Int) -> BrowserTab { live_at(open_with([request, photo]), second) }
 
 const as_planned: List<Text> = ["Pass 1, at 09:05:10", "Pass 1, at 09:05:50"]
 
@@ -43,11 +43,11 @@ test "a job starts from the list, and the others are planned again after it" {
 
 test "an every-pass job that's started by hand is done for that pass alone" {
   set_time_limit(2m)
-  tab = live_at(open_routine(["Status"]), 100)
-  start_in_list(tab, "Status")
+  tab = live_at(open_with([beacon]), 100)
+  start_in_list(tab, "Beacon")
   wait_until(130)
   tab.click("Done")
-  expect tab.is_checked("Status is done") and button_count(tab) == 0
+  expect tab.is_checked("Beacon is done") and button_count(tab) == 0
   expect tab.texts(css(".last-done")) == ["Last done Mar 1, 09:03"]
   wait_until(270)
   expect prompt_of(tab)[0] == "In view" and fates(tab) == ["Pass 2, at 10:45:30"]
@@ -55,7 +55,7 @@ test "an every-pass job that's started by hand is done for that pass alone" {
 
 test "a job that's planned for a later pass starts, and the one that it crowds out is carried" {
   set_time_limit(2m)
-  setup = open_routine(["Request", "Photo"])
+  setup = open_with([request, photo])
 
   // That leaves 74 seconds, from second 263.
   set_horizon(setup, 0, 360, 45)
@@ -77,7 +77,7 @@ fn expect_refused(tab: BrowserTab, name: Str, why: Str) {
 
 test "a press that starts nothing changes nothing, and the page says why" {
   set_time_limit(2m)
-  setup = open_routine(["Request", "Reply", "Photo"])
+  setup = open_with([request, reply, photo])
 
   // The satellite is behind this mast from second 368 to 375.
   set_horizon(setup, 30, 31, 80)
@@ -97,7 +97,7 @@ test "a press that starts nothing changes nothing, and the page says why" {
 
 test "while the satellite is hidden, a job that waits is refused for its wait" {
   set_time_limit(2m)
-  setup = open_routine(["Request", "Reply"])
+  setup = open_with([request, reply])
   set_horizon(setup, 80, 99, 90)
   tab = live_at(setup, 295)
   expect_refused(tab, "Reply", "“Request” has to be done first.")
@@ -194,7 +194,7 @@ test "neither N nor a button interrupts a running job" {
 
 test "N says why when the card names no job" {
   set_time_limit(2m)
-  setup = open_routine(["Request"])
+  setup = open_with([request])
   set_horizon(setup, 30, 31, 80)
   tab = live_at(setup, 370)
   tab.press("n")
@@ -208,7 +208,7 @@ test "N says why when the card names no job" {
 test "the buttons fit a phone, and a double press neither ends a job nor starts the next" {
   set_time_limit(2m)
   (width, name) = (each(320, 390, 1280), each("Photo", "W".repeat(60)))
-  tab = live_at(open_routine(["Request", name, "Wake"]), 100)
+  tab = live_at(open_with([request, JobForm { ..photo, name }, wake]), 100)
   tab.resize(width, 800)
   for (job, ending) in [("Request", "Carry over"), (name, "Done"), ("Wake", "Done")] {
     for part in ["html", ".prompt", ".jobs"] { expect not tab.overflows_horizontally(css(part)) }
@@ -224,7 +224,7 @@ test "the buttons fit a phone, and a double press neither ends a job nor starts 
 
 test "two jobs of one name that start and end in the same second are both on the cue sheet" {
   set_time_limit(2m)
-  tab = live_at(open_routine(["Photo", "Photo"]), 100)
+  tab = live_at(open_with([photo, photo]), 100)
   for key in ["n", "d", "n", "d"] { tab.press(key) }
   expect tab.texts(css(".cues .call")).count(call => call == "Photo: done") == 2
 }

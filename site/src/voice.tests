@@ -1,11 +1,12 @@
 import test_tabs { css, open_tab, wait }
-import ./helpers { QuickSpeaker, open_with_jobs, seek, set_equipment, set_horizon, wait_until }
+import ./helpers {
+  QuickSpeaker, command, open_with, seek, set_equipment, set_horizon, status, wait_until,
+}
 
 test "a live pass is called aloud, down to the warning before the trees"
     with test_tabs, Speaker = QuickSpeaker {} {
   set_time_limit(2m)
-  tab = open_with_jobs()
-  tab.click("Remove Status")
+  tab = open_with([command])
   set_equipment(tab, 25_000)
   set_horizon(tab, 0, 44, 80)
   tab.click("Voice")
@@ -37,7 +38,7 @@ SlowSpeaker is Speaker {
 
 test "only a new prompt cuts in on the voice, and pausing silences it"
     with test_tabs, Speaker = SlowSpeaker {} {
-  tab = open_with_jobs()
+  tab = open_with([status, command])
   set_equipment(tab, 25_000)
   seek(tab, 240)
   tab.click("Voice")
@@ -67,7 +68,7 @@ PatientSpeaker is Speaker {
 test "a call that had to wait is said as soon as the voice is free"
     with test_tabs, Speaker = PatientSpeaker {} {
   set_time_limit(2m)
-  setup = open_with_jobs()
+  setup = open_with([status, command])
   set_equipment(setup, 25_000)
   setup.close()
   wait_until(240)
@@ -86,8 +87,7 @@ test "a call that had to wait is said as soon as the voice is free"
 test "the trees cut in on a busy voice that said to transmit"
     with test_tabs, Speaker = SlowSpeaker {} {
   set_time_limit(2m)
-  setup = open_with_jobs()
-  setup.click("Remove Status")
+  setup = open_with([command])
   set_horizon(setup, 0, 44, 80)
   setup.close()
   wait_until(300)
@@ -107,7 +107,7 @@ fn openings() -> List<Text> {
 }
 
 test "turning the voice off cuts it off" with test_tabs, Speaker = PatientSpeaker {} {
-  tab = open_with_jobs()
+  tab = open_with([status, command])
   seek(tab, 320)
   tab.click("Voice")
   tab.click("Play")
@@ -118,7 +118,7 @@ test "turning the voice off cuts it off" with test_tabs, Speaker = PatientSpeake
 
 test "with the voice off, only screen readers are told, and only while time runs"
     with test_tabs, Speaker = QuickSpeaker {} {
-  tab = open_with_jobs()
+  tab = open_with([status, command])
   seek(tab, 249)
   expect not tab.has_text(css("#spoken"), "Stand by")
   tab.click("Play")
@@ -130,7 +130,7 @@ test "with the voice off, only screen readers are told, and only while time runs
 
 test "with the voice off, screen readers don't wait for whatever else the browser is saying"
     with test_tabs, Speaker = SlowSpeaker {} {
-  tab = open_with_jobs()
+  tab = open_with([status, command])
   set_equipment(tab, 25_000)
   seek(tab, 243)
   tab.click("Play")

@@ -1,5 +1,5 @@
 import test_tabs { BrowserTab, css, open_tab }
-import ../helpers { open_with_jobs, seek, set_equipment, set_horizon, wait_until }
+import ../helpers { command, open_with, seek, set_equipment, set_horizon, status, wait_until }
 
 with test_tabs
 
@@ -10,7 +10,7 @@ fn lines_for(tab: BrowserTab, topics: [Str]) -> List<Text> {
 }
 
 test "the sheet lists the pass's calls in order of time" {
-  tab = open_with_jobs()
+  tab = open_with([status, command])
   set_equipment(tab, 12_500)
   set_horizon(tab, 0, 360, 30)
 
@@ -33,7 +33,7 @@ test "the sheet lists the pass's calls in order of time" {
 
 test "a job that has had its turn becomes a record" {
   set_time_limit(2m)
-  open_with_jobs().close()
+  open_with([status, command]).close()
   wait_until(249)
   tab = open_tab("/")
   tab.click("Go live")
@@ -46,7 +46,7 @@ test "a job that has had its turn becomes a record" {
 }
 
 test "a sheet that's printed after a rehearsal still calls the jobs" {
-  tab = open_with_jobs()
+  tab = open_with([status, command])
   seek(tab, 600)
   expect lines_for(tab, ["Record", "Listen", "Transmit"])
     == ["09:05:10 Listen Status, for 1:00", "09:06:15 Transmit Command, for 0:36"]
@@ -57,7 +57,7 @@ type Pretendings = List<Pretending> where it.size <= 6
 
 test "nothing that's done in a rehearsal changes either pass's sheet" (steps: Pretendings) {
   set_time_limit(2m)
-  tab = open_with_jobs()
+  tab = open_with([status, command])
   plans: List<List<Text>> = [
     ["09:05:10 Listen Status, for 1:00", "09:06:15 Transmit Command, for 0:36"],
     [],
@@ -81,7 +81,7 @@ test "nothing that's done in a rehearsal changes either pass's sheet" (steps: Pr
 }
 
 test "a later pass's sheet has its own jobs" {
-  tab = open_with_jobs()
+  tab = open_with([status, command])
   set_horizon(tab, 0, 360, 45)
   expect lines_for(tab, ["Record", "Listen", "Transmit"]) == ["09:05:27 Listen Status, for 1:00"]
   tab.click("Pass 2")
@@ -90,8 +90,7 @@ test "a later pass's sheet has its own jobs" {
 
 test "a tree that's drawn ahead of a running job shortens its line" {
   set_time_limit(2m)
-  setup = open_with_jobs()
-  setup.click("Remove Status")
+  setup = open_with([command])
   setup.close()
   wait_until(319)
   tab = open_tab("/")

@@ -1,17 +1,17 @@
 import test_tabs { css, role }
-import ../helpers { add_job, open_flyby, open_with_jobs, set_horizon }
+import ../helpers { add_job, command, open_flyby, open_with, set_horizon, status }
 
 with test_tabs
 
 test "each job shows when it's planned, and is remembered" {
-  tab = open_with_jobs()
+  tab = open_with([status, command])
   tab.reload()
   expect tab.texts(css(".job .kind")) == ["Listen 1:00", "Transmit 0:36"]
   expect tab.texts(css(".fate")) == ["Pass 1, at 09:05:10", "Pass 1, at 09:06:15"]
 }
 
 test "trees push a job to the next pass, or out altogether" {
-  tab = open_with_jobs()
+  tab = open_with([status, command])
   add_job(tab, "Photo", "Listen", 75)
 
   // That leaves 74 seconds, from second 263.
@@ -22,7 +22,7 @@ test "trees push a job to the next pass, or out altogether" {
 }
 
 test "a job can be ticked off, changed and moved up" {
-  tab = open_with_jobs()
+  tab = open_with([status, command])
   tab.click("Status is done")
   expect tab.texts(css(".fate")) == ["Done", "Pass 1, at 09:05:42"]
   tab.click("Status is done")
@@ -37,7 +37,7 @@ test "a job can be ticked off, changed and moved up" {
 }
 
 test "editing a job keeps its kind, unless that's what is changed" {
-  tab = open_with_jobs()
+  tab = open_with([status, command])
   tab.click("Edit Command")
   tab.click("Save")
   expect tab.texts(css(".job .kind")) == ["Listen 1:00", "Transmit 0:36"]
@@ -48,7 +48,7 @@ test "editing a job keeps its kind, unless that's what is changed" {
 }
 
 test "a removed job can be put back where it was" {
-  tab = open_with_jobs()
+  tab = open_with([status, command])
   tab.click("Remove Status")
   expect tab.texts(css(".job b")) == ["Command"]
   tab.click("Put back")

@@ -1,10 +1,10 @@
 import test_tabs { css }
-import ../helpers { open_with_jobs, prompt_of, seek, set_horizon }
+import ../helpers { command, open_with, prompt_of, seek, set_horizon, status }
 
 with test_tabs
 
 test "the card talks the operator through a pass" {
-  tab = open_with_jobs()
+  tab = open_with([status, command])
   expect prompt_of(tab)
     == ["Get ready", "Rises in 0:05", "Set the antenna and the radio now. The next job is in 4:15."]
   seek(tab, 249)
@@ -24,7 +24,7 @@ test "the card talks the operator through a pass" {
 }
 
 test "drawing a tree over the satellite takes away the prompt to transmit" {
-  tab = open_with_jobs()
+  tab = open_with([status, command])
   seek(tab, 320)
   expect prompt_of(tab)[0] == "Transmit now"
 
@@ -38,7 +38,7 @@ test "drawing a tree over the satellite takes away the prompt to transmit" {
 }
 
 test "a job that's carried over comes up on the next pass" {
-  tab = open_with_jobs()
+  tab = open_with([status, command])
   seek(tab, 260)
   tab.click("Carry over")
   expect prompt_of(tab) == ["Stand by", "Next job in 0:22", "Command, for 0:36."]

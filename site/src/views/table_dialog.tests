@@ -1,5 +1,5 @@
 import test_tabs { css, open_tab, role, wait }
-import ../helpers { flyby_table, open_flyby }
+import ../helpers { flyby_table, open_flyby, paste_table }
 import ../rules/flyby { three_rows }
 
 with test_tabs
@@ -44,7 +44,7 @@ test "a table can come from a file" {
 test "a shorter table replaces the pass that was chosen" {
   tab = open_tab("/")
   tab.click("Pass 3")
-  helpers.paste_table(tab, flyby_table())
+  paste_table(tab, flyby_table())
   expect tab.attribute("Pass 1", "aria-pressed") == "true"
   tab.click("Paste passes")
   tab.click("Use the example")
@@ -65,7 +65,7 @@ test "however a table is replaced, Put back restores its text and its day" {
   set_time_limit(2m)
   undated = "09:00:05 200 5 2000\n09:00:08 200 6 1990"
   tab = open_tab("/")
-  helpers.paste_table(tab, undated)
+  paste_table(tab, undated)
 
   // If these rows were read afresh now, they'd be taken for tomorrow's.
   wait(10s)
@@ -95,7 +95,7 @@ test "putting a table back doesn't lose one that was pasted since" {
   tab = open_flyby()
   tab.click("Paste passes")
   tab.click("Use the example")
-  helpers.paste_table(tab, "10:00 200 5 2000\n10:01 210 9 1900")
+  paste_table(tab, "10:00 200 5 2000\n10:01 210 9 1900")
   tab.click("Put back")
   expect tab.count(css(".pass")) == 2
   tab.click("Put back")

@@ -1,5 +1,5 @@
 import test_tabs { BrowserTab, css, wait }
-import ../helpers { open_with_jobs, seek, set_horizon }
+import ../helpers { command, open_with, seek, set_horizon, status }
 
 with test_tabs
 
@@ -11,7 +11,7 @@ fn has_style(tab: BrowserTab, target: Str, parts: [Str]) -> Bool {
 }
 
 test "the jobs, the clear stretch and the satellite are drawn where they belong" {
-  tab = open_with_jobs()
+  tab = open_with([status, command])
   expect has_style(tab, css(".bar.listen"), ["left: 41.67%", "width: 10"])
   expect has_style(tab, css(".bar.transmit"), ["left: 52.5", "width: 6"])
 
@@ -30,7 +30,7 @@ test "the jobs, the clear stretch and the satellite are drawn where they belong"
 }
 
 test "a rehearsal plays at the chosen speed, and pauses" {
-  tab = open_with_jobs()
+  tab = open_with([status, command])
   expect time_shown(tab) == "09:00:55"
   tab.click("Play")
   wait(2100ms)
@@ -43,7 +43,7 @@ test "a rehearsal plays at the chosen speed, and pauses" {
 }
 
 test "skipping goes from job to job, and playing stops at the end" {
-  tab = open_with_jobs()
+  tab = open_with([status, command])
   for expected in ["09:05:05", "09:06:10", "09:11:00", "09:11:00"] {
     tab.click("Skip ahead")
     expect time_shown(tab) == expected
@@ -58,7 +58,7 @@ test "skipping goes from job to job, and playing stops at the end" {
 }
 
 test "a rehearsal leaves the real jobs to do" {
-  tab = open_with_jobs()
+  tab = open_with([status, command])
   seek(tab, 320)
   expect tab.texts(css(".fate")) == ["Rehearsed on pass 1", "Now"]
   tab.reload()
