@@ -129,18 +129,29 @@ pub fn wait_until(second: Int) {
 pub fn names(tab: BrowserTab) -> List<Text> { tab.texts(css(".job b")) }
 pub fn fates(tab: BrowserTab) -> List<Text> { tab.texts(css(".fate")) }
 
-// The times and calls of the jobs' lines on the cue sheet.
-pub fn calls(tab: BrowserTab) -> List<Text> {
-  lines = tab.texts(css(".cues .time, .cues .topic, .cues .call")).chunks(3).list()
-  lines.filter(line => line[1] is "Listen" | "Transmit").map(line => "{line[0]} {line[2]}")
+// The cue sheet's lines for these topics, as in "09:05:30 Listen Photo, for 1:01". Without any, it
+// gives the lines that call a job.
+pub fn calls(tab: BrowserTab, topics: [Str] = ["Listen", "Transmit"]) -> List<Text> {
+  cells = tab.texts(css(".cues .time, .cues .topic, .cues .call"))
+  cells.chunks(3).filter(line => topics.has(line[1])).map(line => line.join(" "))
 }
 
-// Closes the tab, and goes live in a new one just before this second, so that few ticks have to
-// run.
-pub fn live_at(tab: BrowserTab, second: Int) -> BrowserTab {
+// The percentage that an element's own style gives for a property, such as "width".
+pub fn percent_of(tab: BrowserTab, target: Str, property: Str) -> F64? {
+  style = try tab.attribute(target, "style")
+  (try style.cut_text("{property}: ").1).cut('%').0.to_float()
+}
+
+// Closes the tab, and opens a new one at this second, so that the page needn't run until then.
+pub fn reopen_at(tab: BrowserTab, second: Int) -> BrowserTab {
   tab.close()
-  wait_until(second - 1)
-  later = open_tab("/")
+  wait_until(second)
+  open_tab("/")
+}
+
+// Reopens the page and goes live just before this second, so that a job can start in it.
+pub fn live_at(tab: BrowserTab, second: Int) -> BrowserTab {
+  later = reopen_at(tab, second - 1)
   later.click("Go live")
   wait_until(second)
   later

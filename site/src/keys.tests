@@ -1,5 +1,5 @@
 import test_tabs { css }
-import ./helpers { command, open_with, prompt_of, seek, status }
+import ./helpers { command, fates, open_with, prompt_of, seek, status }
 
 with test_tabs
 
@@ -11,7 +11,7 @@ test "keys end jobs and move a rehearsal, but not while a name is being typed" {
   tab.click("Cancel")
   expect prompt_of(tab)[0] == "Listen now"
   tab.press("c")
-  expect tab.texts(css(".fate"))[0].starts_with("Carried to pass 2")
+  expect fates(tab)[0].starts_with("Carried to pass 2")
   tab.press("s")
   expect prompt_of(tab)[1] == "Next job in 0:05"
   tab.press("p")

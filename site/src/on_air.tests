@@ -1,7 +1,7 @@
 import test_tabs { BrowserTab, css, open_tab, wait }
 import ./helpers {
-  calls, command, fates, live_at, names, open_with, paste_table, photo, prompt_of, set_equipment,
-  set_horizon, status, wait_until,
+  calls, command, fates, live_at, names, open_with, paste_table, percent_of, photo, prompt_of,
+  reopen_at, set_equipment, set_horizon, status, wait_until,
 }
 
 with test_tabs
@@ -14,12 +14,7 @@ fn open_live() -> BrowserTab {
 
 // Goes live late, with only the transmitting job, so that it starts at this second.
 fn open_command_at(second: Int) -> BrowserTab {
-  setup = open_with([command])
-  setup.close()
-  wait_until(second - 1)
-  tab = open_tab("/")
-  tab.click("Go live")
-  wait_until(second)
+  tab = live_at(open_with([command]), second)
   expect prompt_of(tab) == ["Transmit now", "Command", "0:36 left"]
   tab
 }
@@ -44,10 +39,7 @@ test "a live pass prompts each job on time, and carries over the one that's unfi
     == ["Done", "Carried to pass 2, at 10:45:42", "Left over from 1 pass"]
   wait_until(720)
   expect prompt_of(tab)[1] == "Rises in 1:28:00"
-  tab.close()
-  wait_until(6280)
-  later = open_tab("/")
-  later.click("Go live")
+  later = live_at(tab, 6281)
   wait_until(6282)
   expect prompt_of(later) == ["Transmit now", "Command", "0:36 left"]
 }
@@ -61,10 +53,10 @@ test "transmitting stops on the second that the trees begin, and the job can sti
   expect prompt_of(tab)[0] == "Transmit now"
   wait_until(342)
   expect prompt_of(tab)[0] == "Don't transmit"
-  expect tab.texts(css(".fate"))[0].starts_with("Carried to pass 2")
+  expect fates(tab)[0].starts_with("Carried to pass 2")
   wait_until(344)
   tab.click("I did finish “Command”")
-  expect tab.texts(css(".fate")) == ["Done"] and tab.count(css(".amend")) == 0
+  expect fates(tab) == ["Done"] and tab.count(css(".amend")) == 0
 }
 
 test "a job that's cut off by the end of the pass can be ticked off from the card" {
@@ -115,7 +107,7 @@ test "going live late starts only the job that still fits" {
   tab.click("Go live")
   wait_until(541)
   expect prompt_of(tab) == ["Transmit now", "Command", "0:36 left"]
-  expect tab.texts(css(".fate")) == ["Carried to pass 2, at 10:45:30", "Now"]
+  expect fates(tab) == ["Carried to pass 2, at 10:45:30", "Now"]
 }
 
 test "a reload carries on with the same job, and a second press doesn't end the next" {
@@ -127,7 +119,7 @@ test "a reload carries on with the same job, and a second press doesn't end the 
   expect prompt_of(tab) == ["Listen now", "Status", "0:30 left"]
   tab.double_click("Done")
   wait_until(285)
-  expect tab.texts(css(".fate")) == ["Done", "Now"]
+  expect fates(tab) == ["Done", "Now"]
 }
 
 test "two live tabs keep one logbook" {
@@ -162,16 +154,12 @@ test "a table that has run out says so" {
 }
 
 test "a double press on Carry over doesn't land on the button that takes its place" {
-  tab = open_with([status, command])
-  tab.close()
-  wait_until(300)
-  later = open_tab("/")
-  later.click("Go live")
+  tab = live_at(open_with([status, command]), 301)
   wait_until(302)
-  later.double_click("Carry over")
-  expect later.texts(css(".prompt button")) == ["Start now"]
+  tab.double_click("Carry over")
+  expect tab.texts(css(".prompt button")) == ["Start now"]
   wait_until(304)
-  expect later.is_visible("I did finish “Status”")
+  expect tab.is_visible("I did finish “Status”")
 }
 
 test "a pass goes on while the tab is hidden" {
@@ -184,9 +172,7 @@ test "a pass goes on while the tab is hidden" {
 }
 
 test "a browser that can't save still prompts the jobs" {
-  open_with([status, command]).close()
-  wait_until(300)
-  tab = open_tab("/")
+  tab = reopen_at(open_with([status, command]), 300)
   tab.set_storage_full(true)
   tab.click("Go live")
   wait_until(302)
@@ -200,10 +186,7 @@ test "a job whose stretch ended while the page wasn't live is never prompted aga
   set_time_limit(2m)
   tab = open_with([command])
   set_horizon(tab, 30, 44, 80)
-  tab.close()
-  wait_until(290)
-  later = open_tab("/")
-  later.click("Go live")
+  later = live_at(tab, 291)
   wait_until(292)
   expect prompt_of(later)[0] == "Transmit now"
   later.click("Rehearse")
@@ -236,12 +219,7 @@ fn open_with_tree_ahead() -> BrowserTab {
 // How many seconds the only job takes up in the sky, and how much of the timeline.
 fn drawn_length(tab: BrowserTab) -> (Int, F64?) {
   track = tab.attribute(css(".job-track"), "d") else ""
-  (track.count("L"), width_of(tab, css(".bar")))
-}
-
-fn width_of(tab: BrowserTab, target: Str) -> F64? {
-  style = try tab.attribute(target, "style")
-  (try style.cut_text("width: ").1).cut('%').0.to_float()
+  (track.count("L"), percent_of(tab, css(".bar"), "width"))
 }
 
 test "the card, the sky and the timeline end a running job at a tree that's drawn ahead of it" {
@@ -251,10 +229,10 @@ test "the card, the sky and the timeline end a running job at a tree that's draw
   expect prompt_of(tab) == ["Listen now", "Photo", "0:27 left"]
   expect drawn_length(tab) == (29, 4.83)
   wait_until(290)
-  expect prompt_of(tab)[2] == "0:09 left" and width_of(tab, css(".progress")) == 69.0
+  expect prompt_of(tab)[2] == "0:09 left" and percent_of(tab, css(".progress"), "width") == 69.0
   wait_until(299)
   expect prompt_of(tab)[0] == "Don't transmit" and drawn_length(tab) == (29, 4.83)
-  expect tab.texts(css(".fate"))[0].starts_with("Carried to pass 2")
+  expect fates(tab)[0].starts_with("Carried to pass 2")
 }
 
 test "a running job gets its length back if the tree goes in time" {
@@ -273,10 +251,10 @@ test "a job that runs over is drawn up to now, and keeps its length on the cue s
   set_horizon(tab, 0, 44, 80)
   wait_until(340)
   expect prompt_of(tab) == ["Listen now", "Photo", "0:09 over"]
-  expect drawn_length(tab) == (70, 11.67) and calls(tab) == ["09:05:30 Photo, for 1:01"]
+  expect drawn_length(tab) == (70, 11.67) and calls(tab) == ["09:05:30 Listen Photo, for 1:01"]
   wait_until(342)
   expect prompt_of(tab)[0] == "Don't transmit" and drawn_length(tab) == (72, 12.0)
-  expect calls(tab).is_empty() and tab.texts(css(".cues .call")).has("Photo: unfinished")
+  expect calls(tab, topics: ["Record", "Listen"]) == ["09:05:30 Record Photo: unfinished"]
 }
 
 test "a running job that's renamed and shortened finishes its turn as it began" {
@@ -289,7 +267,7 @@ test "a running job that's renamed and shortened finishes its turn as it began" 
   tab.click("Save")
   wait_until(290)
   expect prompt_of(tab) == ["Listen now", "Photo", "0:41 left"]
-  expect calls(tab) == ["09:05:30 Photo, for 1:01"]
+  expect calls(tab) == ["09:05:30 Listen Photo, for 1:01"]
   expect names(tab) == ["Picture"] and fates(tab) == ["Now"]
   tab.click("Done")
   expect names(tab) == ["Picture"] and fates(tab) == ["Done"]

@@ -1,8 +1,8 @@
 // Jobs that wait for others, and jobs for every pass, through the whole page.
 import test_tabs { BrowserTab, css, open_tab, role, wait }
 import ./helpers {
-  JobForm, beacon, calls, fates, live_at, names, open_flyby, open_with, photo, prompt_of, reply,
-  request, seek, set_horizon, set_wait, switch_every_pass, wait_until, wake,
+  JobForm, beacon, calls, fates, live_at, names, open_flyby, open_with, photo, prompt_of, reopen_at,
+  reply, request, seek, set_horizon, set_wait, switch_every_pass, wait_until, wake,
 }
 
 with test_tabs
@@ -99,8 +99,10 @@ test "a job is planned after the one that it waits for, and the list keeps its o
     expect names(tab) == ["Reply", "Request"] and rules(tab) == ["Waits for Request"]
     expect fates(tab) == ["Pass 1, at 09:05:50", "Pass 1, at 09:05:10"]
     expect tab.texts(css(".pass .badge")) == ["2 jobs"]
-    expect calls(tab)
-      == ["09:05:10 Request, for 0:35", "09:05:50 Reply, for 1:01, only if Request is done"]
+    expect calls(tab) == [
+      "09:05:10 Transmit Request, for 0:35",
+      "09:05:50 Listen Reply, for 1:01, only if Request is done",
+    ]
     tab.reload()
   }
 }
@@ -126,7 +128,8 @@ test "it comes back once the other is marked done" {
   tab.click("Carry over")
   wait_until(265)
   tab.click(each("I did finish “Request”", "Request is done"))
-  expect calls(tab) == ["09:05:30 Reply, for 1:01"] and tab.texts(css(".pass .badge")) == ["2 jobs"]
+  expect calls(tab) == ["09:05:30 Listen Reply, for 1:01"]
+    and tab.texts(css(".pass .badge")) == ["2 jobs"]
   wait_until(270)
   expect prompt_of(tab) == ["Listen now", "Reply", "1:01 left"]
 }
@@ -156,7 +159,7 @@ test "a running job goes on when it's given a wait, or the job that it waited fo
   if is_given_late { set_wait(later, "Photo", "Request") }
   wait_until(272)
   expect prompt_of(later) == ["Listen now", "Photo", "0:59 left"]
-  expect calls(later) == ["09:05:30 Photo, for 1:01", "09:06:36 Request, for 0:35"]
+  expect calls(later) == ["09:05:30 Listen Photo, for 1:01", "09:06:36 Transmit Request, for 0:35"]
 }
 
 test "a job that's done in a rehearsal counts only there" {
@@ -165,7 +168,7 @@ test "a job that's done in a rehearsal counts only there" {
   tab.click("Done")
   seek(tab, 270)
   expect prompt_of(tab) == ["Listen now", "Reply", "1:01 left"]
-  expect calls(tab)[1] == "09:05:50 Reply, for 1:01, only if Request is done"
+  expect calls(tab)[1] == "09:05:50 Listen Reply, for 1:01, only if Request is done"
   seek(tab, 255)
   tab.click("Carry over")
   expect fates(tab) == ["Carried to pass 2, at 10:45:50", "Carried to pass 2, at 10:45:10"]
@@ -188,7 +191,7 @@ test "the list says when a wait is why a job isn't planned, and only then" {
   expect fates(tab) == [no_room, "Not planned, waiting for Request"]
   tab.click("Request is done")
   expect fates(tab) == ["Done", "Pass 1, at 09:05:30"]
-    and calls(tab) == ["09:05:30 Reply, for 1:01"]
+    and calls(tab) == ["09:05:30 Listen Reply, for 1:01"]
   set_length(tab, "Reply", 700)
   expect fates(tab) == ["Done", no_room]
   tab.click("Request is done")
@@ -231,9 +234,7 @@ test "its tick works only during a live pass, and goes even if the page is close
   setup = open_with([beacon])
   setup.click("Go live")
   expect setup.is_disabled("Beacon is done")
-  setup.close()
-  wait_until(100)
-  tab = open_tab("/")
+  tab = reopen_at(setup, 100)
   expect tab.is_disabled("Beacon is done")
   tab.click("Go live")
   tab.click("Beacon is done")
@@ -242,9 +243,7 @@ test "its tick works only during a live pass, and goes even if the page is close
   // It's really done, so a rehearsal of this pass leaves it out too.
   tab.click("Rehearse")
   expect tab.is_checked("Beacon is done") and fates(tab) == ["Pass 2, at 10:45:30"]
-  tab.close()
-  wait_until(600)
-  later = open_tab("/")
+  later = reopen_at(tab, 600)
   for mode in ["Rehearse", "Go live"] {
     later.click(mode)
     expect not later.is_checked("Beacon is done") and later.is_disabled("Beacon is done")
@@ -273,21 +272,21 @@ test "a job that waits for an every-pass job needs it done on the same pass" {
   setup = open_with([wake, photo])
   set_wait(setup, "Photo", "Wake")
   expect calls(setup)
-    == ["09:05:10 Wake, for 0:35", "09:05:50 Photo, for 1:01, only if Wake is done"]
+    == ["09:05:10 Transmit Wake, for 0:35", "09:05:50 Listen Photo, for 1:01, only if Wake is done"]
   setup.click("Pass 2")
-  expect calls(setup) == ["10:45:43 Wake, for 0:35"]
+  expect calls(setup) == ["10:45:43 Transmit Wake, for 0:35"]
 
   tab = live_at(setup, 250)
   wait_until(285)
   tab.click("Done")
-  expect calls(tab) == ["09:05:50 Photo, for 1:01"]
+  expect calls(tab) == ["09:05:50 Listen Photo, for 1:01"]
   wait_until(290)
   tab.click("Carry over")
   expect fates(tab) == ["Pass 2, at 10:45:10", "Carried to pass 2, at 10:45:50"]
 
   later = live_at(tab, pass_2 + 250)
   expect calls(later)
-    == ["10:45:10 Wake, for 0:35", "10:45:50 Photo, for 1:01, only if Wake is done"]
+    == ["10:45:10 Transmit Wake, for 0:35", "10:45:50 Listen Photo, for 1:01, only if Wake is done"]
   later.click("Carry over")
   expect fates(later)[1] == "Not planned, waiting for Wake"
   for second in 250..600 by 10 {
@@ -313,7 +312,7 @@ test "two live tabs share an every-pass job's tick" {
   other.click("Go live")
   other.click("Wake is done")
   wait_until(102)
-  expect tab.is_checked("Wake is done") and calls(tab) == ["09:05:30 Photo, for 1:01"]
+  expect tab.is_checked("Wake is done") and calls(tab) == ["09:05:30 Listen Photo, for 1:01"]
   tab.click("Wake is done")
   wait_until(104)
   expect not other.is_checked("Wake is done") and calls(other).size == 2

@@ -1,8 +1,8 @@
 // Starting a job by hand, through the whole page.
 import test_tabs { BrowserTab, css, open_tab, wait }
 import ./helpers {
-  JobForm, QuickSpeaker, beacon, calls, fates, live_at, names, open_with, photo, prompt_of, reply,
-  request, seek, set_horizon, wait_until, wake,
+  JobForm, QuickSpeaker, beacon, calls, fates, live_at, names, open_with, photo, prompt_of,
+  reopen_at, reply, request, seek, set_horizon, wait_until, wake,
 }
 import ./speaker { Speaker }
 
@@ -27,7 +27,7 @@ test "a job starts from the list, and the others are planned again after it" {
   wait_until(101)
   expect prompt_of(tab) == ["Listen now", "Photo", "1:00 left"]
   expect names(tab) == ["Request", "Photo"] and fates(tab) == ["Pass 1, at 09:05:43", "Now"]
-  expect calls(tab) == ["09:02:40 Photo, for 1:01", "09:05:43 Request, for 0:35"]
+  expect calls(tab) == ["09:02:40 Listen Photo, for 1:01", "09:05:43 Transmit Request, for 0:35"]
   expect tab.texts(css(".bar")) == ["Photo", "Request"]
   expect tab.texts(css(".bar[data-standing=running]")) == ["Photo"]
   wait_until(150)
@@ -59,9 +59,7 @@ test "a job that's planned for a later pass starts, and the one that it crowds o
 
   // That leaves 74 seconds, from second 263.
   set_horizon(setup, 0, 360, 45)
-  setup.close()
-  wait_until(265)
-  tab = open_tab("/")
+  tab = reopen_at(setup, 265)
   tab.click("Go live")
   expect fates(tab) == ["Pass 1, at 09:05:43", "Carried to pass 2, at 10:45:26"]
   start_in_list(tab, "Photo")
@@ -226,5 +224,5 @@ test "two jobs of one name that start and end in the same second are both on the
   set_time_limit(2m)
   tab = live_at(open_with([photo, photo]), 100)
   for key in ["n", "d", "n", "d"] { tab.press(key) }
-  expect tab.texts(css(".cues .call")).count(call => call == "Photo: done") == 2
+  expect calls(tab, topics: ["Record"]) == List.filled(2, Text("09:02:40 Record Photo: done"))
 }

@@ -1,6 +1,6 @@
 import test_tabs { css, open_tab, wait }
 import ./helpers {
-  QuickSpeaker, command, open_with, seek, set_equipment, set_horizon, status, wait_until,
+  QuickSpeaker, command, open_with, reopen_at, seek, set_equipment, set_horizon, status, wait_until,
 }
 
 test "a live pass is called aloud, down to the warning before the trees"
@@ -70,9 +70,7 @@ test "a call that had to wait is said as soon as the voice is free"
   set_time_limit(2m)
   setup = open_with([status, command])
   set_equipment(setup, 25_000)
-  setup.close()
-  wait_until(240)
-  tab = open_tab("/")
+  tab = reopen_at(setup, 240)
   tab.click("Voice")
   tab.click("Go live")
 
@@ -89,9 +87,7 @@ test "the trees cut in on a busy voice that said to transmit"
   set_time_limit(2m)
   setup = open_with([command])
   set_horizon(setup, 0, 44, 80)
-  setup.close()
-  wait_until(300)
-  tab = open_tab("/")
+  tab = reopen_at(setup, 300)
   tab.click("Voice")
   tab.click("Go live")
   wait_until(341)

@@ -348,8 +348,8 @@ test "a start by hand closes an earlier pass that was left open" {
   expect logbook.jobs.map(job => (job.is_done, job.times_carried)) == [(false, 1), (false, 1)]
 }
 
-// What's done, by the ticket's words. A job is in `finished` for good, and in `ticked` for one
-// pass.
+// What's done, kept without any of the logbook's code. A one-off job that's done is in `finished`
+// for good, and an every-pass job is in `ticked` until its pass ends.
 data Model { finished: Set<Int> = Set(), ticked: Set<Int> = Set(), had_turn: Set<Int> = Set() }
 
 fn Model.is_done(self, id: Int) -> Bool { @finished.has(id) or @ticked.has(id) }

@@ -1,5 +1,5 @@
 import test_tabs { css, role }
-import ../helpers { add_job, command, open_flyby, open_with, set_horizon, status }
+import ../helpers { add_job, command, fates, names, open_flyby, open_with, set_horizon, status }
 
 with test_tabs
 
@@ -7,7 +7,7 @@ test "each job shows when it's planned, and is remembered" {
   tab = open_with([status, command])
   tab.reload()
   expect tab.texts(css(".job .kind")) == ["Listen 1:00", "Transmit 0:36"]
-  expect tab.texts(css(".fate")) == ["Pass 1, at 09:05:10", "Pass 1, at 09:06:15"]
+  expect fates(tab) == ["Pass 1, at 09:05:10", "Pass 1, at 09:06:15"]
 }
 
 test "trees push a job to the next pass, or out altogether" {
@@ -16,7 +16,7 @@ test "trees push a job to the next pass, or out altogether" {
 
   // That leaves 74 seconds, from second 263.
   set_horizon(tab, 0, 360, 45)
-  expect tab.texts(css(".fate"))
+  expect fates(tab)
     == ["Pass 1, at 09:05:27", "Carried to pass 2, at 10:45:42", "No room on any pass to come"]
   expect tab.texts(css(".pass .badge")) == ["1 job", "1 job"]
 }
@@ -24,7 +24,7 @@ test "trees push a job to the next pass, or out altogether" {
 test "a job can be ticked off, changed and moved up" {
   tab = open_with([status, command])
   tab.click("Status is done")
-  expect tab.texts(css(".fate")) == ["Done", "Pass 1, at 09:05:42"]
+  expect fates(tab) == ["Done", "Pass 1, at 09:05:42"]
   tab.click("Status is done")
   tab.click("Edit Command")
   tab.type("Expected seconds", "56")
@@ -32,8 +32,8 @@ test "a job can be ticked off, changed and moved up" {
   tab.press_in(css(".jobs li:last-child > button"), "space")
   tab.press("up")
   tab.press("space")
-  expect tab.texts(css(".job b")) == ["Command", "Status"]
-  expect tab.texts(css(".fate")) == ["Pass 1, at 09:05:00", "Pass 1, at 09:06:01"]
+  expect names(tab) == ["Command", "Status"]
+  expect fates(tab) == ["Pass 1, at 09:05:00", "Pass 1, at 09:06:01"]
 }
 
 test "editing a job keeps its kind, unless that's what is changed" {
@@ -50,9 +50,9 @@ test "editing a job keeps its kind, unless that's what is changed" {
 test "a removed job can be put back where it was" {
   tab = open_with([status, command])
   tab.click("Remove Status")
-  expect tab.texts(css(".job b")) == ["Command"]
+  expect names(tab) == ["Command"]
   tab.click("Put back")
-  expect tab.texts(css(".job b")) == ["Status", "Command"]
+  expect names(tab) == ["Status", "Command"]
 }
 
 test "a job needs a name and a sensible length" {

@@ -81,7 +81,9 @@ test "the notice stays until the pen is lifted, so the sky doesn't move under it
 
 type Step = paste | choose_example | save_radio | cancel_radio | clear | undo | switch_mode | reload
 
-// Whose each part is, by the ticket's words. The only horizon that's drawn here is a flat one.
+// Whose each part is. The table is hers from pasting one until she chooses the example, the radio
+// once she has pressed Save, and the horizon while it differs from the example's. The only horizon
+// that's drawn here is a flat one.
 data Model {
   has_table: Bool = false,
   has_radio: Bool = false,

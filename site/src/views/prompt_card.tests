@@ -1,5 +1,5 @@
 import test_tabs { css }
-import ../helpers { command, open_with, prompt_of, seek, set_horizon, status }
+import ../helpers { command, fates, open_with, percent_of, prompt_of, seek, set_horizon, status }
 
 with test_tabs
 
@@ -13,7 +13,7 @@ test "the card talks the operator through a pass" {
   expect prompt_of(tab) == ["Listen now", "Status", "0:45 left"]
   expect tab.count(css(".prompt.listen")) == 1 and tab.count(css(".prompt.transmit")) == 0
   expect tab.texts(css(".aside")) == ["Hidden in 5:35"]
-  expect (tab.attribute(css(".progress"), "style") else "").contains("width: 25%")
+  expect percent_of(tab, css(".progress"), "width") == 25.0
   seek(tab, 315)
   expect prompt_of(tab) == ["Transmit now", "Command", "0:36 left"]
   expect tab.count(css(".prompt.transmit")) == 1
@@ -42,7 +42,7 @@ test "a job that's carried over comes up on the next pass" {
   seek(tab, 260)
   tab.click("Carry over")
   expect prompt_of(tab) == ["Stand by", "Next job in 0:22", "Command, for 0:36."]
-  expect tab.texts(css(".fate")) == ["Carried to pass 2, at 10:45:30", "Pass 1, at 09:05:42"]
+  expect fates(tab) == ["Carried to pass 2, at 10:45:30", "Pass 1, at 09:05:42"]
   seek(tab, 600)
   expect prompt_of(tab) == ["Pass over", "1 job done", "Carried over: Status."]
   tab.click("On to pass 2")

@@ -1,25 +1,23 @@
 import test_tabs { BrowserTab, css, wait }
-import ../helpers { command, open_with, seek, set_horizon, status }
+import ../helpers { command, fates, open_with, percent_of, seek, set_horizon, status }
 
 with test_tabs
 
 fn time_shown(tab: BrowserTab) -> Text { tab.texts(css(".clock b"))[0] }
 
-fn has_style(tab: BrowserTab, target: Str, parts: [Str]) -> Bool {
-  style = tab.attribute(target, "style") else ""
-  parts.all(part => style.contains(part))
-}
-
 test "the jobs, the clear stretch and the satellite are drawn where they belong" {
   tab = open_with([status, command])
-  expect has_style(tab, css(".bar.listen"), ["left: 41.67%", "width: 10"])
-  expect has_style(tab, css(".bar.transmit"), ["left: 52.5", "width: 6"])
+  for (kind, left, width) in [("listen", 41.67, 10.0), ("transmit", 52.5, 6.0)] {
+    bar = css(".bar.{kind}")
+    expect percent_of(tab, bar, "left") == left and percent_of(tab, bar, "width") == width
+  }
 
   // At second 250 the satellite is at azimuth 139.4° and elevation 40.9°.
   expect (tab.attribute(css(".job-track.listen"), "d") else "").starts_with("M229.4 49.1L")
   seek(tab, 250)
-  expect has_style(tab, css(".satellite"), ["left: 63.72%", "top: 54.56%"])
-  expect has_style(tab, css(".playhead"), ["left: 41.67%"])
+  expect percent_of(tab, css(".satellite"), "left") == 63.72
+  expect percent_of(tab, css(".satellite"), "top") == 54.56
+  expect percent_of(tab, css(".playhead"), "left") == 41.67
 
   // At second 263 it's 563.1 km away, which is 1.03 dB weaker than at its nearest.
   set_horizon(tab, 0, 360, 45)
@@ -60,7 +58,7 @@ test "skipping goes from job to job, and playing stops at the end" {
 test "a rehearsal leaves the real jobs to do" {
   tab = open_with([status, command])
   seek(tab, 320)
-  expect tab.texts(css(".fate")) == ["Rehearsed on pass 1", "Now"]
+  expect fates(tab) == ["Rehearsed on pass 1", "Now"]
   tab.reload()
-  expect tab.texts(css(".fate")) == ["Pass 1, at 09:05:10", "Pass 1, at 09:06:15"]
+  expect fates(tab) == ["Pass 1, at 09:05:10", "Pass 1, at 09:06:15"]
 }
