@@ -48,8 +48,11 @@ pub live skies = @passes.map(pass => Sky(pass, sketch.horizon))
 pub live pasted_text: Text? = if @prediction.value is :pasted(text, _) { text } else { none }
 pub live is_example = @pasted_text is none or @found is none
 
-pub live table_origin =
-  Origin.of(not @is_example, @prediction.is_unreadable or @prediction.value is not :example(_))
+// What's saved may be damaged, be a table that's now refused, or have given way to a stand-in.
+live was_table_unreadable =
+  @prediction.is_unreadable or @found is none or @prediction.value is :stand_in(_)
+
+pub live table_origin = Origin.of(not @is_example, @was_table_unreadable)
 
 pub fn use_table(text: Str, now: Int) { replace_prediction(:pasted(text, now)) }
 pub fn use_example(start: Int) { replace_prediction(:example(start)) }

@@ -56,7 +56,8 @@ pub spec fn Contact.is_unused(self) -> Bool {
   @running is none and @turns.is_empty() and @ticks.is_empty()
 }
 
-pub spec fn Contact.is_waiting(self, job: Job) -> Bool {
+// The job is still to do, and hasn't had its turn on this pass. It may yet wait for another.
+pub spec fn Contact.is_due(self, job: Job) -> Bool {
   not job.is_done and not @has_started(job.id) and every tick in @ticks { tick.id != job.id }
 }
 
@@ -109,8 +110,8 @@ pub fn Contact.advance(edit self, sky: Sky, jobs: [Job], now: Int) {
   claim if @running is some(slot) { is_unbroken(slot, sky, now) }
   claim if old @running is some(slot) and is_unbroken(slot, sky, now) { @running == slot }
 
-  // Only a waiting job starts, and it does so in the second that the planner gives it.
-  claim if old @running is none and @running is some(slot) { (old self).is_waiting(slot.job) }
+  // Only a job that's due starts, and it does so in the second that the planner gives it.
+  claim if old @running is none and @running is some(slot) { (old self).is_due(slot.job) }
   claim if old @running is none and (old self).next_slot(sky, jobs, now) is some(slot) {
     if slot.start == now { @running == slot }
   }
@@ -150,7 +151,7 @@ pub fn Contact.start_job(edit self, sky: Sky, jobs: [Job], id: Int, now: Int) ->
 
   if @running is some(slot) { return :busy(slot.job) }
   job = jobs.first_where(it => it.id == id and not @has_done(it)) else return :not_to_do
-  if @has_had(id) { return :had_turn(job) }
+  if @has_used_up_turn(id) { return :had_turn(job) }
   if jobs.first_where(it => job.waits_for == it.id and not @has_done(it)) is some(awaited) {
     return :waiting(awaited)
   }
@@ -163,21 +164,21 @@ pub fn Contact.start_job(edit self, sky: Sky, jobs: [Job], id: Int, now: Int) ->
   none
 }
 
-// The job is still to do, hasn't had its turn, and isn't waiting for another. The satellite is in
-// view for this second, and for the job's whole length after it.
+// The job is due, and isn't waiting for another. The satellite is in view for this second, and for
+// the job's whole length after it.
 pub spec fn Contact.may_start(self, sky: Sky, jobs: [Job], job: Job, now: Int) -> Bool {
-  @is_waiting(job)
+  @is_due(job)
     and @is_free(job, jobs)
     and 0 <= now < sky.pass.fixes.size
     and sky.fits(now, 1 + job.seconds)
 }
 
-// No job is running, and a waiting one is free to start and has room, from `now` on and after any
+// No job is running, and one that's due is free to start and has room, from `now` on and after any
 // changeover.
 pub spec fn Contact.is_ready_for(self, sky: Sky, jobs: [Job], now: Int) -> Bool {
   from = if @turns.last() is some(last) { max(last.end + changeover_seconds, now) } else { now }
   @running is none and any job in jobs {
-    @is_waiting(job) and @is_free(job, jobs) and sky.has_room(from, job.seconds)
+    @is_due(job) and @is_free(job, jobs) and sky.has_room(from, job.seconds)
   }
 }
 
@@ -240,8 +241,8 @@ pub fn Contact.forget(edit self, id: Int) {
 
 pub fn Contact.is_running(self, id: Int) -> Bool { @running?.job.id == id }
 
-// The job has had its turn, or a tick in its place.
-pub fn Contact.has_had(self, id: Int) -> Bool {
+// The job's turn on this pass has ended, or it was done without one, which uses that up too.
+pub fn Contact.has_used_up_turn(self, id: Int) -> Bool {
   @turn_of(id) is not none or @done_at(id) is not none
 }
 
@@ -262,12 +263,12 @@ pub fn Contact.next_slot(self, sky: Sky, jobs: [Job], now: Int) -> Slot? {
   claim if @running is none and result is some(slot) { @is_free(slot.job, jobs) }
   claim if @is_ready_for(sky, jobs, now) { result is not none }
 
-  (waiting, missed) = (@waiting(jobs), @missed(jobs))
+  (due, missed) = (@due_jobs(jobs), @missed(jobs))
   prove every job in jobs {
-    if @is_free(job, jobs) { planner.still_awaited(job, waiting, missed) is none }
+    if @is_free(job, jobs) { planner.still_awaited(job, due, missed) is none }
   }
 
-  planner.next_slot(sky, waiting, @free_at(now), missed: missed)
+  planner.next_slot(sky, due, @free_at(now), missed: missed)
 }
 
 // If a job in `ahead` waits for this one, then this is done, or running, or planned before it.
@@ -295,7 +296,7 @@ pub fn Contact.ahead(self, sky: Sky, jobs: [Job], now: Int) -> List<Slot> {
     }
   }
 
-  planner.plan(sky, @waiting(jobs), @free_at(now), missed: @missed(jobs))
+  planner.plan(sky, @due_jobs(jobs), @free_at(now), missed: @missed(jobs))
 }
 
 // The ids of the jobs that this pass has time for, and that only a wait keeps out of `ahead`.
@@ -303,7 +304,7 @@ pub fn Contact.held_back(self, sky: Sky, jobs: [Job], now: Int, ahead: [Slot]) -
   longest = longest_spare(sky, [], @free_at(now))
   spare = longest_spare(sky, ahead, @free_at(now))
   coming = ahead.map(slot => slot.job.id)
-  @waiting(jobs).filter_map(job => {
+  @due_jobs(jobs).filter_map(job => {
     awaited = try waits.awaited_by(jobs, job)
     if @has_done(awaited) or coming.has(job.id) { return none }
 
@@ -313,19 +314,19 @@ pub fn Contact.held_back(self, sky: Sky, jobs: [Job], now: Int, ahead: [Slot]) -
   })
 }
 
-fn Contact.waiting(self, jobs: [Job]) -> List<Job> {
-  claim every job in result { jobs.has(job) and @is_waiting(job) }
+fn Contact.due_jobs(self, jobs: [Job]) -> List<Job> {
+  claim every job in result { jobs.has(job) and @is_due(job) }
   claim every job in jobs {
-    if @is_waiting(job) { result.has(job) }
+    if @is_due(job) { result.has(job) }
   }
 
-  jobs.filter(job => not job.is_done and not @is_running(job.id) and not @has_had(job.id))
+  jobs.filter(job => not job.is_done and not @is_running(job.id) and not @has_used_up_turn(job.id))
 }
 
 // The ids of the jobs that have had their turn, and aren't done.
 fn Contact.missed(self, jobs: [Job]) -> List<Int> {
   claim every job in jobs {
-    @has_done(job) or @is_running(job.id) or @is_waiting(job) or result.has(job.id)
+    @has_done(job) or @is_running(job.id) or @is_due(job) or result.has(job.id)
   }
 
   claim every id in result {

@@ -229,7 +229,7 @@ pub fn Logbook.end_job(edit self, id: Int, outcome: Outcome, now: Int) {
 
 // What has happened on the pass that rises at `start`.
 pub fn Logbook.contact_on(self, start: Int) -> Contact {
-  // Turns on an earlier pass don't count, so a job that was left unfinished there is waiting again.
+  // Turns on an earlier pass don't count, so a job that was left unfinished there is due again.
   claim if start != @visit.start { result.is_unused() }
 
   if @visit.start == start { @visit.contact } else { Contact() }
@@ -265,7 +265,7 @@ pub fn Logbook.follow(edit self, sky: Sky, now: Int) {
     @contact_on(sky.pass.start).running == slot
   }
 
-  // While a waiting job has room, either one starts now or there's still room a second later.
+  // While a job that's due has room, either one starts now or there's still room a second later.
   claim if sky.pass.start <= now
       and (old self).contact_on(sky.pass.start).is_ready_for(sky, old @jobs, now - sky.pass.start) {
     contact = @contact_on(sky.pass.start)

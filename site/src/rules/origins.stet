@@ -10,8 +10,9 @@ pub table Part | noun: Str      | remedy: Str {
 // A stand-in is the example's too, but has taken the place of something that couldn't be read.
 pub type Origin = own | example | stand_in
 
-pub fn Origin.of(is_own: Bool, is_unreadable: Bool) -> Origin {
-  if is_own { :own } else if is_unreadable { :stand_in } else { :example }
+// `was_unreadable` stays true once the page has saved a stand-in over what it couldn't read.
+pub fn Origin.of(is_own: Bool, was_unreadable: Bool) -> Origin {
+  if is_own { :own } else if was_unreadable { :stand_in } else { :example }
 }
 
 pub data Origins { passes: Origin, radio: Origin, horizon: Origin, jobs: Origin }

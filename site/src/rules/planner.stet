@@ -305,13 +305,13 @@ pub fn plan(sky: Sky, jobs: [Job], from: Int, missed: [Int] = []) -> List<Slot> 
         and (missed.has(id) or not is_planned(result, id)))
   }
 
-  var slots = List<Slot>(), waiting = jobs.list(), free_at = from
-  while next_slot(sky, waiting, free_at, missed: missed) is some(slot) {
+  var slots = List<Slot>(), unplanned = jobs.list(), free_at = from
+  while next_slot(sky, unplanned, free_at, missed: missed) is some(slot) {
     invariant free_at == free_after(slots, from)
-    invariant every job in jobs { is_planned(slots, job.id) or waiting.has(job) }
-    invariant every job in waiting { not is_planned(slots, job.id) }
+    invariant every job in jobs { is_planned(slots, job.id) or unplanned.has(job) }
+    invariant every job in unplanned { not is_planned(slots, job.id) }
 
-    waiting.retain(job => job.id != slot.job.id)
+    unplanned.retain(job => job.id != slot.job.id)
     free_at = slot.end() + changeover_seconds
     slots.push(slot)
   }

@@ -73,7 +73,7 @@ pub fn first_prompt(take logbook: Logbook, sky: Sky, from: Size) -> Prompt? {
   spec contact = (old logbook).contact_on(sky.pass.start)
   spec jobs = (old logbook).jobs
 
-  // If a waiting job is free to start and has room, one of them is prompted before the pass ends.
+  // If a job that's due is free to start and has room, some job is prompted before the pass ends.
   claim if contact.is_ready_for(sky, jobs, from) { result is some(:work(_)) }
 
   for second in from..sky.pass.seconds() {

@@ -119,7 +119,7 @@ view Fate(job: Job) {
   } else if waits.awaited_by(jobs.all, job) is some(awaited)
       and session.agendas.any(it => it.held_back.has(job.id)) {
     <span class="fate warning">"Not planned, waiting for {awaited.name}"</span>
-  } else if job.is_every_pass and session.agendas.last()?.contact.has_had(job.id) == true {
+  } else if job.is_every_pass and session.agendas.last()?.contact.has_used_up_turn(job.id) == true {
     <span class="fate">"No more passes in the table"</span>
   } else {
     <span class="fate danger">"No room on any pass to come"</span>
