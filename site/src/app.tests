@@ -120,7 +120,7 @@ test "the prompts follow the device's clock when it leaps, either way"
   }
 }
 
-test "Start now goes by the device's clock, even if that has leapt since the last tick"
+test "Start now goes by the device's clock, even if that has leapt since the page last read it"
     with Watch = StoppedWatch {} {
   tab = open_flyby()
   add_job(tab, "Command", "Transmit", 36)

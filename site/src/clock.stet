@@ -15,8 +15,9 @@ pub var now = seconds_now()
 
 pub fn seconds_now() -> Int { Watch.seconds() }
 
-// Each tick reads the clock afresh, so a late timer or a sleeping laptop can't leave it behind.
-task tick {
+// This reads the clock afresh each second, so a late timer or a sleeping laptop can't leave it
+// behind.
+task keep_time {
   loop {
     await sleep(Duration.from_ms(1000 - Clock.now().ms() % 1000))
     @now = seconds_now()

@@ -43,15 +43,15 @@ pub fn set_done(id: Int, is_done: Bool) {
   record(it => it.set_done(id, is_done, now))
 }
 
-pub fn tick_on(pass: Pass, id: Int, is_done: Bool) {
+pub fn set_done_on(pass: Pass, id: Int, is_done: Bool) {
   now = clock.now
-  record(it => it.tick_on(pass, id, is_done, now))
+  record(it => it.set_done_on(pass, id, is_done, now))
 }
 
 pub fn move_to(id: Int, position: Size) { @saved.change(it => it.move_to(id, position)) }
 
 pub fn start_job(sky: Sky, id: Int) {
-  // The last tick may be long past if the device has slept, and another tab may have started a job.
+  // `clock.now` may be long past if the device has slept, and another tab may have started a job.
   now = clock.seconds_now()
   @saved.read_again()
 

@@ -22,10 +22,13 @@ pub live agendas =
   live_outlook(station.skies, jobs.all, @shown, jobs.logbook.contact_on(@start), @now)
 
 // The every-pass jobs that are done on the pass that's under way, even if it's no longer followed.
-pub live ticked = jobs.logbook.ticked_on(station.passes[@shown], clock.now)
+pub live done_this_pass = jobs.logbook.done_on(station.passes[@shown], clock.now)
 pub live is_mid_pass = @is_live and station.passes[@shown].is_under_way(clock.now)
 
-pub fn tick(id: Int, is_done: Bool) { jobs.tick_on(station.passes[@shown], id, is_done) }
+pub fn set_done_this_pass(id: Int, is_done: Bool) {
+  jobs.set_done_on(station.passes[@shown], id, is_done)
+}
+
 pub fn start_job(id: Int) { jobs.start_job(station.skies[@shown], id) }
 
 pub fn go_live() {
@@ -39,7 +42,7 @@ pub fn go_live() {
 
 pub fn stop() { @saved.set(false) }
 
-// Jobs only start as the clock ticks, so each has the whole of its first second.
+// Jobs only start as a second begins, so each has the whole of its first one.
 task follow {
   run while @is_live
 

@@ -191,7 +191,7 @@ test "a job whose stretch ended while the page wasn't live is never prompted aga
   expect prompt_of(later)[0] == "Transmit now"
   later.click("Rehearse")
 
-  // The satellite has been behind the tree, and sets in five seconds. The clock hasn't yet ticked.
+  // The satellite has been behind the tree, and sets in five seconds. The logbook is still stale.
   wait_until(595)
   later.click("Go live")
   expect prompt_of(later) == ["In view", "No more jobs on this pass", "Carried over: Command."]

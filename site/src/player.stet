@@ -29,13 +29,15 @@ live rehearsal: Rehearsal = if @touched is some(it) and it.pass < station.passes
 pub live shown = @rehearsal.pass
 live length = station.passes[@shown].seconds()
 pub live now = min(@rehearsal.second, @length)
-pub live agendas = @rehearsal.outlook(station.skies, jobs.all, @upcoming, ticked: on_air.ticked)
+
+pub live agendas =
+  @rehearsal.outlook(station.skies, jobs.all, @upcoming, already_done: on_air.done_this_pass)
 
 // The shown pass as it's planned, with nothing rehearsed.
 live unplayed = Rehearsal { pass: @shown, second: -lead_in_seconds }
 
 pub live planned =
-  @unplayed.outlook(station.skies, jobs.all, @upcoming, ticked: on_air.ticked)[@shown]
+  @unplayed.outlook(station.skies, jobs.all, @upcoming, already_done: on_air.done_this_pass)[@shown]
 
 pub fn choose(index: Size) { go_to(index, -lead_in_seconds) }
 

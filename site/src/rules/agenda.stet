@@ -61,8 +61,8 @@ pub spec fn Agenda.goes_on_from(self, contact: Contact, sky: Sky, now: Int) -> B
   }
 }
 
-// The logbook only catches up as the clock ticks, so `contact` may be stale, as it is on going live
-// again after a while. The prompts come from here, and so this doesn't wait for that tick.
+// The logbook only catches up as each second begins, so `contact` may be stale, as it is on going
+// live again after a while. The prompts come from here, and so this doesn't wait for the logbook.
 pub fn Agenda.at(sky: Sky, jobs: [Job], take contact: Contact, now: Int) -> Agenda {
   claim result.goes_on_from(old contact, sky, now)
 

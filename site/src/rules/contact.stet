@@ -10,8 +10,8 @@ pub type Outcome = done | unfinished
 // A job that was started and has ended. Each job gets one turn on a pass.
 pub data Turn { slot: Slot, end: Int, outcome: Outcome }
 
-// An every-pass job that was ticked off without having a turn.
-pub data Tick { id: Int, second: Int }
+// An every-pass job that the operator ticked off, though it had had no turn on the pass.
+pub data DoneWithoutTurn { id: Int, second: Int }
 
 // Why the operator can't start a job now.
 pub type Refusal =
@@ -25,7 +25,7 @@ pub type Refusal =
 pub type Contact {
   pub readonly running: Slot?,
   pub readonly turns: List<Turn>,
-  pub readonly ticks: List<Tick> = [],
+  pub readonly done_without_turn: List<DoneWithoutTurn> = [],
 }
   // No job has two turns, counting the one that's running.
   // allow(slow-guard): an hour's pass has room for 720 turns at the most.
@@ -38,7 +38,8 @@ pub type Contact {
   // Only `advance` and `start_job` ever start a job, so their claims cover every start.
   claim every method except [advance, start_job] { @running is none or @running == old @running }
 
-pub Contact is Json
+// That's the name that saved logbooks have for it.
+pub Contact is Json { done_without_turn as "ticks" }
 
 pub spec fn Contact.has_started(self, id: Int) -> Bool {
   @running?.job.id == id or any turn in @turns { turn.slot.job.id == id }
@@ -53,12 +54,14 @@ pub spec fn Contact.has_started_only(self, jobs: [Job]) -> Bool {
 }
 
 pub spec fn Contact.is_unused(self) -> Bool {
-  @running is none and @turns.is_empty() and @ticks.is_empty()
+  @running is none and @turns.is_empty() and @done_without_turn.is_empty()
 }
 
 // The job is still to do, and hasn't had its turn on this pass. It may yet wait for another.
 pub spec fn Contact.is_due(self, job: Job) -> Bool {
-  not job.is_done and not @has_started(job.id) and every tick in @ticks { tick.id != job.id }
+  not job.is_done
+    and not @has_started(job.id)
+    and every it in @done_without_turn { it.id != job.id }
 }
 
 // The job was done before this pass, or has been on it.
@@ -70,13 +73,13 @@ pub fn Contact.has_done(self, job: Job) -> Bool {
 
 // The job was finished in its turn on this pass, or ticked off during it.
 pub spec fn Contact.saw_done(self, id: Int) -> Bool {
-  @ticks.any(tick => tick.id == id)
+  @done_without_turn.any(it => it.id == id)
     or any turn in @turns { turn.slot.job.id == id and turn.outcome == :done }
 }
 
 pub fn Contact.done_at(self, id: Int) -> Int? {
   if @turn_of(id) is some(turn) and turn.outcome == :done { return turn.end }
-  @ticks.first_where(tick => tick.id == id)?.second
+  @done_without_turn.first_where(it => it.id == id)?.second
 }
 
 // The job that this one waits for, if any, is done.
@@ -140,7 +143,7 @@ pub fn Contact.start_job(edit self, sky: Sky, jobs: [Job], id: Int, now: Int) ->
       and (old self).may_start(sky, jobs, slot.job, now)
   }
 
-  claim @turns == old @turns and @ticks == old @ticks
+  claim @turns == old @turns and @done_without_turn == old @done_without_turn
 
   // Nothing else holds a job up, and so neither the plan nor a changeover does.
   claim if old @running is none
@@ -224,11 +227,13 @@ pub fn Contact.mark_done(edit self, id: Int) {
   }
 }
 
-pub fn Contact.tick(edit self, id: Int, now: Int) {
-  if @done_at(id) is none { @ticks.push(Tick { id, second: now }) }
+pub fn Contact.add_done_without_turn(edit self, id: Int, now: Int) {
+  if @done_at(id) is none { @done_without_turn.push(DoneWithoutTurn { id, second: now }) }
 }
 
-pub fn Contact.untick(edit self, id: Int) { @ticks.retain(tick => tick.id != id) }
+pub fn Contact.remove_done_without_turn(edit self, id: Int) {
+  @done_without_turn.retain(it => it.id != id)
+}
 
 // Strikes a job from the record, so that it can have another turn if it's still wanted.
 pub fn Contact.forget(edit self, id: Int) {
@@ -236,7 +241,7 @@ pub fn Contact.forget(edit self, id: Int) {
 
   if @is_running(id) { @running = none }
   @turns.retain(turn => turn.slot.job.id != id)
-  @untick(id)
+  @remove_done_without_turn(id)
 }
 
 pub fn Contact.is_running(self, id: Int) -> Bool { @running?.job.id == id }

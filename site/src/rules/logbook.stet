@@ -96,14 +96,14 @@ pub fn Logbook.set_wait(edit self, id: Int, awaited: Int?) -> Bool {
 }
 
 // A finished job that becomes an every-pass one is due again, apart from any turn that it has had.
-// One that stops being so is finished just if its tick is showing.
+// One that stops being so is finished just if it's done on a pass that's under way.
 fn Logbook.set_every_pass(edit self, id: Int, is_every_pass: Bool, now: Int) {
   position =
     @jobs.find_where(job => job.id == id and job.is_every_pass != is_every_pass) else return
   @jobs[position] = Job { ..@jobs[position], is_every_pass, is_done: false, times_carried: 0 }
   if is_every_pass or @visit.contact.done_at(id) is none { return }
   @jobs[position].done_earlier = @last_done(@jobs[position])
-  @visit.contact.untick(id)
+  @visit.contact.remove_done_without_turn(id)
   @set_done(id, @visit.start <= now < @visit.end, now)
 }
 
@@ -143,8 +143,8 @@ pub fn Logbook.set_done(edit self, id: Int, is_done: Bool, now: Int) {
   @visit.contact.mark_done(id)
 }
 
-// Ticks or unticks an every-pass job, which only works while the pass is under way.
-pub fn Logbook.tick_on(edit self, pass: Pass, id: Int, is_done: Bool, now: Int) {
+// Sets whether an every-pass job is done on this pass, which only works while that's under way.
+pub fn Logbook.set_done_on(edit self, pass: Pass, id: Int, is_done: Bool, now: Int) {
   claim if not pass.is_under_way(now) { identical(self, old self) }
   claim if (old self).is_sound() { are_same_jobs(@jobs, old @jobs) }
 
@@ -152,16 +152,16 @@ pub fn Logbook.tick_on(edit self, pass: Pass, id: Int, is_done: Bool, now: Int) 
     return
   }
 
-  // Just after going live, the clock hasn't yet ticked, and the latest visit may be an old one.
+  // Just after going live, `follow` hasn't yet run, and the latest visit may be an old one.
   if @visit.start != pass.start and @visit.is_open and now >= @visit.end { @close_visit() }
   @open_visit(pass)
   @set_done(id, is_done, now)
-  if is_done { @visit.contact.tick(id, now - pass.start) }
+  if is_done { @visit.contact.add_done_without_turn(id, now - pass.start) }
 }
 
-// The ids of the every-pass jobs whose ticks are showing. It goes by the time, and so doesn't
-// depend on the page having been open when the pass ended.
-pub fn Logbook.ticked_on(self, pass: Pass, now: Int) -> List<Int> {
+// The ids of the every-pass jobs that are done on this pass, until it ends. It goes by the time,
+// and so doesn't depend on the page having been open then.
+pub fn Logbook.done_on(self, pass: Pass, now: Int) -> List<Int> {
   claim if now >= pass.start + pass.seconds() { result.is_empty() }
 
   if not pass.is_under_way(now) { return [] }
@@ -336,7 +336,7 @@ pub fn Logbook.start_job(edit self, sky: Sky, id: Int, now: Int) -> Refusal? {
 
   if not sky.pass.is_under_way(now) { return :hidden }
 
-  // Just after going live, the clock hasn't yet ticked, and the record may be an old one.
+  // Just after going live, `follow` hasn't yet run, and the record may be an old one.
   var changed = copy self
   changed.catch_up(sky, now)
   refusal = changed.visit.contact.start_job(sky, changed.jobs, id, now - sky.pass.start)

@@ -231,8 +231,8 @@ test "an every-pass job is ticked until its pass ends, and is due again on the n
   var logbook = routine()
   run(edit logbook, 250, 250)
   logbook.end_job(1, :done, 300)
-  expect logbook.ticked_on(pass_at(0).pass, 599) == [1]
-  expect logbook.ticked_on(pass_at(0).pass, 600).is_empty()
+  expect logbook.done_on(pass_at(0).pass, 599) == [1]
+  expect logbook.done_on(pass_at(0).pass, 600).is_empty()
   logbook.follow(pass_at(6000), 6250)
   expect logbook.contact_on(6000).is_running(1) and status_last_done(logbook) == 300
   expect logbook.jobs.map(job => job.times_carried) == [0, 1]
@@ -240,7 +240,7 @@ test "an every-pass job is ticked until its pass ends, and is due again on the n
 
 test "a job doesn't start on the strength of an every-pass job that was done on another pass" {
   var logbook = routine()
-  logbook.tick_on(pass_at(0).pass, 1, true, 100)
+  logbook.set_done_on(pass_at(0).pass, 1, true, 100)
   logbook.follow(pass_at(6000), 6250)
   logbook.end_job(1, :unfinished, 6260)
   for now in 6260..6600 { logbook.follow(pass_at(6000), now) }
@@ -249,16 +249,16 @@ test "a job doesn't start on the strength of an every-pass job that was done on 
 
 test "a tick takes the place of a turn, and an untick takes back when the job was last done" {
   var logbook = routine()
-  logbook.tick_on(pass_at(0).pass, 1, true, 100)
+  logbook.set_done_on(pass_at(0).pass, 1, true, 100)
   run(edit logbook, 101, 282)
   expect running(logbook) == "Command" and status_last_done(logbook) == 100
 
-  // The clock hasn't yet ticked on this pass.
-  logbook.tick_on(pass_at(6000).pass, 1, true, 6010)
-  expect logbook.ticked_on(pass_at(6000).pass, 6010) == [1] and status_last_done(logbook) == 6010
+  // The logbook hasn't yet followed this pass.
+  logbook.set_done_on(pass_at(6000).pass, 1, true, 6010)
+  expect logbook.done_on(pass_at(6000).pass, 6010) == [1] and status_last_done(logbook) == 6010
   expect logbook.jobs[1].times_carried == 1
-  logbook.tick_on(pass_at(6000).pass, 1, false, 6011)
-  expect logbook.ticked_on(pass_at(6000).pass, 6011).is_empty() and status_last_done(logbook) == 100
+  logbook.set_done_on(pass_at(6000).pass, 1, false, 6011)
+  expect logbook.done_on(pass_at(6000).pass, 6011).is_empty() and status_last_done(logbook) == 100
 }
 
 test "a finished job that becomes an every-pass one is due wherever it hasn't had a turn" {
@@ -277,7 +277,7 @@ test "a finished job that becomes an every-pass one is due wherever it hasn't ha
 test "an every-pass job that becomes a one-off is finished just if its tick is showing" {
   var logbook = routine()
   if each(true, false) { run(edit logbook, 250, 250) }
-  logbook.tick_on(pass_at(0).pass, 1, true, 300)
+  logbook.set_done_on(pass_at(0).pass, 1, true, 300)
   now = each(599, 600)
   logbook.set_every_pass(1, false, now)
   expect logbook.jobs[0].is_done == (now == 599)
@@ -325,7 +325,7 @@ test "a job isn't started by hand over another, for a second turn, or if it's do
 test "a job that waits for an every-pass one is started by hand only where that's been done" {
   var logbook = routine()
   expect refusal(logbook, pass_at(0), 2, 100) == some(:waiting(logbook.jobs[0]))
-  logbook.tick_on(pass_at(0).pass, 1, true, 100)
+  logbook.set_done_on(pass_at(0).pass, 1, true, 100)
   expect refusal(logbook, pass_at(0), 2, 100) is none
   expect refusal(logbook, pass_at(0), 1, 100) is some(:not_to_do)
   expect refusal(logbook, pass_at(6000), 2, 6100) is some(:waiting(_))
@@ -387,7 +387,7 @@ fn Model.act(edit self, edit logbook: Logbook, edit rng: random.Rng, pass: Pass,
     2 => {
       is_done = not @is_done(job.id)
       if is_every_pass {
-        logbook.tick_on(pass, job.id, is_done, now)
+        logbook.set_done_on(pass, job.id, is_done, now)
       } else {
         logbook.set_done(job.id, is_done, now)
       }
@@ -448,7 +448,7 @@ test "over three passes, no job starts too soon, is lost, or is done for the wro
         if slot.job.waits_for is some(awaited) { expect model.is_done(awaited) }
       }
 
-      expect Set.of(logbook.ticked_on(sky.pass, now)) == model.ticked
+      expect Set.of(logbook.done_on(sky.pass, now)) == model.ticked
       expect Set.of(logbook.jobs.filter(job => job.is_done).map(job => job.id)) == model.finished
     }
 

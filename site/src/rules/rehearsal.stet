@@ -21,14 +21,15 @@ pub fn Rehearsal.end_job(edit self, job_id: Int, outcome: Outcome) {
   @presses.push(Press { pass: @pass, second: @second, job_id, outcome })
 }
 
-// The passes before `first` are over, and get no jobs unless one is being rehearsed. `ticked`
-// has the ids of the every-pass jobs that have really been done on the pass at `first`.
+// The passes before `first` are over, and get no jobs unless one is being rehearsed.
+// `already_done` has the ids of the every-pass jobs that have really been done on the pass at
+// `first`.
 pub fn Rehearsal.outlook(
   self,
   skies: [Sky],
   jobs: [Job],
   first: Size,
-  ticked: [Int] = [],
+  already_done: [Int] = [],
 ) -> List<Agenda> {
   require @pass < skies.size and first <= skies.size
   claim result.size == skies.size and are_apart(result, jobs)
@@ -42,7 +43,7 @@ pub fn Rehearsal.outlook(
     (sky, left) = (skies[index], left_by(begun, jobs))
     now = if index < @pass { sky.pass.seconds() } else { @second }
     presses = @presses.filter(press => press.pass == index)
-    contact = replay(sky, left, if index == first { ticked } else { [] }, presses, now)
+    contact = replay(sky, left, if index == first { already_done } else { [] }, presses, now)
     begun.push(Agenda.at(sky, left, contact, now))
   }
 
@@ -51,11 +52,11 @@ pub fn Rehearsal.outlook(
 }
 
 // Takes a real contact through the pass up to `until`, skipping from one job to the next.
-fn replay(sky: Sky, jobs: [Job], ticked: [Int], presses: [Press], until: Int) -> Contact {
+fn replay(sky: Sky, jobs: [Job], already_done: [Int], presses: [Press], until: Int) -> Contact {
   claim result.has_started_only(jobs)
 
   var contact = Contact(), now = 0
-  for id in ticked { contact.tick(id, 0) }
+  for id in already_done { contact.add_done_without_turn(id, 0) }
   while contact.next_slot(sky, jobs, now) is some(next) and next.start <= until {
     invariant contact.has_started_only(jobs)
 

@@ -43,7 +43,7 @@ pub view JobList() {
 }
 
 view JobRow(job: Job, on.edit) {
-  live is_ticked = job.is_done or on_air.ticked.has(job.id)
+  live is_ticked = job.is_done or on_air.done_this_pass.has(job.id)
 
   <div class="job {job.kind.name}" class.finished={job.is_done}>
     <input
@@ -53,7 +53,7 @@ view JobRow(job: Job, on.edit) {
       disabled={job.is_every_pass and not on_air.is_mid_pass}
       on.change={
         if job.is_every_pass {
-          on_air.tick(job.id, checked)
+          on_air.set_done_this_pass(job.id, checked)
         } else {
           jobs.set_done(job.id, checked)
         }

@@ -54,7 +54,7 @@ pub view SkyView(sky: Sky) {
   </section>
 }
 
-// This is a view of its own so that its path isn't worked out again at each tick.
+// This is a view of its own so that its path isn't worked out again each second.
 view JobTrack(frame: Panorama, pass: Pass, job: Job, start: Int, end: Int) {
   <path class="job-track {job.kind.name}" d={frame.track(pass, start, end)}/>
 }
