@@ -10,16 +10,24 @@ pub port Speaker {
   hush()
   is_speaking() -> Bool
 
-  // Waits for news of the latest words. There's none of those that `say` or `hush` has cut off.
+  // Waits for news of the latest words. No more comes of those that `say` or `hush` has cut off.
   next_report() within forever -> spoken | lost(Trouble)
 }
 
 // Some browsers drop words without an error, so any that haven't begun by then are taken for lost.
 const longest_delay = 5s
 
-var latest: SpeechSynthesisUtterance? = none
-var has_news_of_latest = false
-var report: Speaker.next_report? = none
+// The latest words that were given to the browser, and what has become of them.
+data Call {
+  // This is none once they've been hushed, or if the browser has no speech.
+  utterance: SpeechSynthesisUtterance? = none,
+  // They have begun, or have been lost.
+  is_answered: Bool = false,
+  // The news that `next_report` has yet to hand on.
+  report: Speaker.next_report? = none,
+}
+
+var latest = Call {}
 
 pub data BrowserSpeaker {}
 
@@ -32,30 +40,29 @@ pub BrowserSpeaker is Speaker {
 
 fn set_words(words: Str) {
   if not can_speak() {
-    @report = :lost(:not_working)
+    @latest.report = :lost(:not_working)
     return
   }
 
   utterance = SpeechSynthesisUtterance(words)
   utterance.lang = "en"
   utterance.rate = 1.15
-  (@latest, @has_news_of_latest) = (utterance, false)
+  (@latest.utterance, @latest.is_answered) = (utterance, false)
 }
 
 fn drop_words() {
-  (@latest, @report) = (none, none)
+  @latest = Call {}
   if can_speak() { cancel_speech() }
 }
 
 // Only a task can add listeners, and they have to be there first, since a refusal comes at once.
 task speak {
-  run while @latest is not none
-  restart on @latest
+  restart on @latest.utterance
 
   // A browser would otherwise queue these words, and go on with the old ones.
   claim before queue_speech(_) { cancel_speech called }
 
-  utterance = @latest else return
+  utterance = @latest.utterance else return
   utterance.on_start(_ => note(utterance, :spoken))
   utterance.on_end(_ => note(utterance, :spoken))
   utterance.on_error(event => {
@@ -65,16 +72,17 @@ task speak {
   cancel_speech()
   queue_speech(utterance)
   await sleep(longest_delay)
-  if not @has_news_of_latest { note(utterance, :lost(:not_working)) }
+  if not @latest.is_answered { note(utterance, :lost(:not_working)) }
 }
 
+// The browser reports an error for words that were cut off, but those are no longer the latest.
 fn note(utterance: SpeechSynthesisUtterance, news: Speaker.next_report) {
-  if @latest == utterance { (@report, @has_news_of_latest) = (news, true) }
+  if @latest.utterance == utterance { (@latest.is_answered, @latest.report) = (true, news) }
 }
 
 fn take_report() -> Speaker.next_report {
-  await until @report is not none
-  @report.take() else panic("there's a report")
+  await until @latest.report is not none
+  @latest.report.take() else panic("there's a report")
 }
 
 fn can_speak() -> Bool { window.supports("speechSynthesis") }

@@ -15,9 +15,6 @@ pub live is_on = @saved.value
 // The latest words, which screen readers are given whether or not the voice is on.
 pub var words = ""
 
-// Why the latest call was lost, if it was and the voice is still on.
-pub var trouble: Trouble? = none
-
 var herald = Herald()
 
 // This is none while a rehearsal is paused, when there's nothing to call.
@@ -35,9 +32,14 @@ pub fn toggle() {
   claim before Speaker.say(said) { said == "Voice on." }
 
   @saved.set(not @is_on)
-  @herald = Herald()
+  start_afresh()
   if @is_on { Speaker.say("Voice on.") } else { Speaker.hush() }
 }
+
+// The herald gives only what has changed since its last words. The operator can't be counted on to
+// have those in mind once the voice has been switched, has fallen silent or has been refused. After
+// this, it gives everything at its next chance.
+fn start_afresh() { @herald = Herald() }
 
 // The clock restarts this too, so a call that had to wait for the voice gets its turn.
 task announce {
@@ -49,20 +51,13 @@ task announce {
 
 fn read_out(current: Readout) {
   claim before Speaker.say(said) {
-    last Herald.next_words(_, readout, _) returned some(next)
+    last Herald.next_words(_, readout, _, _) returned some(next)
       and readout == current
       and said == next
   }
 
   is_speaking = @is_on and Speaker.is_speaking()
-
-  // Once a call has been lost, the next one leaves nothing out.
-  var trial = copy @herald
-  if @trouble is not none and trial.next_words(current, is_speaking) is not none {
-    @herald = Herald()
-  }
-
-  next = @herald.next_words(current, is_speaking) else return
+  next = @herald.next_words(current, is_speaking, was_lost: @trouble is not none) else return
   @words = next
   if @is_on { Speaker.say(next) }
 }
@@ -70,26 +65,29 @@ fn read_out(current: Readout) {
 task fall_silent {
   run while @readout is none
 
-  (@herald, @words) = (Herald(), "")
+  start_afresh()
+  @words = ""
   if @is_on { Speaker.hush() }
 }
 
+// The rest of this file is about a call that's lost. `trouble` says why, and the page shows that
+// until a call is spoken or the voice is turned off. Meanwhile, each call leaves nothing out. If
+// the browser wants a press, the next press gets such a call at once.
+pub var trouble: Trouble? = none
+
 task heed_reports {
-  run while @is_on
-
-  loop {
-    match await Speaker.next_report() {
-      :spoken => @trouble = none
-      :lost(why) => @trouble = why
-      else => @trouble = :not_working
-    }
-  }
-}
-
-task forget_trouble {
-  run while not @is_on
+  restart on @is_on
 
   @trouble = none
+  while @is_on {
+    @trouble = match await Speaker.next_report() {
+      :spoken => none
+      :lost(why) => why
+      // Any port that waits may give these. They mean that the speaker itself has broken, so
+      // nothing shows that the call was spoken, and a press wouldn't help.
+      :timed_out | :canceled | :malformed => :not_working
+    }
+  }
 }
 
 // These capture their events, since a key never bubbles out of a dialog.
@@ -112,6 +110,7 @@ action try_again_shortly() {
 
 fn try_again() {
   if @trouble != :needs_press { return }
-  (@trouble, @herald) = (none, Herald())
+  @trouble = none
+  start_afresh()
   if @readout is some(current) { read_out(current) }
 }

@@ -80,8 +80,14 @@ pub fn Herald.new() -> Herald {
 // The stage that `next_words` was last given.
 pub spec fn Herald.latest_stage(self) -> Stage? { @begun?.stage }
 
-// Returns the words that should take the place of whatever is being said, if there are any.
-pub fn Herald.next_words(edit self, now: Readout, is_speaking: Bool) -> Text? {
+// Returns the words that should take the place of whatever is being said, if there are any. If
+// the last call was lost, the next comes no sooner, but it leaves nothing out.
+pub fn Herald.next_words(
+  edit self,
+  now: Readout,
+  is_speaking: Bool,
+  was_lost: Bool = false,
+) -> Text? {
   // All that's said is true of this readout. So "Transmit now" is only for its own job.
   claim if result is some(words) {
     any calls: List<Text> {
@@ -105,6 +111,7 @@ pub fn Herald.next_words(edit self, now: Readout, is_speaking: Bool) -> Text? {
     @begun?.stage != now.stage or (now.warning == :closing and @begun?.warning != :closing)
   if is_speaking and not is_urgent { return none }
 
+  if was_lost and not @news(now).is_empty() { @heard = none }
   parts = @news(now)
   @begun = now
   if parts.is_empty() { none } else { parts.join(" ") }

@@ -41,6 +41,16 @@ test "a new prompt cuts in, and repeats the call that it cut off" {
     == "Hidden. Don't transmit. Downlink 437.800."
 }
 
+test "after a lost call the next comes no sooner, and leaves nothing out" {
+  var herald = caught_up()
+  tuned = Readout { ..standing_by, downlink: "437.800" }
+  expect herald.next_words(standing_by, false, was_lost: true) is none
+  expect herald.next_words(tuned, true, was_lost: true) is none
+  expect herald.next_words(tuned, false, was_lost: true)
+    == "In view. Stand by. Antenna 90, up 30. Downlink 437.800. Uplink 145.990."
+  expect herald.next_words(tuned, false) is none
+}
+
 test "the voice is never left saying to transmit once that's over" (moments: List<(u8, Bool)>) {
   stages: List<Stage> = [:work(jobs_of([30, 30])[1]), :hidden, :in_view]
   var herald = Herald(), saying = ""

@@ -34,6 +34,7 @@ pub data Scene {
   tuning: Tuning,
   step: Step,
   is_speaking: Bool,
+  was_lost: Bool = false,
 }
 
 // What the voice starts to say, whatever it has said before.
@@ -56,7 +57,7 @@ pub fn words_spoken(edit herald: Herald, scene: Scene) -> Text? {
   prompt = Agenda.at(sky, scene.jobs, scene.contact, now).prompt(sky, now)
   readout = Readout.of(prompt, sky, now, scene.aim, scene.tuning, scene.step)
 
-  herald.next_words(readout, scene.is_speaking)
+  herald.next_words(readout, scene.is_speaking, was_lost: scene.was_lost)
 }
 
 spec fn is_safe_to_say(call: Text, scene: Scene) -> Bool {
