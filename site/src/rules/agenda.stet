@@ -135,7 +135,7 @@ pub fn Booking.drawn_at(self, sky: Sky, now: Int) -> Booking {
   }
 
   if @standing != :running { return self }
-  Booking { ..self, end: min(max(@end, now), sky.clear_until(@start)) }
+  Booking { ..self, end: sky.cut_short(@start, max(@end, now)) }
 }
 
 fn booking(slot: Slot, end: Int, standing: Standing) -> Booking {

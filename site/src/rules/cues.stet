@@ -130,8 +130,7 @@ fn job_cue(sky: Sky, booking: Booking) -> Cue {
     return Cue { second, topic: :record, text: "{job.name}: unfinished" }
   }
 
-  // A tree may have been drawn in the way of a job since it started.
-  seconds = min(job.seconds, sky.clear_until(second) - second)
+  seconds = sky.cut_short(second, second + job.seconds) - second
   topic: Topic = if job.kind == :transmit { :transmit } else { :listen }
 
   // A job that has started goes on, whatever becomes of the one that it waited for.

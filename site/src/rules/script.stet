@@ -67,10 +67,7 @@ pub fn script_for(prompt: Prompt, sky: Sky, agenda: Agenda, jobs: [Job], now: In
   }
 }
 
-// A tree may have been drawn in the way of a job since it started.
-pub fn seconds_left(slot: Slot, sky: Sky, now: Int) -> Int {
-  min(slot.end(), sky.clear_until(now)) - now
-}
+pub fn seconds_left(slot: Slot, sky: Sky, now: Int) -> Int { sky.cut_short(now, slot.end()) - now }
 
 fn next_job(agenda: Agenda, now: Int) -> Text {
   slot = agenda.ahead.first() else return "No job is planned."

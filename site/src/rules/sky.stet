@@ -116,6 +116,18 @@ pub fn Sky.clear_until(self, second: Int) -> Int {
   end
 }
 
+// Where a running job ends, given that a tree may have been drawn in its way since it started. All
+// that shows such a job cuts it here, but each asks about different seconds:
+// - The card counts down from now to the job's expected end (`seconds_left`).
+// - The sky and the timeline draw it from its start, and on to now if it runs over (`drawn_at`).
+// - The cue sheet gives it from its start to its expected end, even if it runs over (`job_cue`).
+pub fn Sky.cut_short(self, from: Int, end: Int) -> Int {
+  claim result <= end and @fits(from, result - from)
+  claim result == end or (result >= from and not @is_clear(result))
+
+  min(end, @clear_until(from))
+}
+
 // When the satellite next comes into view, if it does again on this pass.
 pub fn Sky.next_clearing(self, second: Int) -> Size? {
   @stretches.first_where(stretch => stretch.start > second)?.start
