@@ -149,13 +149,6 @@ pub fn Agenda.booking_for(self, id: Int) -> Booking? {
   @bookings().first_where(it => it.job.id == id and it.standing != :unfinished)
 }
 
-// The jobs that are due on the next pass, in their order.
-pub fn Agenda.due_next(self, jobs: [Job]) -> List<Job> {
-  claim result == jobs.filter(job => job.is_every_pass or (not job.is_done and not @takes(job.id)))
-
-  jobs.filter(job => job.is_every_pass or (not job.is_done and @booking_for(job.id) is none))
-}
-
 // The job is due after these passes. Either it's for every pass, whatever became of it on them, or
 // it had no turn or an unfinished one.
 pub spec fn is_left_by(agendas: [Agenda], job: Job) -> Bool {
@@ -221,8 +214,8 @@ pub fn outlook(skies: [Sky], jobs: [Job], begun: [Agenda]) -> List<Agenda> {
 
     agenda = Agenda.at(skies[index], left, Contact(), 0)
     prove agenda.takes_up(skies[index], agendas, jobs)
-    left = agenda.due_next(left)
     agendas.push(agenda)
+    left = left_by(agendas[index..], left)
   }
 
   agendas

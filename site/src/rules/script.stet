@@ -1,5 +1,5 @@
 // The words of each prompt.
-import ./agenda { Agenda }
+import ./agenda { Agenda, left_by }
 import ./contact { Refusal }
 import ./job { Job }
 import ./planner { Slot }
@@ -75,7 +75,7 @@ fn next_job(agenda: Agenda, now: Int) -> Text {
 }
 
 fn carried_over(agenda: Agenda, jobs: [Job]) -> Text {
-  names = agenda.due_next(jobs).filter(job => not job.is_every_pass).map(job => job.name)
+  names = left_by([agenda], jobs).filter(job => not job.is_every_pass).map(job => job.name)
   if names.is_empty() { "Nothing is carried over." } else { "Carried over: {names.join(", ")}." }
 }
 
