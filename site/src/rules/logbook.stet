@@ -21,10 +21,8 @@ pub type Logbook {
   claim every method {
     if (old self).is_sound() { @is_sound() }
   }
-  // Only editing the list makes a stand-in the operator's own.
-  claim every method except [add, revise, set_wait, save, remove, insert, move_to] {
-    if old @is_stand_in { @is_stand_in }
-  }
+  // Nothing else here decides whose list it is. jobs.stet does, as it saves each change.
+  claim every method except [set_stand_in] { @is_stand_in == old @is_stand_in }
 
 pub Logbook is Json
 
@@ -60,12 +58,15 @@ pub fn Logbook.new() -> Logbook {
   Logbook { jobs: [], next_id: 1 }
 }
 
-pub fn Logbook.mark_stand_in(edit self) { @is_stand_in = true }
+pub fn Logbook.set_stand_in(edit self, is_stand_in: Bool) {
+  claim identical(self, Logbook { ..old self, is_stand_in })
+
+  @is_stand_in = is_stand_in
+}
 
 pub fn Logbook.add(edit self, name: Str, kind: Kind, seconds: Length) {
   @jobs.push(Job { id: @next_id, name, kind, seconds })
   @next_id += 1
-  @is_stand_in = false
 }
 
 // Another tab may have removed a job by now, so these all do nothing for an id that's gone.
@@ -77,7 +78,6 @@ pub fn Logbook.revise(edit self, id: Int, name: Str, kind: Kind, seconds: Length
 
   if edit @jobs.first_where(it => it.id == id) is some(job) {
     (job.name, job.kind, job.seconds) = (name, kind, seconds)
-    @is_stand_in = false
   }
 }
 
@@ -91,7 +91,7 @@ pub fn Logbook.set_wait(edit self, id: Int, awaited: Int?) -> Bool {
   var changed = copy @jobs
   changed[position].waits_for = awaited
   if not waits.are_sound(changed) { return false }
-  (@jobs, @is_stand_in) = (changed, false)
+  @jobs = changed
   true
 }
 
@@ -182,27 +182,28 @@ pub fn Logbook.remove(edit self, id: Int) -> (Size, Job)? {
   if @jobs.any(job => job.waits_for == id) { return none }
   position = try @jobs.find_where(job => job.id == id)
   if @visit.contact.is_running(id) { @visit.contact.forget(id) }
-  @is_stand_in = false
   spec before = @jobs
   removed = @jobs.remove(position)
   proof waits.stay_in_chains_without(before, @jobs, removed)
   (position, removed)
 }
 
-// If the job that it waited for has been removed since, it comes back with no wait.
-pub fn Logbook.insert(edit self, position: Size, take job: Job) {
-  if @jobs.any(other => other.id == job.id) { return }
+// If the job that it waited for has been removed since, it comes back with no wait. Returns false
+// if the list already has its id.
+pub fn Logbook.insert(edit self, position: Size, take job: Job) -> ignorable Bool {
+  if @jobs.any(other => other.id == job.id) { return false }
   if waits.awaited_by(@jobs, job) is none { job.waits_for = none }
   @next_id = max(@next_id, job.id + 1)
   @jobs.insert(min(position, @jobs.size), job)
-  @is_stand_in = false
+  true
 }
 
-pub fn Logbook.move_to(edit self, id: Int, position: Size) {
-  from = @jobs.find_where(job => job.id == id) else return
+// Returns false if the job has gone.
+pub fn Logbook.move_to(edit self, id: Int, position: Size) -> ignorable Bool {
+  from = @jobs.find_where(job => job.id == id) else return false
   job = @jobs.remove(from)
   @jobs.insert(min(position, @jobs.size), job)
-  @is_stand_in = false
+  true
 }
 
 // The id makes sure that a late press can't end the job after the one that it was meant for.
